@@ -1,0 +1,79 @@
+// The motorway: its junctions, its stretches, and the one route from any entry to any exit.
+
+pub table Junction | title: Str   | letter: Str {
+  anchor_bay       | "Anchor Bay" | "A"
+  brindle          | "Brindle"    | "B"
+  crowfoot         | "Crowfoot"   | "C"
+  dunmere          | "Dunmere"    | "D"
+  eastgate         | "Eastgate"   | "E"
+  foxhollow        | "Foxhollow"  | "F"
+  greypass         | "Greypass"   | "G"
+  hawley           | "Hawley"     | "H"
+  inkwell          | "Inkwell"    | "I"
+  jetfield         | "Jetfield"   | "J"
+  kilnside         | "Kilnside"   | "K"
+  larkspur         | "Larkspur"   | "L"
+  millrace         | "Millrace"   | "M"
+}
+
+type Meters = Int where 1 <= it <= 100_000
+
+// A stretch is one side of the road between two junctions, so it has a direction.
+pub table Stretch | from: Junction | to: Junction | meters: Meters {
+  ab              | :anchor_bay    | :brindle     | 18_400
+  ba              | :brindle       | :anchor_bay  | 18_400
+  bc              | :brindle       | :crowfoot    | 22_700
+  cb              | :crowfoot      | :brindle     | 22_700
+  cd              | :crowfoot      | :dunmere     | 14_200
+  dc              | :dunmere       | :crowfoot    | 14_200
+  de              | :dunmere       | :eastgate    | 11_600
+  ed              | :eastgate      | :dunmere     | 11_600
+  ef              | :eastgate      | :foxhollow   | 26_300
+  fe              | :foxhollow     | :eastgate    | 26_300
+  fg              | :foxhollow     | :greypass    | 31_500
+  gf              | :greypass      | :foxhollow   | 31_500
+  ch              | :crowfoot      | :hawley      | 16_900
+  hc              | :hawley        | :crowfoot    | 16_900
+  hi              | :hawley        | :inkwell     | 24_100
+  ih              | :inkwell       | :hawley      | 24_100
+  hj              | :hawley        | :jetfield    | 12_800
+  jh              | :jetfield      | :hawley      | 12_800
+  ek              | :eastgate      | :kilnside    | 15_300
+  ke              | :kilnside      | :eastgate    | 15_300
+  kl              | :kilnside      | :larkspur    | 9_700
+  lk              | :larkspur      | :kilnside    | 9_700
+  km              | :kilnside      | :millrace    | 19_600
+  mk              | :millrace      | :kilnside    | 19_600
+}
+
+pub fn Stretch.title(self) -> Text { "{@from.title} → {@to.title}" }
+
+// The stretches that a vehicle drives along, in order.
+pub fn route(entry: Junction, exit: Junction) -> List<Stretch> {
+  way_onward(entry, exit, came_from: none) else panic("every junction can be reached")
+}
+
+// The motorway branches but has no loops, so a search that never turns back always ends.
+fn way_onward(at: Junction, exit: Junction, came_from: Junction?) -> List<Stretch>? {
+  if at == exit { return [] }
+  for next in Stretch.all {
+    if next.from != at or next.to == came_from { continue }
+    if way_onward(next.to, exit, came_from: at) is some(rest) { return [next] + rest }
+  }
+
+  none
+}
+
+// Each stretch starts where the last one ended, from the entry to the exit, and no junction is
+// passed twice.
+fn is_direct(way: [Stretch], entry: Junction, exit: Junction) -> Bool {
+  passed = [entry] + way.map(stretch => stretch.to)
+  passed == way.map(stretch => stretch.from) + [exit] and Set.of(passed).size == passed.size
+}
+
+// There are only 169 routes, so the build tries them all.
+const are_all_routes_direct = Junction.all.all(entry => {
+  Junction.all.all(exit => is_direct(route(entry, exit), entry, exit))
+})
+
+claim are_all_routes_direct

@@ -50,11 +50,15 @@ pub fn Stretch.title(self) -> Text { "{@from.title} → {@to.title}" }
 
 // The stretches that a vehicle drives along, in order.
 pub fn route(entry: Junction, exit: Junction) -> List<Stretch> {
+  claim result.is_empty() == (entry == exit)
+
   way_onward(entry, exit, came_from: none) else panic("every junction can be reached")
 }
 
 // The motorway branches but has no loops, so a search that never turns back always ends.
 fn way_onward(at: Junction, exit: Junction, came_from: Junction?) -> List<Stretch>? {
+  claim if result is some(way) { way.is_empty() == (at == exit) }
+
   if at == exit { return [] }
   for next in Stretch.all {
     if next.from != at or next.to == came_from { continue }

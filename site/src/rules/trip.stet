@@ -1,0 +1,94 @@
+// From what the toll booths know about a trip, works out where it was when, and what it paid for
+// each stretch.
+import ./clock { TimeOfDay }
+import ./network { Junction, Stretch, route }
+
+pub table Vehicle | title: Str   | plural: Str {
+  car             | "Car"        | "Cars"
+  van             | "Van"        | "Vans"
+  truck           | "Truck"      | "Trucks"
+  coach           | "Coach"      | "Coaches"
+  motorcycle      | "Motorcycle" | "Motorcycles"
+}
+
+pub type Cents = Int where it >= 0
+
+// All that the operator knows about a trip. It was on the motorway for `seconds`.
+pub data Ticket {
+  number: Int,
+  vehicle: Vehicle,
+  entry: Junction,
+  exit: Junction,
+  entered: TimeOfDay,
+  seconds: Size,
+  toll: Cents,
+} where entry != exit
+
+// The part of a trip that's on one stretch. Its times are after `clock.day` once midnight has
+// passed.
+pub data Leg { stretch: Stretch, reached: Int, left: Int, share: Int }
+
+pub type Trip { pub readonly ticket: Ticket, pub readonly legs: List<Leg> }
+  // A trip is on the stretches of its route, in its own direction, and on no others.
+  claim @legs.map(leg => leg.stretch) == route(@ticket.entry, @ticket.exit)
+  // Its shares add up to its toll, to the cent.
+  claim @legs.sum(leg => leg.share) == @ticket.toll
+  claim is_shared_by_distance(@ticket, @legs)
+  claim is_timed_by_distance(@ticket, @legs)
+
+// No share is negative, or is as much as a cent away from its exact part of the toll.
+spec fn is_shared_by_distance(ticket: Ticket, legs: [Leg]) -> Bool {
+  whole = length(route(ticket.entry, ticket.exit))
+  every leg in legs {
+    leg.share >= 0 and -whole < leg.share * whole - ticket.toll * leg.stretch.meters < whole
+  }
+}
+
+// At a steady speed, the vehicle reaches each stretch within a second of when its leg says.
+spec fn is_timed_by_distance(ticket: Ticket, legs: [Leg]) -> Bool {
+  way = route(ticket.entry, ticket.exit)
+  whole = length(way)
+  every i, leg in legs {
+    -whole < (leg.reached - ticket.entered) * whole - ticket.seconds * length(way[..i]) < whole
+  }
+}
+
+// Rounding the running total, and not each share, is what keeps a cent from being lost or made up.
+pub fn Trip.new(ticket: Ticket) -> Trip {
+  claim result.ticket == ticket
+
+  way = route(ticket.entry, ticket.exit)
+  whole = length(way)
+  var legs = List<Leg>(), driven = 0, paid = 0
+  for i, stretch in way {
+    invariant driven == length(way[..i]) and paid == legs.sum(leg => leg.share)
+    invariant -whole < 2 * (paid * whole - ticket.toll * driven) <= whole
+
+    reached = ticket.entered + portion(ticket.seconds, driven, whole)
+    driven += stretch.meters
+    left = ticket.entered + portion(ticket.seconds, driven, whole)
+    share = portion(ticket.toll, driven, whole) - paid
+    paid += share
+    legs.push(Leg { stretch, reached, left, share })
+  }
+
+  Trip { ticket, legs }
+}
+
+fn length(way: [Stretch]) -> Int { way.sum(stretch => Int(stretch.meters)) }
+
+// What's `part` out of `whole` of the amount, to the nearest whole number.
+fn portion(amount: Int, part: Int, whole: Int) -> Int {
+  require amount >= 0 and part >= 0 and whole > 0
+  claim result >= 0 and -whole < 2 * (result * whole - amount * part) <= whole
+
+  (2 * amount * part + whole) / (2 * whole)
+}
+
+pub fn Trip.meters(self) -> Int { @legs.sum(leg => Int(leg.stretch.meters)) }
+
+pub fn Trip.crosses(self, stretch: Stretch) -> Bool {
+  claim result == route(@ticket.entry, @ticket.exit).has(stretch)
+
+  @legs.any(leg => leg.stretch == stretch)
+}

@@ -1,0 +1,54 @@
+// Which trips the page is asked about.
+import ./clock { Hour }
+import ./network { Junction, Stretch, route }
+import ./trip { Trip, Vehicle }
+
+pub data Journey { entry: Junction, exit: Junction }
+
+// A trip has to cross all the stretches, but only needs one of the vehicles and one of the hours.
+// An empty list keeps everything.
+pub data Filter {
+  stretches: List<Stretch> = [],
+  journey: Journey? = none,
+  vehicles: List<Vehicle> = [],
+  hours: List<Hour> = [],
+}
+
+pub fn Filter.keeps(self, trip: Trip) -> Bool {
+  spec way = route(trip.ticket.entry, trip.ticket.exit)
+  spec crosses_all = every stretch in @stretches { way.has(stretch) }
+  claim if result { crosses_all }
+  claim if self == Filter { stretches: @stretches } { result == crosses_all }
+
+  ticket = trip.ticket
+  @stretches.all(stretch => trip.crosses(stretch))
+    and (@journey is none or @journey == Journey { entry: ticket.entry, exit: ticket.exit })
+    and (@vehicles.is_empty() or @vehicles.has(ticket.vehicle))
+    and (@hours.is_empty() or @hours.has(@hour_of(trip)))
+}
+
+// The hour in which the trip reaches the first of the picked stretches, or enters if there's none.
+pub fn Filter.hour_of(self, trip: Trip) -> Hour {
+  first = trip.legs.first_where(leg => @stretches.has(leg.stretch))
+  clock.hour_of(first?.reached else trip.ticket.entered)
+}
+
+// The picked stretches in the order that they're driven, or none if no route takes in them all.
+pub fn in_driving_order(picked: [Stretch]) -> List<Stretch>? {
+  if picked.is_empty() { return [] }
+  for first in picked {
+    for last in picked {
+      way = route(first.from, last.to)
+      if picked.all(stretch => way.has(stretch)) {
+        return way.filter(stretch => picked.has(stretch))
+      }
+    }
+  }
+
+  none
+}
+
+// Takes the item out if it's there, and otherwise puts it in.
+pub fn toggle<T: Equal + Copy + Owned>(edit items: List<T>, item: T) {
+  if items.has(item) { items.retain(other => other != item) } else { items.push(item) }
+}

@@ -1,0 +1,123 @@
+// The figures behind the map, the grid and the charts.
+import ./clock
+import ./filter { Filter, Journey }
+import ./network { Junction, Stretch }
+import ./trip { Leg, Trip, Vehicle }
+
+pub data Tally { trips: Int = 0, cents: Int = 0 }
+
+// The trips that the filter keeps, and their whole tolls.
+pub fn total(trips: [Trip], filter: Filter) -> Tally {
+  claim result.trips == trips.count(trip => filter.keeps(trip))
+  claim result.cents == kept_tolls(trips, filter)
+
+  var sum = Tally {}
+  for trip in trips {
+    if not filter.keeps(trip) { continue }
+    sum.trips += 1
+    sum.cents += trip.ticket.toll
+  }
+
+  sum
+}
+
+spec fn kept_tolls(trips: [Trip], filter: Filter) -> Int {
+  trips.sum(trip => if filter.keeps(trip) { trip.ticket.toll } else { 0 })
+}
+
+// For each of `Stretch.all`, the kept trips that cross it and its shares of their tolls.
+pub fn by_stretch(trips: [Trip], filter: Filter) -> List<Tally> {
+  claim result.size == Stretch.all.size
+  claim every stretch: Stretch {
+    result[Int(stretch)].trips == crossings(trips, filter, stretch)
+      and result[Int(stretch)].cents == shares(trips, filter, stretch)
+  }
+
+  // Between them, the stretches get every cent that those trips paid, and no more.
+  claim result.sum(tally => tally.cents) == kept_tolls(trips, filter)
+
+  var tallies = List.filled(Stretch.all.size, Tally {})
+  for done, trip in trips {
+    invariant tallies.sum(tally => tally.cents) == kept_tolls(trips[..done], filter)
+
+    if not filter.keeps(trip) { continue }
+    for driven, leg in trip.legs {
+      invariant tallies.sum(tally => tally.cents)
+        == kept_tolls(trips[..done], filter) + trip.legs[..driven].sum(earlier => earlier.share)
+
+      edit tally = tallies[Int(leg.stretch)]
+      tally.trips += 1
+      tally.cents += leg.share
+    }
+  }
+
+  tallies
+}
+
+spec fn crossings(trips: [Trip], filter: Filter, stretch: Stretch) -> Int {
+  trips.sum(trip => if filter.keeps(trip) {
+    trip.legs.count(leg => leg.stretch == stretch)
+  } else {
+    0
+  })
+}
+
+spec fn shares(trips: [Trip], filter: Filter, stretch: Stretch) -> Int {
+  trips.sum(trip => if filter.keeps(trip) { share_of(trip.legs, stretch) } else { 0 })
+}
+
+spec fn share_of(legs: [Leg], stretch: Stretch) -> Int {
+  legs.sum(leg => if leg.stretch == stretch { leg.share } else { 0 })
+}
+
+// Each chart leaves out its own part of the filter, so that it still shows what else could be
+// picked.
+
+pub fn by_hour(trips: [Trip], filter: Filter) -> List<Tally> {
+  grouped(trips, Filter { ..filter, hours: [] }, 24, trip => filter.hour_of(trip))
+}
+
+pub fn by_entry_hour(trips: [Trip], filter: Filter) -> List<Tally> {
+  grouped(trips, Filter { ..filter, hours: [] }, 24, trip => clock.hour_of(trip.ticket.entered))
+}
+
+pub fn by_vehicle(trips: [Trip], filter: Filter) -> List<Tally> {
+  grouped(
+    trips,
+    Filter { ..filter, vehicles: [] },
+    Vehicle.all.size,
+    trip => Int(trip.ticket.vehicle),
+  )
+}
+
+// Look a journey up in the result with `grid_index`.
+pub fn by_journey(trips: [Trip], filter: Filter) -> List<Tally> {
+  grouped(
+    trips,
+    Filter { ..filter, journey: none },
+    Junction.all.size * Junction.all.size,
+    trip => {
+      grid_index(Journey { entry: trip.ticket.entry, exit: trip.ticket.exit })
+    },
+  )
+}
+
+pub fn grid_index(journey: Journey) -> Int {
+  Int(journey.entry) * Junction.all.size + Int(journey.exit)
+}
+
+fn grouped(trips: [Trip], filter: Filter, groups: Size, group_of: fn(Trip) -> Int) -> List<Tally> {
+  // Each kept trip is in exactly one group.
+  claim result.size == groups
+  claim result.sum(tally => tally.trips) == trips.count(trip => filter.keeps(trip))
+
+  var tallies = List.filled(groups, Tally {})
+  for trip in trips {
+    if not filter.keeps(trip) { continue }
+    edit tally = tallies[group_of(trip)]
+    tally.trips += 1
+    tally.cents += trip.ticket.toll
+  }
+
+  tallies
+}

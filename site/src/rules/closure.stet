@@ -1,0 +1,153 @@
+// Finds when to close some stretches so that the fewest trips are disturbed.
+import ./clock { TimeOfDay, day, hour, minute }
+import ./network { Stretch }
+import ./trip { Trip }
+
+// A closure can start at any quarter of an hour. Those are its slots.
+pub const slot_length = 15 * minute
+pub const slot_count = day / slot_length
+pub const most_hours = 10
+
+pub type Slot = Int where 0 <= it < slot_count
+pub type Hours = Int where 1 <= it <= most_hours
+
+// A time of day when stretches are closed. It may run past midnight.
+pub data Period { slot: Slot, hours: Hours }
+
+pub fn Period.start(self) -> TimeOfDay { @slot * slot_length }
+
+pub fn Period.end(self) -> Int { @start() + @hours * hour }
+
+pub fn Period.text(self) -> Text { "{clock.text(@start())}–{clock.text(@end())}" }
+
+// A vehicle that arrives just as the road closes is stopped, and one that arrives as it opens
+// isn't.
+pub fn Period.holds(self, time: Int) -> Bool {
+  spec now = time.floor_mod(day)
+  claim result == (@start() <= now < @end() or now + day < @end())
+
+  clock.time_of_day(clock.time_of_day(time) - @start()) < @hours * hour
+}
+
+// When the crew can work. A closure has to begin and end within the shift.
+pub table Shift | title: Str | from: Int | hours: Int {
+  any_time      | "Any time" | 0         | 48
+  night         | "Night"    | 20        | 10
+  daylight      | "Daylight" | 7         | 12
+}
+
+pub fn Shift.allows(self, period: Period) -> Bool {
+  claim match self {
+    :any_time => result
+    :night => result
+      == (period.end() <= 6 * hour or (period.start() >= 20 * hour and period.end() <= 30 * hour))
+    :daylight => result == (period.start() >= 7 * hour and period.end() <= 19 * hour)
+  }
+
+  clock.time_of_day(period.start() - @from * hour) + period.hours * hour <= @hours * hour
+}
+
+// A trip is disturbed if any of the stretches is closed when the trip would reach it.
+pub fn is_disturbed(trip: Trip, closed: [Stretch], period: Period) -> Bool {
+  trip.legs.any(leg => closed.has(leg.stretch) and period.holds(leg.reached))
+}
+
+// This counts trips and not crossings, so a trip that meets two closed stretches counts once.
+spec fn disturbed_count(trips: [Trip], closed: [Stretch], period: Period) -> Int {
+  trips.count(trip => is_disturbed(trip, closed, period))
+}
+
+// `disturbed` has the number of trips for a closure that starts in each slot.
+pub data Plan { disturbed: List<Int>, best: Period }
+
+pub fn plan(trips: [Trip], closed: [Stretch], hours: Hours, shift: Shift) -> Plan {
+  claim result.disturbed.size == slot_count
+  claim every slot: Slot {
+    result.disturbed[slot] == disturbed_count(trips, closed, Period { slot, hours })
+  }
+
+  // No other closure of that length in the shift would disturb fewer trips.
+  claim result.best.hours == hours and shift.allows(result.best)
+  claim every slot: Slot {
+    if shift.allows(Period { slot, hours }) {
+      result.disturbed[result.best.slot] <= result.disturbed[slot]
+    }
+  }
+
+  // A trip is never counted twice, or for a stretch that it doesn't cross.
+  claim every count in result.disturbed {
+    count <= trips.count(trip => closed.any(stretch => trip.crosses(stretch)))
+  }
+
+  var disturbed = List.filled(slot_count, 0)
+  for done, trip in trips {
+    invariant disturbed.size == slot_count
+    invariant every slot: Slot {
+      disturbed[slot] == disturbed_count(trips[..done], closed, Period { slot, hours })
+    }
+
+    arrivals = arrivals_at(trip, closed)
+    if not arrivals.is_empty() { count_once(edit disturbed, arrivals, hours) }
+  }
+
+  Plan { best: quietest(disturbed, hours, shift), disturbed }
+}
+
+// The times at which the trip reaches any of the stretches.
+fn arrivals_at(trip: Trip, closed: [Stretch]) -> List<Int> {
+  claim every period: Period {
+    result.any(time => period.holds(time)) == is_disturbed(trip, closed, period)
+  }
+
+  var arrivals = List<Int>()
+  for leg in trip.legs {
+    if closed.has(leg.stretch) { arrivals.push(leg.reached) }
+  }
+
+  arrivals
+}
+
+// Adds one trip to each closure that would catch it at any of its arrivals.
+fn count_once(edit disturbed: List<Int>, arrivals: [Int], hours: Hours) {
+  require disturbed.size == slot_count
+  claim disturbed.size == slot_count
+  claim every slot: Slot {
+    disturbed[slot]
+      == (old disturbed)[slot]
+        + if arrivals.any(time => Period { slot, hours }.holds(time)) { 1 } else { 0 }
+  }
+
+  for slot in 0..slot_count {
+    period = Period { slot, hours }
+    if arrivals.any(time => period.holds(time)) { disturbed[slot] += 1 }
+  }
+}
+
+// A tie goes to the start of the shift, or else to the earliest time on the clock.
+fn quietest(disturbed: [Int], hours: Hours, shift: Shift) -> Period {
+  require disturbed.size == slot_count
+  claim result.hours == hours and shift.allows(result)
+  claim every slot: Slot {
+    if shift.allows(Period { slot, hours }) { disturbed[result.slot] <= disturbed[slot] }
+  }
+
+  var best = Period { slot: shift.from * hour / slot_length, hours }
+  for slot in 0..slot_count {
+    period = Period { slot, hours }
+    if shift.allows(period) and disturbed[slot] < disturbed[best.slot] { best = period }
+  }
+
+  best
+}
+
+// The closure that someone would pick who forgot that trips take time to reach the stretches.
+pub fn best_by_entry_times(trips: [Trip], closed: [Stretch], hours: Hours, shift: Shift) -> Period {
+  var entering = List.filled(slot_count, 0)
+  for trip in trips {
+    if closed.any(stretch => trip.crosses(stretch)) {
+      count_once(edit entering, [trip.ticket.entered], hours)
+    }
+  }
+
+  quietest(entering, hours, shift)
+}

@@ -1,0 +1,59 @@
+import ./samples { five_trips, steady_trip }
+
+fn starting(at: (Int, Int), hours: Hours) -> Period { Period { slot: at.0 * 4 + at.1 / 15, hours } }
+
+fn disturbed(closed: [Stretch], period: Period) -> Int {
+  plan(five_trips(), closed, period.hours, :any_time).disturbed[period.slot]
+}
+
+test "a closure holds its first second and not its last, on both sides of midnight" {
+  period = starting((23, 0), hours: 2)
+  expect period.text() == "23:00–01:00"
+  expect not period.holds(23 * hour - 1) and period.holds(23 * hour)
+  expect period.holds(hour - 1) and period.holds(25 * hour - 1)
+  expect not period.holds(hour) and not period.holds(25 * hour)
+}
+
+test "a trip is disturbed when it reaches the stretch, and not when it enters" {
+  // The truck enters at 07:30 and reaches cd at 08:11. The car enters onto cd at 07:50.
+  expect disturbed([:cd], starting((7, 0), hours: 1)) == 1
+  expect disturbed([:cd], starting((7, 15), hours: 1)) == 2
+
+  // The coach enters at 23:45, and reaches cd at 00:14.
+  expect disturbed([:cd], starting((23, 0), hours: 1)) == 0
+  expect disturbed([:cd], starting((0, 0), hours: 1)) == 1
+}
+
+test "closing one side of a road leaves the other open" {
+  expect disturbed([:dc], starting((7, 15), hours: 1)) == 1
+  expect disturbed([:cd, :dc], starting((7, 15), hours: 1)) == 3
+}
+
+test "a trip that meets two closed stretches is disturbed once, and one is enough" {
+  morning = starting((8, 0), hours: 5)
+  expect disturbed([:cd], morning) == 1 and disturbed([:de], morning) == 2
+  expect disturbed([:cd, :de], morning) == 2
+}
+
+test "a trip can slip between two closed stretches" {
+  // It reaches ab at 10:00 and fg at 11:33, so an hour from 10:15 or 10:30 misses it.
+  counts = plan(
+    [steady_trip(:car, :anchor_bay, :greypass, at: (10, 0))],
+    [:ab, :fg],
+    1,
+    :any_time,
+  ).disturbed
+  expect counts[36..48] == [0, 1, 1, 1, 1, 0, 0, 1, 1, 1, 1, 0]
+}
+
+test "the best closure fits the shift" {
+  expect plan(five_trips(), [:cd], 4, :any_time).best.text() == "00:15–04:15"
+  expect plan(five_trips(), [:cd], 4, :night).best.text() == "20:00–00:00"
+  expect plan(five_trips(), [:cd], 4, :daylight).best.text() == "08:15–12:15"
+  expect plan(five_trips(), [:cd], 10, :night).best.text() == "20:00–06:00"
+  expect plan([], [:cd], 3, :daylight).best.text() == "07:00–10:00"
+}
+
+test "going by entry times would close the road in front of the coach" {
+  expect best_by_entry_times(five_trips(), [:cd], 4, :any_time).text() == "00:00–04:00"
+}

@@ -1,0 +1,22 @@
+.diagram { display: block; width: 100%; max-height: 33rem; overflow: visible; font-size: 15px; user-select: none }
+.layout-tall { max-height: none; font-size: 21px }
+
+.stretch { cursor: pointer; outline: none }
+.target { fill: transparent; transition: fill 0.15s }
+.stretch:hover .target { fill: #ffffff1a }
+.stretch:focus-visible .target { fill: #ffffff1a; stroke: white; stroke-width: 2 }
+
+.asphalt { fill: var(--asphalt) }
+.flow { fill: var(--flow); transition: d 0.35s ease, fill 0.2s }
+[aria-pressed="true"] :is(.flow, .asphalt) { fill: var(--picked) }
+
+.figure {
+  fill: var(--flow);
+  font-size: 0.95em;
+  font-variant-numeric: tabular-nums;
+  text-anchor: middle;
+  dominant-baseline: central;
+}
+[aria-pressed="true"] .figure { fill: var(--picked); font-weight: 700 }
+
+@media (prefers-reduced-motion: reduce) { .flow { transition: none } }

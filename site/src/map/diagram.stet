@@ -1,0 +1,86 @@
+// The road diagram. Each stretch is a button, drawn as an arrow that's as wide as its figure.
+import ../rules/network { Junction, Stretch }
+import ../state
+import ../words
+import ./layout { Layout }
+import ./scenery { JunctionMark, Land }
+
+// An arrow starts and ends this far from a junction, and runs this far from the road's middle.
+const inset = 21.0
+const median = 2.0
+const widest = 19.0
+
+var chosen_layout = layout_for_window()
+
+fn layout_for_window() -> Layout {
+  if Window.size().0 < 640 { :tall } else { :wide }
+}
+
+task follow_window {
+  loop {
+    await Window.wait_for(["resize"])
+    @chosen_layout = layout_for_window()
+  }
+}
+
+pub view Diagram() {
+  live figures = state.kept_by_stretch.map(tally => tally.trips)
+  live most = @figures.max() else 0
+
+  <svg
+    class="diagram layout-{@chosen_layout.name}"
+    viewBox={@chosen_layout.view_box()}
+    role="group"
+    aria-label="The motorway"
+  >
+    <Land layout={@chosen_layout}/>
+    for stretch in Stretch.all {
+      <StretchButton stretch={stretch} figure={@figures[Int(stretch)]} most={@most}/>
+    }
+    for junction in Junction.all {
+      <JunctionMark junction={junction} layout={@chosen_layout}/>
+    }
+  </svg>
+}
+
+view StretchButton(stretch: Stretch, figure: Int, most: Int) {
+  line = @chosen_layout.line(stretch)
+  length = line.length()
+  width = if figure == 0 { 0.0 } else { max(widest * words.fraction(figure, most), 1.5) }
+  label = @chosen_layout.figure_point(line, aside: median + width)
+
+  <g
+    id="stretch-{stretch.name}"
+    class="stretch"
+    role="button"
+    tabindex="0"
+    aria-label={stretch.title()}
+    aria-pressed={state.picks.stretches.has(stretch)}
+    data-tip={describe(stretch)}
+    on.click={state.toggle_stretch(stretch)}
+    on.keydown.enter={state.toggle_stretch(stretch)}
+    on.keydown.space.prevent={state.toggle_stretch(stretch)}
+  >
+    <g transform={line.transform()}>
+      <rect class="target" x={inset - 4.0} width={length - 2.0 * inset + 8.0} height="40" rx="7"/>
+      if figure == 0 { <path class="asphalt" d={arrow(length, 4.0)}/> }
+      <path class="flow" d={arrow(length, width)}/>
+    </g>
+    if figure > 0 {
+      <text class="figure" x={label.x} y={label.y}>{figure.with_commas()}</text>
+    }
+  </g>
+}
+
+// Half an arrow, with its barb on the outside of the road.
+fn arrow(length: F64, width: F64) -> Text {
+  tip = length - inset
+  barb = min(2.0 * width, 5.0)
+  neck = (tip - width - 2.0 * barb).to_fixed(1)
+  "M {inset} {median} v {width.to_fixed(1)} H {neck} v {barb.to_fixed(1)} L {tip.to_fixed(1)} {median} Z"
+}
+
+fn describe(stretch: Stretch) -> Text {
+  all = state.all_by_stretch[Int(stretch)]
+  "{stretch.title()} · {words.kilometers(stretch.meters)} · {words.trip_count(all.trips)} a day in all"
+}

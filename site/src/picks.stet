@@ -1,0 +1,47 @@
+// The bar above the diagram, which lists what's been picked, or suggests something to pick.
+import icons { Icon }
+import ./rules/filter { Filter, in_driving_order }
+import ./rules/network { Stretch }
+import ./state
+
+table Suggestion | title: Str           | stretches: List<Stretch> {
+  city           | "Into the city"      | [:cd]
+  freight        | "Port to the border" | [:ab, :fg]
+  airport        | "The airport spur"   | [:hj]
+}
+
+pub view PickBar() {
+  <div class="pick-bar" tabindex="-1">
+    if state.picks == Filter {} { <Suggestions/> } else { <Chips/> }
+  </div>
+}
+
+view Suggestions() {
+  <strong>"Click a stretch, or several."</strong>
+  <span class="hint">"Or try"</span>
+  for suggestion in Suggestion.all {
+    <button class="plain chip" on.click={state.pick_only(suggestion.stretches)}>
+      {suggestion.title}
+    </button>
+  }
+}
+
+view Chips() {
+  picks = state.picks
+
+  for stretch in in_driving_order(picks.stretches) else picks.stretches {
+    <Chip label={stretch.title()} is_stretch on.remove={state.toggle_stretch(stretch)}/>
+  }
+  <button class="plain clear" on.click={state.pick_only([])}>"Clear all"</button>
+}
+
+view Chip(label: Str, is_stretch: Bool = false, on.remove) {
+  <button
+    class="plain chip picked"
+    class.of-stretch={is_stretch}
+    aria-label="Remove {label}"
+    on.click={on.remove()}
+  >
+    {label} <Icon name={icons.x}/>
+  </button>
+}

@@ -1,0 +1,34 @@
+// How figures are written on the page.
+
+pub fn euros(cents: Int) -> Text { "€{(cents / 100).with_commas()}.{(cents % 100).zero_pad(2)}" }
+
+pub fn whole_euros(cents: Int) -> Text { "€{((cents + 50) / 100).with_commas()}" }
+
+pub fn kilometers(meters: Int) -> Text { "{(F64(meters) / 1000.0).to_fixed(1)} km" }
+
+pub fn trip_count(count: Int) -> Text {
+  if count == 1 { "1 trip" } else { "{count.with_commas()} trips" }
+}
+
+// Rounding never turns some into "0%", or nearly all into "100%".
+pub fn percent(part: Int, whole: Int) -> Text {
+  if part == 0 { return "0%" }
+  match (200 * part + whole) / (2 * whole) {
+    0 => "<1%"
+    100 if part < whole => ">99%"
+    rounded => "{rounded}%"
+  }
+}
+
+// How much of a chart's room a value takes, from 0 to 1.
+pub fn fraction(value: Int, most: Int) -> F64 {
+  if most == 0 { 0.0 } else { F64(value) / F64(most) }
+}
+
+expect euros(123_405) == "€1,234.05" and euros(7) == "€0.07"
+expect whole_euros(123_450) == "€1,235" and whole_euros(49) == "€0"
+expect kilometers(18_400) == "18.4 km"
+expect trip_count(1) == "1 trip" and trip_count(1200) == "1,200 trips"
+
+expect [percent(0, 0), percent(1, 900), percent(2, 3), percent(899, 900), percent(9, 9)]
+  == ["0%", "<1%", "67%", ">99%", "100%"]

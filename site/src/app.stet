@@ -1,8 +1,12 @@
 import icons { Icon }
 import site
+import widgets/toasts
 import widgets/tooltips
 import ./map/diagram { Diagram }
 import ./picks { PickBar }
+import ./source { SourceButton }
+import ./state
+import ./words
 
 const config = site.Config { base: "./" }
 
@@ -16,6 +20,7 @@ view Page() {
       </section>
     </main>
     <tooltips.Tooltips/>
+    <toasts.ToastList/>
   </div>
 }
 
@@ -24,7 +29,11 @@ view Masthead() {
     <span class="logo"><Icon name={icons.split}/></span>
     <hgroup>
       <h1>"Who Uses This Stretch"</h1>
-      <p>"A made-up weekday on the Dunmere toll motorway"</p>
+      <p>
+        "{words.trip_count(state.trips.size)} on the Dunmere toll motorway, "
+        if state.is_made_up { "on a made-up weekday" } else { "from your file" }
+      </p>
     </hgroup>
+    <SourceButton/>
   </header>
 }

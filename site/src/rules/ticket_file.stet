@@ -1,0 +1,99 @@
+// Tickets as a CSV file, so that people can take the made-up day away, or bring one of their own.
+import csv
+import ./clock { TimeOfDay }
+import ./network { Junction }
+import ./trip { Ticket, Vehicle }
+
+pub data Unreadable { reason: Text }
+
+type Euros = Decimal(2)
+
+const columns: List<Text> = ["vehicle", "entry", "exit", "entered", "left", "toll"]
+
+// This keeps the sums of a file's tolls far from overflowing.
+const highest_toll: Euros = 10_000
+
+pub fn write(tickets: [Ticket]) -> Text {
+  var out = csv.Writer.for_programs(',', line_ending: :lf)
+  out.write_row(columns)
+  for ticket in tickets {
+    out.write_row([
+      ticket.vehicle.name,
+      ticket.entry.title,
+      ticket.exit.title,
+      clock.exact_text(ticket.entered),
+      clock.exact_text(ticket.entered + ticket.seconds),
+      "{Euros.units(ticket.toll)}",
+    ])
+  }
+
+  out.take_text()
+}
+
+// One bad row refuses the whole file, since figures from part of a day would mislead.
+pub fn read(text: Str) -> List<Ticket> fails Unreadable {
+  rows = csv.rows(text, csv.guess_separator(text)) catch e {
+    fail Unreadable { reason: "It isn't CSV: {e}." }
+  }
+
+  header = (rows.first() else []).map(name => name.trim().lower_ascii())
+  if header != columns {
+    fail Unreadable { reason: "Its first row has to be {columns.join(",")}." }
+  }
+
+  if rows.size == 1 { fail Unreadable { reason: "It has no trips." } }
+
+  var tickets = List<Ticket>()
+  for number in 1..rows.size {
+    cells = rows[number].map(cell => Text(cell.trim()))
+    tickets.push(read_ticket(number, cells) catch e {
+      fail Unreadable { reason: "Trip {number}: {e.reason}" }
+    })
+  }
+
+  tickets
+}
+
+fn read_ticket(number: Int, cells: [Text]) -> Ticket {
+  [vehicle, from, to, start, end, toll] = cells
+    else fail Unreadable { reason: "it needs six cells." }
+  (entry, exit) = (read_junction(from), read_junction(to))
+  if entry == exit { fail Unreadable { reason: "it leaves where it entered." } }
+  entered = read_time(start)
+
+  // A trip that leaves earlier on the clock than it entered has run past midnight.
+  seconds = clock.time_of_day(read_time(end) - entered)
+  Ticket {
+    number,
+    vehicle: read_vehicle(vehicle),
+    entry,
+    exit,
+    entered,
+    seconds,
+    toll: read_toll(toll),
+  }
+}
+
+fn read_vehicle(cell: Str) -> Vehicle {
+  Vehicle.from_name(cell.lower_ascii())
+    else fail not_a(cell, "car, van, truck, coach or motorcycle")
+}
+
+fn read_junction(cell: Str) -> Junction {
+  Junction.all.first_where(
+    it => cell.equals_no_case_ascii(it.title) or cell.equals_no_case_ascii(it.letter)
+  ) else fail not_a(cell, "junction on this motorway")
+}
+
+fn read_time(cell: Str) -> TimeOfDay {
+  clock.read(cell) else fail not_a(cell, "time such as 07:30")
+}
+
+fn read_toll(cell: Str) -> Int {
+  if Euros.read(cell) is some(toll) and 0 <= toll <= highest_toll { return toll.units }
+  fail not_a(cell, "toll from 0.00 to {highest_toll}")
+}
+
+fn not_a(cell: Str, wanted: Str) -> Unreadable {
+  Unreadable { reason: "“{cell.first_bytes(40)}” isn't a {wanted}." }
+}

@@ -1,0 +1,49 @@
+import ./traffic
+
+fn refusal(rows: Str) -> Text {
+  _ = read("vehicle,entry,exit,entered,left,toll\n{rows}") catch e { return e.reason }
+  "none"
+}
+
+test "the made-up day reads back as it was written" {
+  day = traffic.tickets(seed: 1)
+  expect read(write(day)) == day
+}
+
+test "a spreadsheet's file is read, with a trip that runs past midnight" {
+  expect read(
+    "\u{feff}Vehicle;Entry;Exit;Entered;Left;Toll\r\nVan; a ;dunmere;23:50;0:20:30;7.5\r\n\r\n"
+  )
+    == [
+      Ticket {
+        number: 1,
+        vehicle: :van,
+        entry: :anchor_bay,
+        exit: :dunmere,
+        entered: 85_800,
+        seconds: 1830,
+        toll: 750,
+      },
+    ]
+}
+
+expect refusal("") == "It has no trips."
+
+expect refusal("car,A,B,07:00,07:10,1\ncar,A,A,07:00,07:10,1")
+  == "Trip 2: it leaves where it entered."
+
+expect refusal("car,A,Z,07:00,07:10,1") == "Trip 1: “Z” isn't a junction on this motorway."
+expect refusal("car,A,B,24:00,07:10,1") == "Trip 1: “24:00” isn't a time such as 07:30."
+expect refusal("car,A,B,07:00,07:10,-1") == "Trip 1: “-1” isn't a toll from 0.00 to 10000.00."
+expect refusal("car,A,B,07:00,07:10,1.005") == "Trip 1: “1.005” isn't a toll from 0.00 to 10000.00."
+
+expect refusal("tank,A,B,07:00,07:10,1")
+  == "Trip 1: “tank” isn't a car, van, truck, coach or motorcycle."
+
+expect refusal("car,A,B") == "Trip 1: it needs six cells."
+
+expect read("") fails Unreadable {
+  reason: "Its first row has to be vehicle,entry,exit,entered,left,toll.",
+}
+
+test "no text makes the reader panic" (rows: Text) { _ = refusal(rows) }

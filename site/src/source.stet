@@ -1,0 +1,78 @@
+// The dialog that says where the trips come from, and lets people download or replace them.
+import browser
+import icons { Icon }
+import uploads
+import widgets/dialog
+import widgets/toasts
+import ./rules/ticket_file
+import ./state
+import ./words
+
+pub view SourceButton() {
+  var is_open = false
+
+  <button class="ghost" on.click={@is_open = true}>
+    <Icon name={icons.file_spreadsheet}/>"Trip data"
+  </button>
+  if @is_open { <SourceDialog on.close={@is_open = false}/> }
+}
+
+fn download() {
+  Files.download(File([ticket_file.write(state.trips.map(trip => trip.ticket))], "trips.csv"))
+}
+
+view SourceDialog(on.close) {
+  var problem = ""
+
+  action open(file: File) {
+    restart if running
+
+    text = await Files.read_text(file) else {
+      @problem = "That file wasn't loaded. It isn't UTF-8 text."
+      return
+    }
+
+    tickets = ticket_file.read(text) catch e {
+      @problem = "That file wasn't loaded. {e.reason}"
+      return
+    }
+
+    state.use_own_trips(tickets)
+    toasts.show("Loaded {words.trip_count(tickets.size)}.", kind: :success)
+    await on.close()
+  }
+
+  <dialog.Dialog aria-label="Trip data" on.close={on.close()}>
+    <h2>"Trip data"</h2>
+    <p>
+      "The booths only know where and when each vehicle entered and left, and what it paid. "
+      "The rest is worked out from that. To try your own day on this motorway, load a file like this one."
+    </p>
+    <pre>"vehicle,entry,exit,entered,left,toll\ntruck,Anchor Bay,Eastgate,07:30,08:37,18.70"</pre>
+    <uploads.DropZone class="empty" on.files={for file in value { open(file) }}>
+      <uploads.FileButton
+        accept=".csv,text/csv"
+        multiple={false}
+        on.files={for file in value { open(file) }}
+      >
+        "Load a CSV file"
+      </uploads.FileButton>
+      <small>"Or drop one here. It stays in this tab, until you reload."</small>
+    </uploads.DropZone>
+    if @problem != "" { <p class="alert danger" role="alert">{@problem}</p> }
+    <footer class="row">
+      <button on.click={download()}>"Download these trips"</button>
+      if not state.is_made_up {
+        <button
+          on.click={
+            state.use_made_up_trips()
+            on.close()
+          }
+        >
+          "Use the made-up day"
+        </button>
+      }
+      <button class="primary end" on.click={on.close()}>"Close"</button>
+    </footer>
+  </dialog.Dialog>
+}

@@ -1,0 +1,36 @@
+import test_tabs { css, open_tab, role }
+import ./steps { diagram_figures, load, open_six_trips }
+
+with test_tabs
+
+test "a file's trips replace the made-up day, until that's asked for again" {
+  made_up = diagram_figures(open_tab("/"))
+  tab = open_six_trips()
+  expect tab.is_visible("Loaded 6 trips.") and tab.count(css("dialog")) == 0
+  expect diagram_figures(tab) == "ab 1, bc 1, cd 4, dc 1, de 3, ef 1, hc 1, jh 1"
+
+  tab.click("Trip data")
+  tab.click("Use the made-up day")
+  expect diagram_figures(tab) == made_up
+}
+
+test "a file with a mistake is refused whole, and says where" {
+  tab = open_six_trips()
+  before = diagram_figures(tab)
+  tab.click("Trip data")
+  load(
+    tab,
+    "vehicle,entry,exit,entered,left,toll\ncar,A,B,07:00,07:10,1\ncar,A,Paris,07:00,09:10,1",
+  )
+  expect tab.texts(css("dialog .alert"))
+    == ["That file wasn't loaded. Trip 2: “Paris” isn't a junction on this motorway."]
+  expect diagram_figures(tab) == before
+}
+
+test "the download has the trips that are loaded" {
+  tab = open_six_trips()
+  tab.click("Trip data")
+  tab.click("Download these trips")
+  lines = tab.downloads()[0].text().lines().map(line => Text(line))
+  expect lines.size == 7 and lines[4] == "coach,Jetfield,Eastgate,23:45:00,00:40:30,11.10"
+}

@@ -1,0 +1,44 @@
+// What the page tests share.
+import test_tabs { BrowserTab, css, open_tab }
+import ./rules/network
+
+// Each trip drives a kilometer a minute. The tolls are ten cents a kilometer for a car, twenty for
+// the coach and thirty for the truck.
+//
+//     truck  ab 07:30, bc 07:48, cd 08:11, de 08:25
+//     car    cd 07:50
+//     car    dc 08:00
+//     coach  jh 23:45, hc 23:57, cd 00:14, de 00:28
+//     car    de 12:00, ef 12:11
+//     car    cd 16:20
+const six_trips = """
+  vehicle,entry,exit,entered,left,toll
+  truck,Anchor Bay,Eastgate,07:30:00,08:36:54,20.07
+  car,Crowfoot,Dunmere,07:50:00,08:04:12,1.42
+  car,Dunmere,Crowfoot,08:00:00,08:14:12,1.42
+  coach,Jetfield,Eastgate,23:45:00,00:40:30,11.10
+  car,Dunmere,Foxhollow,12:00:00,12:37:54,3.79
+  car,Crowfoot,Dunmere,16:20:00,16:34:12,1.42
+  """
+
+pub fn load(tab: BrowserTab, text: Str) {
+  tab.add_file("trips.csv", "text/csv", text.bytes)
+  tab.drop_files(css(".drop-zone"), ["trips.csv"])
+}
+
+pub fn open_six_trips() -> BrowserTab {
+  tab = open_tab("/")
+  tab.click("Trip data")
+  load(tab, six_trips)
+  tab
+}
+
+// Every figure on the diagram, after its stretch's name.
+pub fn diagram_figures(tab: BrowserTab) -> Text {
+  network.Stretch.all
+    .flat_map(
+      stretch => tab.texts(css("#stretch-{stretch.name} .figure"))
+        .map(text => "{stretch.name} {text}")
+    )
+    .join(", ")
+}

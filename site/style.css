@@ -7,6 +7,12 @@
   --radius: 0.6rem;
   --page: light-dark(#eef2ef, #0c1110);
 
+  --bar: light-dark(#17966f, #45c49e);
+  --bar-muted: light-dark(#c6d3cd, #3a4743);
+  --hover: light-dark(#1222200f, #ffffff12);
+  --glide: 0.35s ease;
+  --axis-width: 2.3rem;
+
   /* The diagram is dark in both themes. */
   --land: #122220;
   --on-land: #f2f7f4;
@@ -15,6 +21,8 @@
   --flow: #52d6ae;
   --picked: #ffc53d;
 }
+
+@media (prefers-reduced-motion: reduce) { :root { --glide: 0s } }
 
 html, body { background: var(--page) }
 
@@ -38,3 +46,12 @@ html, body { background: var(--page) }
 }
 
 .map { overflow: hidden; border-radius: 0.9rem; background: var(--land); color: var(--on-land) }
+
+.board { display: grid; gap: 0.75rem }
+.under { display: flex; flex-wrap: wrap; gap: 0.75rem; min-width: 0 }
+
+.box { min-width: 0; padding: 0.85rem 1rem; border: 1px solid var(--border); border-radius: 0.9rem; background: var(--card) }
+.box > header { display: flex; flex-wrap: wrap; align-items: baseline; justify-content: space-between; gap: 0 1rem; margin-bottom: 0.6rem }
+.box h2 { font-size: 0.95rem }
+.key { display: inline-flex; align-items: center; gap: 0.35rem; color: var(--muted-foreground); font-size: 0.78rem }
+.plot { position: relative; display: flex; height: 7.75rem; margin: 0.9rem 0.4rem 0 var(--axis-width) }

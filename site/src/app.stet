@@ -3,6 +3,8 @@ import site
 import widgets/toasts
 import widgets/tooltips
 import ./map/diagram { Diagram }
+import ./panels/hours { HourChart }
+import ./panels/vehicles { VehicleChart }
 import ./picks { PickBar }
 import ./source { SourceButton }
 import ./state
@@ -13,11 +15,12 @@ const config = site.Config { base: "./" }
 view Page() {
   <div class="app">
     <Masthead/>
-    <main>
+    <main class="board">
       <section class="map" aria-label="Road diagram">
         <PickBar/>
         <Diagram/>
       </section>
+      <div class="under"><HourChart/><VehicleChart/></div>
     </main>
     <tooltips.Tooltips/>
     <toasts.ToastList/>

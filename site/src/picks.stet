@@ -1,8 +1,9 @@
 // The bar above the diagram, which lists what's been picked, or suggests something to pick.
 import icons { Icon }
-import ./rules/filter { Filter, in_driving_order }
+import ./rules/filter { Filter }
 import ./rules/network { Stretch }
 import ./state
+import ./words
 
 table Suggestion | title: Str           | stretches: List<Stretch> {
   city           | "Into the city"      | [:cd]
@@ -29,10 +30,25 @@ view Suggestions() {
 view Chips() {
   picks = state.picks
 
-  for stretch in in_driving_order(picks.stretches) else picks.stretches {
+  for stretch in state.picked_stretches {
     <Chip label={stretch.title()} is_stretch on.remove={state.toggle_stretch(stretch)}/>
   }
+  for vehicle in picks.vehicles {
+    <Chip label={vehicle.plural} on.remove={state.toggle_vehicle(vehicle)}/>
+  }
+  if not picks.hours.is_empty() {
+    <Chip
+      label="{hours_verb(picks.stretches.size)} {words.hour_spans(picks.hours)}"
+      on.remove={state.clear_hours()}
+    />
+  }
   <button class="plain clear" on.click={state.pick_only([])}>"Clear all"</button>
+}
+
+table hours_verb(stretches: Int) -> Str {
+  0    => "Entering"
+  1    => "Reaching it"
+  else => "Reaching the first"
 }
 
 view Chip(label: Str, is_stretch: Bool = false, on.remove) {

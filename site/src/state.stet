@@ -1,19 +1,31 @@
 // What the page has been asked, and the figures that follow from it.
-import ./rules/filter { Filter, toggle }
+import ./rules/clock { Hour }
+import ./rules/filter { Filter, in_driving_order, toggle }
 import ./rules/network { Stretch }
 import ./rules/tally
 import ./rules/traffic
-import ./rules/trip { Ticket, Trip }
+import ./rules/trip { Ticket, Trip, Vehicle }
 
 pub var trips = made_up_trips()
 pub var is_made_up = true
 pub var picks = Filter {}
+
+// This is none if no journey could cross all the picked stretches.
+pub live driving_order = in_driving_order(@picks.stretches)
+pub live picked_stretches = @driving_order else @picks.stretches
+pub live first_stretch: Stretch? = @picked_stretches.first()
 
 pub live kept = tally.total(@trips, @picks)
 pub live all_by_stretch = tally.by_stretch(@trips, Filter {})
 pub live kept_by_stretch = tally.by_stretch(@trips, @picks)
 
 pub fn toggle_stretch(stretch: Stretch) { toggle(edit @picks.stretches, stretch) }
+
+pub fn toggle_vehicle(vehicle: Vehicle) { toggle(edit @picks.vehicles, vehicle) }
+
+pub fn toggle_hour(hour: Hour) { toggle(edit @picks.hours, hour) }
+
+pub fn clear_hours() { @picks.hours = [] }
 
 pub fn pick_only(stretches: List<Stretch>) { @picks = Filter { stretches } }
 

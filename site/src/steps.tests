@@ -42,3 +42,10 @@ pub fn diagram_figures(tab: BrowserTab) -> Text {
     )
     .join(", ")
 }
+
+// The size of a bar, which its style gives as a percentage.
+pub fn percent_in(tab: BrowserTab, selector: Str) -> Int {
+  style = tab.attribute(css(selector), "style") else panic("it has no style")
+  (number, _) = (style.cut(':').1 else "").trim().cut('%')
+  (number.to_float() else panic("it isn't a percentage")).round().to_int_clamped(0, 1000)
+}

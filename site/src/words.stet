@@ -1,5 +1,7 @@
 // How figures are written on the page.
 
+import ./rules/clock { Hour }
+
 pub fn euros(cents: Int) -> Text { "€{(cents / 100).with_commas()}.{(cents % 100).zero_pad(2)}" }
 
 pub fn whole_euros(cents: Int) -> Text { "€{((cents + 50) / 100).with_commas()}" }
@@ -8,6 +10,19 @@ pub fn kilometers(meters: Int) -> Text { "{(F64(meters) / 1000.0).to_fixed(1)} k
 
 pub fn trip_count(count: Int) -> Text {
   if count == 1 { "1 trip" } else { "{count.with_commas()} trips" }
+}
+
+// Hours that follow each other are joined, as in "07:00–09:00, 17:00–18:00".
+pub fn hour_spans(hours: [Hour]) -> Text {
+  sorted = hours.sorted()
+  starts = sorted.filter(hour => not hours.any(other => other == hour - 1))
+  lasts = sorted.filter(hour => not hours.any(other => other == hour + 1))
+  List
+    .filled_by(
+      starts.size,
+      i => "{clock.text(starts[i] * clock.hour)}–{clock.text((lasts[i] + 1) * clock.hour)}",
+    )
+    .join(", ")
 }
 
 // Rounding never turns some into "0%", or nearly all into "100%".
@@ -27,6 +42,7 @@ pub fn fraction(value: Int, most: Int) -> F64 {
 
 expect euros(123_405) == "€1,234.05" and euros(7) == "€0.07"
 expect whole_euros(123_450) == "€1,235" and whole_euros(49) == "€0"
+expect hour_spans([17, 8, 23, 7]) == "07:00–09:00, 17:00–18:00, 23:00–00:00"
 expect kilometers(18_400) == "18.4 km"
 expect trip_count(1) == "1 trip" and trip_count(1200) == "1,200 trips"
 

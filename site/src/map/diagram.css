@@ -7,7 +7,7 @@
 .stretch:focus-visible .target { fill: #ffffff1a; stroke: white; stroke-width: 2 }
 
 .asphalt { fill: var(--asphalt) }
-.flow { fill: var(--flow); transition: d 0.35s ease, fill 0.2s }
+.flow { fill: var(--flow); transition: d var(--glide), fill 0.2s }
 [aria-pressed="true"] :is(.flow, .asphalt) { fill: var(--picked) }
 
 .figure {
@@ -19,4 +19,4 @@
 }
 [aria-pressed="true"] .figure { fill: var(--picked); font-weight: 700 }
 
-@media (prefers-reduced-motion: reduce) { .flow { transition: none } }
+

@@ -9,6 +9,8 @@
 
   --bar: light-dark(#17966f, #45c49e);
   --bar-muted: light-dark(#c6d3cd, #3a4743);
+  --heat-low: light-dark(#d9fbec, #14302a);
+  --heat-high: light-dark(#00603f, #5fe0b8);
   --hover: light-dark(#1222200f, #ffffff12);
   --glide: 0.35s ease;
   --axis-width: 2.3rem;
@@ -47,7 +49,13 @@ html, body { background: var(--page) }
 
 .map { overflow: hidden; border-radius: 0.9rem; background: var(--land); color: var(--on-land) }
 
-.board { display: grid; gap: 0.75rem }
+.board { display: grid; grid-template-columns: minmax(0, 1fr); gap: 0.75rem }
+@media (min-width: 72rem) {
+  .board { grid-template: "map side" auto "under side" 1fr / minmax(0, 1fr) 31rem }
+  .map { grid-area: map }
+  .side { grid-area: side }
+  .under { grid-area: under }
+}
 .under { display: flex; flex-wrap: wrap; gap: 0.75rem; min-width: 0 }
 
 .box { min-width: 0; padding: 0.85rem 1rem; border: 1px solid var(--border); border-radius: 0.9rem; background: var(--card) }
@@ -55,3 +63,6 @@ html, body { background: var(--page) }
 .box h2 { font-size: 0.95rem }
 .key { display: inline-flex; align-items: center; gap: 0.35rem; color: var(--muted-foreground); font-size: 0.78rem }
 .plot { position: relative; display: flex; height: 7.75rem; margin: 0.9rem 0.4rem 0 var(--axis-width) }
+.summary { margin: 0; min-height: 2lh }
+.note { margin: 0.7rem 0 0; color: var(--muted-foreground); font-size: 0.8rem }
+.no-trips { display: grid; justify-items: start; gap: 0.5rem }

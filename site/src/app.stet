@@ -4,6 +4,7 @@ import widgets/toasts
 import widgets/tooltips
 import ./map/diagram { Diagram }
 import ./panels/hours { HourChart }
+import ./panels/journeys { Journeys }
 import ./panels/vehicles { VehicleChart }
 import ./picks { PickBar }
 import ./source { SourceButton }
@@ -20,6 +21,7 @@ view Page() {
         <PickBar/>
         <Diagram/>
       </section>
+      <Journeys/>
       <div class="under"><HourChart/><VehicleChart/></div>
     </main>
     <tooltips.Tooltips/>

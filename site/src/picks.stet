@@ -33,6 +33,9 @@ view Chips() {
   for stretch in state.picked_stretches {
     <Chip label={stretch.title()} is_stretch on.remove={state.toggle_stretch(stretch)}/>
   }
+  if picks.journey is some(journey) {
+    <Chip label={journey.title()} on.remove={state.toggle_journey(journey)}/>
+  }
   for vehicle in picks.vehicles {
     <Chip label={vehicle.plural} on.remove={state.toggle_vehicle(vehicle)}/>
   }

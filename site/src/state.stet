@@ -1,6 +1,6 @@
 // What the page has been asked, and the figures that follow from it.
 import ./rules/clock { Hour }
-import ./rules/filter { Filter, in_driving_order, toggle }
+import ./rules/filter { Filter, Journey, in_driving_order, toggle }
 import ./rules/network { Stretch }
 import ./rules/tally
 import ./rules/traffic
@@ -9,6 +9,9 @@ import ./rules/trip { Ticket, Trip, Vehicle }
 pub var trips = made_up_trips()
 pub var is_made_up = true
 pub var picks = Filter {}
+
+// The journey whose cell in the grid has the pointer or the focus.
+pub var pointed: Journey? = none
 
 // This is none if no journey could cross all the picked stretches.
 pub live driving_order = in_driving_order(@picks.stretches)
@@ -24,6 +27,12 @@ pub fn toggle_stretch(stretch: Stretch) { toggle(edit @picks.stretches, stretch)
 pub fn toggle_vehicle(vehicle: Vehicle) { toggle(edit @picks.vehicles, vehicle) }
 
 pub fn toggle_hour(hour: Hour) { toggle(edit @picks.hours, hour) }
+
+pub fn toggle_journey(journey: Journey) {
+  @picks.journey = if @picks.journey == journey { none } else { journey }
+}
+
+pub fn point_at(journey: Journey?) { @pointed = journey }
 
 pub fn clear_hours() { @picks.hours = [] }
 

@@ -20,3 +20,5 @@
 [aria-pressed="true"] .figure { fill: var(--picked); font-weight: 700 }
 
 
+.traced :is(.flow, .asphalt) { stroke: white; stroke-width: 2.5; stroke-linejoin: round }
+.diagram:has(.traced) .stretch:not(.traced) { opacity: 0.4 }

@@ -1,5 +1,5 @@
 // The road diagram. Each stretch is a button, drawn as an arrow that's as wide as its figure.
-import ../rules/network { Junction, Stretch }
+import ../rules/network { Junction, Stretch, route }
 import ../state
 import ../words
 import ./layout { Layout }
@@ -11,6 +11,8 @@ const median = 2.0
 const widest = 19.0
 
 var chosen_layout = layout_for_window()
+
+live traced = state.pointed.map(journey => route(journey.entry, journey.exit)) else []
 
 fn layout_for_window() -> Layout {
   if Window.size().0 < 640 { :tall } else { :wide }
@@ -52,6 +54,7 @@ view StretchButton(stretch: Stretch, figure: Int, most: Int) {
   <g
     id="stretch-{stretch.name}"
     class="stretch"
+    class.traced={@traced.has(stretch)}
     role="button"
     tabindex="0"
     aria-label={stretch.title()}

@@ -5,6 +5,8 @@ import ./trip { Trip, Vehicle }
 
 pub data Journey { entry: Junction, exit: Junction }
 
+pub fn Journey.title(self) -> Text { "{@entry.title} to {@exit.title}" }
+
 // A trip has to cross all the stretches, but only needs one of the vehicles and one of the hours.
 // An empty list keeps everything.
 pub data Filter {

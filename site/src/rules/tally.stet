@@ -70,6 +70,11 @@ spec fn share_of(legs: [Leg], stretch: Stretch) -> Int {
   legs.sum(leg => if leg.stretch == stretch { leg.share } else { 0 })
 }
 
+// The meters that were driven in all, given what `by_stretch` found.
+pub fn distance(tallies: [Tally]) -> Int {
+  Stretch.all.sum(stretch => tallies[Int(stretch)].trips * stretch.meters)
+}
+
 // Each chart leaves out its own part of the filter, so that it still shows what else could be
 // picked.
 
@@ -104,6 +109,14 @@ pub fn by_journey(trips: [Trip], filter: Filter) -> List<Tally> {
 
 pub fn grid_index(journey: Journey) -> Int {
   Int(journey.entry) * Junction.all.size + Int(journey.exit)
+}
+
+// The journeys that tie for the most kept trips, and how many each has.
+pub fn busiest_journeys(trips: [Trip], filter: Filter) -> (List<Journey>, Int) {
+  tallies = by_journey(trips, filter)
+  most = tallies.map(tally => tally.trips).max() else 0
+  journeys = Junction.all.flat_map(entry => Junction.all.map(exit => Journey { entry, exit }))
+  (journeys.filter(journey => tallies[grid_index(journey)].trips == most), most)
 }
 
 fn grouped(trips: [Trip], filter: Filter, groups: Size, group_of: fn(Trip) -> Int) -> List<Tally> {

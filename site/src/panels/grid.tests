@@ -1,0 +1,50 @@
+import test_tabs { BrowserTab, css }
+import ../steps { diagram_figures, open_six_trips }
+
+with test_tabs
+
+fn row(tab: BrowserTab, number: Int) -> Text {
+  tab.texts(css(".grid tbody tr:nth-child({number}) td"))
+    .map(cell => if cell == "" { "." } else { cell })
+    .join("")
+}
+
+test "entries are rows and exits are columns, and only the kept trips are counted" {
+  tab = open_six_trips()
+  expect [1, 3, 4, 10].map(number => row(tab, number))
+    == ["....1........", "...2.........", "..1..1.......", "....1........"]
+  expect tab.attribute(css("#cell-C-D"), "aria-label") == "Crowfoot to Dunmere: 2 trips, €2.84"
+  tab.click("Dunmere → Eastgate")
+  expect [1, 3, 4, 10].map(number => row(tab, number))
+    == ["....1........", ".............", ".....1.......", "....1........"]
+}
+
+test "clicking a cell keeps its journey, and clicking it again lets the others back" {
+  tab = open_six_trips()
+  all = diagram_figures(tab)
+  tab.click(css("#cell-J-E"))
+  expect diagram_figures(tab) == "cd 1, de 1, hc 1, jh 1" and row(tab, 3) == "...2........."
+  expect tab.texts(css(".chip")) == ["Jetfield to Eastgate"]
+  tab.click(css("#cell-J-E"))
+  expect diagram_figures(tab) == all
+}
+
+test "pointing at a cell traces its route, until the pointer leaves" {
+  tab = open_six_trips()
+  tab.hover(css("#cell-I-B"))
+  expect tab.count(css(".traced")) == 3
+  expect tab.count(css("#stretch-ih.traced, #stretch-hc.traced, #stretch-cb.traced")) == 3
+  tab.hover(css("h1"))
+  expect tab.count(css(".traced")) == 0
+}
+
+test "the arrow keys step over the diagonal, and stop at the edge" {
+  tab = open_six_trips()
+  tab.press_in(css("#cell-A-B"), "left")
+  expect tab.is_focused(css("#cell-A-B"))
+  tab.press("down")
+  expect tab.is_focused(css("#cell-C-B"))
+  tab.press("right")
+  tab.press("enter")
+  expect diagram_figures(tab) == "cd 2"
+}

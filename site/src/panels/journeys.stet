@@ -1,0 +1,53 @@
+// Who uses the picked stretches: a sentence, and the grid of where they come from and go to.
+import ../rules/filter { Journey }
+import ../rules/tally
+import ../state
+import ../words
+import ./grid { JourneyGrid }
+
+pub view Journeys() {
+  <section class="box side" aria-label="Journeys">
+    <header><h2>"Where they enter and leave"</h2></header>
+    if state.kept.trips == 0 { <NoTrips/> } else { <Summary/> }
+    <JourneyGrid/>
+    <p class="note">
+      "Point at a cell to see its route. Click a cell, an hour or a class to keep only its trips."
+    </p>
+  </section>
+}
+
+view Summary() {
+  kept = state.kept
+  meters = tally.distance(state.kept_by_stretch)
+  (busiest, count) = tally.busiest_journeys(state.trips, state.picks)
+  share = words.percent(count, kept.trips)
+
+  <p class="summary">
+    "The average trip is " <b>{words.kilometers(meters / kept.trips)}</b> " long. "
+    if state.picks.journey is none {
+      match busiest {
+        [only] => {
+          "The most common journey is " <b>{only.title()}</b> ", with {share} of the trips."
+        }
+        else => "{busiest.size} journeys tie for the most common, with {share} of the trips each."
+      }
+    }
+  </p>
+}
+
+// Says why nothing is left, and offers a way back.
+pub view NoTrips() {
+  <div class="alert warning no-trips">
+    if state.driving_order is none and state.picks.stretches.last() is some(latest) {
+      <p>
+        "No journey crosses all of these. They're on different branches, or run in opposite directions."
+      </p>
+      <button class="small" on.click={state.pick_only([latest])}>
+        "Keep only {latest.title()}"
+      </button>
+    } else {
+      <p>"No trip matches all that you've picked."</p>
+      <button class="small" on.click={state.pick_only([])}>"Start again"</button>
+    }
+  </div>
+}

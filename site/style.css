@@ -53,7 +53,7 @@ html, body { background: var(--page) }
 @media (min-width: 72rem) {
   .board { grid-template: "map side" auto "under side" 1fr / minmax(0, 1fr) 31rem }
   .map { grid-area: map }
-  .side { grid-area: side }
+  .answers { grid-area: side }
   .under { grid-area: under }
 }
 .under { display: flex; flex-wrap: wrap; gap: 0.75rem; min-width: 0 }

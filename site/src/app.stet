@@ -2,9 +2,10 @@ import icons { Icon }
 import site
 import widgets/toasts
 import widgets/tooltips
+import ./answers { Answers }
 import ./map/diagram { Diagram }
 import ./panels/hours { HourChart }
-import ./panels/journeys { Journeys }
+
 import ./panels/vehicles { VehicleChart }
 import ./picks { PickBar }
 import ./source { SourceButton }
@@ -21,7 +22,7 @@ view Page() {
         <PickBar/>
         <Diagram/>
       </section>
-      <Journeys/>
+      <Answers/>
       <div class="under"><HourChart/><VehicleChart/></div>
     </main>
     <tooltips.Tooltips/>

@@ -6,6 +6,12 @@ import ./rules/tally
 import ./rules/traffic
 import ./rules/trip { Ticket, Trip, Vehicle }
 
+pub table Topic | question: Str {
+  journeys      | "Who uses it?"
+  tolls         | "What do they pay?"
+}
+
+pub var topic = Topic.journeys
 pub var trips = made_up_trips()
 pub var is_made_up = true
 pub var picks = Filter {}
@@ -21,6 +27,11 @@ pub live first_stretch: Stretch? = @picked_stretches.first()
 pub live kept = tally.total(@trips, @picks)
 pub live all_by_stretch = tally.by_stretch(@trips, Filter {})
 pub live kept_by_stretch = tally.by_stretch(@trips, @picks)
+
+pub fn show(topic: Topic) {
+  @topic = topic
+  @pointed = none
+}
 
 pub fn toggle_stretch(stretch: Stretch) { toggle(edit @picks.stretches, stretch) }
 

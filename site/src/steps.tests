@@ -49,3 +49,12 @@ pub fn percent_in(tab: BrowserTab, selector: Str) -> Int {
   (number, _) = (style.cut(':').1 else "").trim().cut('%')
   (number.to_float() else panic("it isn't a percentage")).round().to_int_clamped(0, 1000)
 }
+
+pub fn open_topic(tab: BrowserTab, name: Str) { tab.click(css("#answer-{name}")) }
+
+pub fn table_rows(tab: BrowserTab, table: Str) -> List<Text> {
+  columns = tab.count(css("{table} thead th"))
+  tab.texts(css("{table} tbody tr[aria-rowindex] > *"))
+    .chunks(columns)
+    .map(cells => cells.join(" | "))
+}

@@ -26,7 +26,12 @@ task follow_window {
 }
 
 pub view Diagram() {
-  live figures = state.kept_by_stretch.map(tally => tally.trips)
+  live figures = state.kept_by_stretch.map(tally => if state.topic == :tolls {
+    tally.cents
+  } else {
+    tally.trips
+  })
+
   live most = @figures.max() else 0
 
   <svg
@@ -70,7 +75,9 @@ view StretchButton(stretch: Stretch, figure: Int, most: Int) {
       <path class="flow" d={arrow(length, width)}/>
     </g>
     if figure > 0 {
-      <text class="figure" x={label.x} y={label.y}>{figure.with_commas()}</text>
+      <text class="figure" x={label.x} y={label.y}>
+        {if state.topic == :tolls { words.whole_euros(figure) } else { figure.with_commas() }}
+      </text>
     }
   </g>
 }

@@ -6,14 +6,12 @@ import ../words
 import ./grid { JourneyGrid }
 
 pub view Journeys() {
-  <section class="box side" aria-label="Journeys">
-    <header><h2>"Where they enter and leave"</h2></header>
-    if state.kept.trips == 0 { <NoTrips/> } else { <Summary/> }
-    <JourneyGrid/>
-    <p class="note">
-      "Point at a cell to see its route. Click a cell, an hour or a class to keep only its trips."
-    </p>
-  </section>
+  <header><h2>"Where they enter and leave"</h2></header>
+  if state.kept.trips == 0 { <NoTrips/> } else { <Summary/> }
+  <JourneyGrid/>
+  <p class="note">
+    "Point at a cell to see its route. Click a cell, an hour or a class to keep only its trips."
+  </p>
 }
 
 view Summary() {

@@ -1,0 +1,30 @@
+.answers { display: flex; flex-direction: column; gap: 0.5rem; min-width: 0 }
+.side { flex: 1; margin: 0 }
+
+.topics { display: flex; gap: 0.5rem; margin: 0; padding: 0; overflow: visible; border: 0; box-shadow: none }
+.topics :global([role="tab"]) {
+  display: grid;
+  flex: 1 1 0;
+  justify-content: start;
+  gap: 0.1rem;
+  min-width: 0;
+  height: auto;
+  margin: 0;
+  padding: 0.6rem 0.8rem;
+  border: 1px solid var(--border);
+  border-radius: 0.9rem;
+  background: var(--card);
+  box-shadow: none;
+  color: var(--foreground);
+  text-align: start;
+}
+.topics :global([role="tab"]:hover) { border-color: var(--bar) }
+.topics :global([role="tab"][aria-selected="true"]) { border-color: transparent; background: #0b7a5c; color: white }
+
+.question { font-size: 0.8rem; font-weight: 400; opacity: 0.9 }
+.answer { font-size: clamp(0.9rem, 3.9vw, 1.3rem); font-weight: 700; font-variant-numeric: tabular-nums; letter-spacing: -0.01em }
+
+@media (max-width: 34rem) {
+  .topics :global([role="tab"]) { padding: 0.5rem }
+  .question { font-size: 0.7rem }
+}

@@ -1,0 +1,37 @@
+// The page's questions, as tabs that each show their answer.
+import widgets/tabs
+import ./panels/journeys { Journeys }
+import ./panels/shares { Shares }
+import ./state { Topic }
+import ./words
+
+pub view Answers() {
+  <div class="answers">
+    <tabs.Tabs
+      id="topics"
+      class="topics"
+      aria-label="Questions"
+      items={Topic.all}
+      selected={state.topic}
+      on.select={state.show(value)}
+    >
+      view label(topic) {
+        <span class="question">{topic.question}</span>
+        <span class="answer" id="answer-{topic.name}">{answer(topic)}</span>
+      }
+    </tabs.Tabs>
+    <tabs.Panel id="topics" class="box side">
+      match state.topic {
+        :journeys => <Journeys/>
+        :tolls => <Shares/>
+      }
+    </tabs.Panel>
+  </div>
+}
+
+fn answer(topic: Topic) -> Text {
+  match topic {
+    :journeys => words.trip_count(state.kept.trips)
+    :tolls => words.euros(state.kept.cents)
+  }
+}

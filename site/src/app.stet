@@ -6,6 +6,7 @@ import ./answers { Answers }
 import ./map/diagram { Diagram }
 import ./panels/hours { HourChart }
 
+import ./panels/tickets { TicketList }
 import ./panels/vehicles { VehicleChart }
 import ./picks { PickBar }
 import ./source { SourceButton }
@@ -24,6 +25,7 @@ view Page() {
       </section>
       <Answers/>
       <div class="under"><HourChart/><VehicleChart/></div>
+      if state.topic == :tolls { <TicketList/> }
     </main>
     <tooltips.Tooltips/>
     <toasts.ToastList/>

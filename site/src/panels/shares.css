@@ -1,5 +1,5 @@
-.shares { max-height: 31.5rem; margin-top: 0.6rem; font-size: 0.85rem }
-.shares :global(:is(td, th)) { padding-inline: 0.45rem }
+.shares { max-height: 33rem; margin: 0.6rem 0 0; font-size: 0.85rem }
+.shares :global(:is(td, th)) { height: 2.1rem; padding: 0 0.45rem }
 
 .picked { margin-inline: -0.3rem; padding: 0.15rem 0.3rem; border-radius: 0.3rem; background: var(--picked); color: var(--land); font-weight: 600 }
 

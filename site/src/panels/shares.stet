@@ -50,13 +50,8 @@ view ShareTable(shares: List<Share>) {
     column("title", "Stretch"), column("trips", "Trips"), column("cents_per_km", "Per km"),
     column("cents", "Share"),
   ]
-  live table = data_table.table(
-    shares,
-    share => share.stretch.name,
-    @columns,
-    default_sort: "-cents",
-    is_paged: false,
-  )
+  live table =
+    data_table.table(shares, share => share.stretch.name, @columns, default_sort: "-cents")
   live most = shares.map(share => share.cents).max() else 0
 
   <data_table.Table table={@table} label="Each stretch's share" cards={false} class="shares">

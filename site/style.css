@@ -22,6 +22,7 @@
   --asphalt: #41554f;
   --flow: #52d6ae;
   --picked: #ffc53d;
+  --disturbed: #ff9466;
 }
 
 @media (prefers-reduced-motion: reduce) { :root { --glide: 0s } }

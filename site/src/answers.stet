@@ -2,6 +2,8 @@
 import widgets/tabs
 import ./panels/journeys { Journeys }
 import ./panels/shares { Shares }
+import ./panels/works { WorksPanel }
+import ./planner
 import ./state { Topic }
 import ./words
 
@@ -24,6 +26,7 @@ pub view Answers() {
       match state.topic {
         :journeys => <Journeys/>
         :tolls => <Shares/>
+        :closure => <WorksPanel/>
       }
     </tabs.Panel>
   </div>
@@ -33,5 +36,6 @@ fn answer(topic: Topic) -> Text {
   match topic {
     :journeys => words.trip_count(state.kept.trips)
     :tolls => words.euros(state.kept.cents)
+    :closure => if planner.closed.is_empty() { "Pick a stretch" } else { planner.plan.best.text() }
   }
 }

@@ -11,9 +11,16 @@ table Suggestion | title: Str           | stretches: List<Stretch> {
   airport        | "The airport spur"   | [:hj]
 }
 
+// A closure counts every trip, so only the stretches matter to it.
+live shown = if state.topic == :closure {
+  Filter { stretches: state.picks.stretches }
+} else {
+  state.picks
+}
+
 pub view PickBar() {
   <div class="pick-bar" tabindex="-1">
-    if state.picks == Filter {} { <Suggestions/> } else { <Chips/> }
+    if @shown == Filter {} { <Suggestions/> } else { <Chips/> }
   </div>
 }
 
@@ -28,7 +35,7 @@ view Suggestions() {
 }
 
 view Chips() {
-  picks = state.picks
+  picks = @shown
 
   for stretch in state.picked_stretches {
     <Chip label={stretch.title()} is_stretch on.remove={state.toggle_stretch(stretch)}/>

@@ -9,6 +9,7 @@ import ./rules/trip { Ticket, Trip, Vehicle }
 pub table Topic | question: Str {
   journeys      | "Who uses it?"
   tolls         | "What do they pay?"
+  closure       | "When to close it?"
 }
 
 pub var topic = Topic.journeys

@@ -12,6 +12,8 @@ pub fn trip_count(count: Int) -> Text {
   if count == 1 { "1 trip" } else { "{count.with_commas()} trips" }
 }
 
+pub fn hour_count(count: Int) -> Text { count.with_noun("hour", "hours") }
+
 // Hours that follow each other are joined, as in "07:00–09:00, 17:00–18:00".
 pub fn hour_spans(hours: [Hour]) -> Text {
   sorted = hours.sorted()

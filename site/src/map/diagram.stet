@@ -1,5 +1,7 @@
 // The road diagram. Each stretch is a button, drawn as an arrow that's as wide as its figure.
+import ../planner
 import ../rules/network { Junction, Stretch, route }
+import ../rules/tally { Tally }
 import ../state
 import ../words
 import ./layout { Layout }
@@ -25,21 +27,33 @@ task follow_window {
   }
 }
 
-pub view Diagram() {
-  live figures = state.kept_by_stretch.map(tally => if state.topic == :tolls {
-    tally.cents
-  } else {
-    tally.trips
-  })
+fn tallies() -> List<Tally> {
+  if planner.is_showing { return planner.disturbed_by_stretch }
+  if state.topic == :closure { state.all_by_stretch } else { state.kept_by_stretch }
+}
 
+pub view Diagram() {
+  live figures =
+    tallies().map(tally => if state.topic == :tolls { tally.cents } else { tally.trips })
   live most = @figures.max() else 0
 
   <svg
     class="diagram layout-{@chosen_layout.name}"
+    class.of-closure={planner.is_showing}
     viewBox={@chosen_layout.view_box()}
     role="group"
     aria-label="The motorway"
   >
+    <pattern
+      id="barrier"
+      width="14"
+      height="14"
+      patternUnits="userSpaceOnUse"
+      patternTransform="rotate(35)"
+    >
+      <rect width="14" height="14" fill="white"/>
+      <rect width="7" height="14" fill="#f0392b"/>
+    </pattern>
     <Land layout={@chosen_layout}/>
     for stretch in Stretch.all {
       <StretchButton stretch={stretch} figure={@figures[Int(stretch)]} most={@most}/>
@@ -59,6 +73,7 @@ view StretchButton(stretch: Stretch, figure: Int, most: Int) {
   <g
     id="stretch-{stretch.name}"
     class="stretch"
+    class.closed={planner.is_showing and planner.closed.has(stretch)}
     class.traced={@traced.has(stretch)}
     role="button"
     tabindex="0"

@@ -29,11 +29,12 @@ pub fn Period.holds(self, time: Int) -> Bool {
   clock.time_of_day(clock.time_of_day(time) - @start()) < @hours * hour
 }
 
-// When the crew can work. A closure has to begin and end within the shift.
-pub table Shift | title: Str | from: Int | hours: Int {
-  any_time      | "Any time" | 0         | 48
-  night         | "Night"    | 20        | 10
-  daylight      | "Daylight" | 7         | 12
+// When the crew can work. A closure has to begin and end within the shift, so `any_time` lasts
+// two days, to leave room for one that starts late.
+pub table Shift | title: Str     | phrase: Str     | from: Int | hours: Int {
+  any_time      | "Any time"     | ""              | 0         | 48
+  night         | "Night, 20–06" | " of the night" | 20        | 10
+  daylight      | "Day, 07–19"   | " of the day"   | 7         | 12
 }
 
 pub fn Shift.allows(self, period: Period) -> Bool {

@@ -48,6 +48,12 @@ pub table Stretch | from: Junction | to: Junction | meters: Meters {
 
 pub fn Stretch.title(self) -> Text { "{@from.title} → {@to.title}" }
 
+// Each of the stretches, and then the other side of its road, with none of them repeated.
+pub fn with_other_sides(stretches: [Stretch]) -> List<Stretch> {
+  both = stretches.flat_map(stretch => [stretch] + route(stretch.to, stretch.from))
+  Set.of(both).keys()
+}
+
 // The stretches that a vehicle drives along, in order.
 pub fn route(entry: Junction, exit: Junction) -> List<Stretch> {
   claim result.is_empty() == (entry == exit)

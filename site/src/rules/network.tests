@@ -19,3 +19,5 @@ test "each stretch is named for its ends, and is as long as the other side of it
     expect route(stretch.to, stretch.from).map(back => back.meters) == [stretch.meters]
   }
 }
+
+expect with_other_sides([:cd, :ab, :dc]) == [:cd, :dc, :ab, :ba]

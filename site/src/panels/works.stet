@@ -1,0 +1,140 @@
+// When to close the picked stretches: the answer, the choices behind it, and whom it disturbs.
+import ../planner { Works }
+import ../rules/closure { Period, Shift, most_hours }
+import ../rules/filter { Filter }
+import ../rules/tally
+import ../rules/trip { Vehicle }
+import ../state
+import ../words
+import ./vehicles { VehicleIcon }
+
+pub view WorksPanel() {
+  <header><h2>"When to close it"</h2></header>
+  if planner.closed.is_empty() {
+    <div class="sign idle">
+      <b>"Road open"</b><span>"Click the stretches that need repairs"</span>
+    </div>
+    <Choices/>
+  } else {
+    <Sign/>
+    <Choices/>
+    <Disturbed/>
+    if planner.closed.size > 1 { <Meetings/> }
+    <EntryTimesWarning/>
+    <p class="note">
+      "A trip is disturbed if it would reach any closed stretch in these hours. "
+      "Every trip counts here, whatever class, hour or journey you've picked."
+    </p>
+  }
+}
+
+fn count_for(period: Period) -> Int { planner.plan.disturbed[period.slot] }
+
+view Sign() {
+  best = planner.plan.best
+  count = count_for(planner.period)
+
+  <div class="sign" role="status">
+    <b>"Closed {planner.period.text()}"</b>
+    <span>"{words.trip_count(count)} disturbed"</span>
+  </div>
+  <p class="verdict">
+    if planner.period == best {
+      "No other {words.hour_count(best.hours)}{planner.works.shift.phrase} would disturb fewer."
+    } else {
+      if not planner.works.shift.allows(planner.period) { "That's outside the shift. " }
+      "The best is {best.text()}, with {words.trip_count(count_for(best))}. "
+      <button class="link" on.click={planner.try_start(none)}>"Use the best"</button>
+    }
+  </p>
+}
+
+view Choices() {
+  works = planner.works
+
+  <div class="choices">
+    <label for="hours">"The work takes"</label>
+    <div class="length">
+      <input
+        id="hours"
+        type="range"
+        min="1"
+        max={most_hours}
+        value={works.hours}
+        on.input={planner.set_works(Works { ..works, hours: value })}
+      />
+      <b>{words.hour_count(works.hours)}</b>
+    </div>
+    <span id="shift">"The crew works"</span>
+    <div class="segmented" role="group" aria-labelledby="shift">
+      for shift in Shift.all {
+        <button
+          aria-pressed={shift == works.shift}
+          on.click={planner.set_works(Works { ..works, shift })}
+        >
+          {shift.title}
+        </button>
+      }
+    </div>
+    <label for="both-sides">"Close both directions"</label>
+    <input
+      id="both-sides"
+      type="checkbox"
+      role="switch"
+      checked={works.closes_both_sides}
+      on.change={planner.set_works(Works { ..works, closes_both_sides: checked })}
+    />
+  </div>
+}
+
+view Disturbed() {
+  live classes = tally.by_vehicle(planner.disturbed, Filter {})
+
+  <h3>
+    "Who's disturbed" <small>"They pay {words.euros(@classes.sum(it => it.cents))} in tolls"</small>
+  </h3>
+  <ul class="classes">
+    for vehicle in Vehicle.all {
+      <li>
+        <VehicleIcon vehicle={vehicle}/>
+        <b>{@classes[Int(vehicle)].trips.with_commas()}</b>
+        <small>{vehicle.plural}</small>
+      </li>
+    }
+  </ul>
+}
+
+// Shows why the stretches' own counts add up to more than the number of trips that are disturbed.
+view Meetings() {
+  live counts = planner.closed.map(stretch => {
+    planner.disturbed.count(trip => closure.is_disturbed(trip, [stretch], planner.period))
+  })
+
+  <h3>"Each trip counts once"</h3>
+  <dl class="meetings">
+    for i, stretch in planner.closed key stretch {
+      <dt>"Would reach {stretch.title()}"</dt>
+      <dd>{@counts[i].with_commas()}</dd>
+    }
+    <dt>"Already counted at another closed stretch"</dt>
+    <dd>"−{(@counts.sum() - planner.disturbed.size).with_commas()}"</dd>
+    <dt class="sum">"Trips disturbed"</dt>
+    <dd class="sum">{planner.disturbed.size.with_commas()}</dd>
+  </dl>
+}
+
+view EntryTimesWarning() {
+  live hasty = closure.best_by_entry_times(
+    state.trips, planner.closed, planner.works.hours, planner.works.shift,
+  )
+
+  extra = count_for(@hasty) - count_for(planner.plan.best)
+
+  if extra > 0 {
+    <p class="hasty">
+      "Travel time matters here. Going by when trips enter, you'd close it "
+      <button class="link" on.click={planner.try_start(@hasty.slot)}>{@hasty.text()}</button>
+      " and disturb {extra.with_commas()} more than the best hours do."
+    </p>
+  }
+}

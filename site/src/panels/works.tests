@@ -1,0 +1,80 @@
+import test_tabs { BrowserTab, css }
+import ../steps { diagram_figures, open_six_trips, open_topic }
+
+with test_tabs
+
+fn sign(tab: BrowserTab) -> Text { tab.texts(css(".sign > *")).join(", ") }
+
+fn open_closure() -> BrowserTab {
+  tab = open_six_trips()
+  open_topic(tab, "closure")
+  expect sign(tab) == "Road open, Click the stretches that need repairs"
+  tab.click("Crowfoot → Dunmere")
+  tab
+}
+
+test "the best hours allow for the time that trips take to arrive" {
+  // The stretch is reached at 00:14, 07:50, 08:11 and 16:20. The first of those entered at 23:45.
+  tab = open_closure()
+  expect sign(tab) == "Closed 00:15–04:15, 0 trips disturbed"
+  expect tab.texts(css("#answer-closure")) == ["00:15–04:15"]
+  expect tab.has_text(css(".hasty"), "you'd close it 00:00–04:00 and disturb 1 more")
+
+  tab.click("00:00–04:00")
+  expect sign(tab) == "Closed 00:00–04:00, 1 trip disturbed"
+  expect diagram_figures(tab) == "cd 1, de 1, hc 1, jh 1"
+  expect tab.texts(css(".classes b")) == ["0", "0", "0", "1", "0"]
+    and tab.is_visible("They pay €11.10 in tolls")
+  tab.click("Use the best")
+  expect sign(tab) == "Closed 00:15–04:15, 0 trips disturbed"
+}
+
+test "the closure is as long as the work, and fits the shift" {
+  tab = open_closure()
+  tab.type("The work takes", "10")
+  expect sign(tab) == "Closed 08:15–18:15, 1 trip disturbed"
+  tab.click("Night, 20–06")
+  expect sign(tab) == "Closed 20:00–06:00, 1 trip disturbed"
+  expect tab.is_visible("No other 10 hours of the night would disturb fewer.")
+  tab.type("The work takes", "9")
+  tab.click("Day, 07–19")
+  expect sign(tab) == "Closed 08:15–17:15, 1 trip disturbed"
+}
+
+test "a trip that meets two closed stretches is disturbed once" {
+  tab = open_closure()
+  tab.click("Dunmere → Eastgate")
+  tab.type("The work takes", "10")
+  tab.click("Night, 20–06")
+  expect sign(tab) == "Closed 20:00–06:00, 1 trip disturbed"
+  expect tab.texts(css(".meetings dd")) == ["1", "1", "−1", "1"]
+
+  // By day, the cars at 12:00 and 16:20 each cross just one of the two.
+  tab.click("Day, 07–19")
+  expect sign(tab) == "Closed 08:30–18:30, 2 trips disturbed"
+  expect tab.texts(css(".meetings dd")) == ["1", "1", "−0", "2"]
+}
+
+test "the other direction stays open unless it's closed too" {
+  tab = open_six_trips()
+  open_topic(tab, "closure")
+  tab.click("Eastgate → Dunmere")
+  tab.type("The work takes", "10")
+  tab.click("Day, 07–19")
+  expect sign(tab) == "Closed 07:00–17:00, 0 trips disturbed"
+    and tab.count(css(".stretch.closed")) == 1
+  tab.click("Close both directions")
+  expect sign(tab) == "Closed 08:30–18:30, 1 trip disturbed"
+    and tab.count(css(".stretch.closed")) == 2
+}
+
+test "a class that's picked doesn't hide the other trips from a closure" {
+  tab = open_six_trips()
+  tab.click(css("#class-car"))
+  tab.click("Crowfoot → Dunmere")
+  open_topic(tab, "closure")
+  tab.type("The work takes", "10")
+  tab.click("Night, 20–06")
+  expect sign(tab) == "Closed 20:00–06:00, 1 trip disturbed"
+  expect tab.texts(css(".chip")) == ["Crowfoot → Dunmere"]
+}

@@ -6,9 +6,11 @@ import ./answers { Answers }
 import ./map/diagram { Diagram }
 import ./panels/hours { HourChart }
 
+import ./panels/starts { StartChart }
 import ./panels/tickets { TicketList }
 import ./panels/vehicles { VehicleChart }
 import ./picks { PickBar }
+import ./planner
 import ./source { SourceButton }
 import ./state
 import ./words
@@ -24,7 +26,9 @@ view Page() {
         <Diagram/>
       </section>
       <Answers/>
-      <div class="under"><HourChart/><VehicleChart/></div>
+      <div class="under">
+        if planner.is_showing { <StartChart/> } else { <HourChart/><VehicleChart/> }
+      </div>
       if state.topic == :tolls { <TicketList/> }
     </main>
     <tooltips.Tooltips/>

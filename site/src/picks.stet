@@ -1,5 +1,6 @@
 // The bar above the diagram, which lists what's been picked, or suggests something to pick.
 import icons { Icon }
+import ./planner
 import ./rules/filter { Filter }
 import ./rules/network { Stretch }
 import ./state
@@ -12,7 +13,7 @@ table Suggestion | title: Str           | stretches: List<Stretch> {
 }
 
 // A closure counts every trip, so only the stretches matter to it.
-live shown = if state.topic == :closure {
+live shown = if planner.is_showing {
   Filter { stretches: state.picks.stretches }
 } else {
   state.picks

@@ -2,6 +2,7 @@
 
 .vehicle {
   display: grid;
+  flex: 1;
   grid-template-columns: 1.1rem 5.2rem 1fr 3rem;
   align-items: center;
   gap: 0.4rem;

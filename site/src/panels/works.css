@@ -32,7 +32,7 @@ h3 small { color: var(--muted-foreground); font-size: inherit; font-weight: 400 
 .classes small { color: var(--muted-foreground); font-size: 0.7rem }
 
 .meetings { display: grid; grid-template-columns: 1fr auto; gap: 0.15rem 1rem; margin: 0; font-size: 0.875rem }
-.meetings dt { color: inherit; font-weight: 400 }
+.meetings dt { color: inherit; font-size: inherit; font-weight: 400 }
 .meetings dd { margin: 0; font-variant-numeric: tabular-nums; text-align: end }
 .meetings .sum { font-weight: 700 }
 

@@ -113,7 +113,7 @@ view Meetings() {
   <h3>"Each trip counts once"</h3>
   <dl class="meetings">
     for i, stretch in planner.closed key stretch {
-      <dt>"Would reach {stretch.title()}"</dt>
+      <dt>"Find {stretch.title()} closed"</dt>
       <dd>{@counts[i].with_commas()}</dd>
     }
     <dt>"Already counted at another closed stretch"</dt>

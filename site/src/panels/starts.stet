@@ -1,0 +1,62 @@
+// The chart of how many trips a closure would disturb, for each time that it could start.
+import ../planner
+import ../rules/clock
+import ../rules/closure { Period, Slot, slot_count }
+import ../words
+import ./axes { HourAxis, Scale, round_top }
+
+pub view StartChart() {
+  live top = round_top(planner.plan.disturbed.max() else 0)
+
+  period = planner.period
+
+  <section class="box starts" aria-label="Trips disturbed, by start">
+    <header>
+      <h2>"Trips disturbed by closing for {words.hour_count(period.hours)}, by when it starts"</h2>
+      <span class="key">"Click or drag to try another start."</span>
+    </header>
+    <div class="plot">
+      <ClosedBand period={period}/>
+      <Scale top={@top}/>
+      <div class="bars">
+        for slot in 0..slot_count { <StartBar slot={slot} top={@top}/> }
+      </div>
+
+      // This lies unseen over the bars, and gives them the pointer, touch and keys of a slider.
+      <input
+        type="range"
+        aria-label="Start of the closure"
+        aria-valuetext="{period.text()}, {words.trip_count(planner.plan.disturbed[period.slot])} disturbed"
+        min="0"
+        max={slot_count - 1}
+        value={period.slot}
+        on.input={planner.try_start(value)}
+      />
+    </div>
+    <HourAxis/>
+  </section>
+}
+
+view StartBar(slot: Slot, top: Int) {
+  period = Period { slot, hours: planner.works.hours }
+
+  <span
+    id="start-{slot}"
+    class="bar"
+    class.outside={not planner.works.shift.allows(period)}
+    class.best={period == planner.plan.best}
+    class.current={period == planner.period}
+    style.height="{100.0 * words.fraction(planner.plan.disturbed[slot], top)}%"
+  ></span>
+}
+
+// A closure that runs past midnight goes on at the chart's left edge.
+view ClosedBand(period: Period) {
+  start = 100.0 * words.fraction(period.start(), clock.day)
+  end = 100.0 * words.fraction(period.end(), clock.day)
+
+  <span class="band" style.left="{start}%" style.width="{min(end, 100.0) - start}%"></span>
+  if end > 100.0 {
+    <span class="band" style.left="0%" style.width="{end - 100.0}%"></span>
+  }
+}

@@ -1,0 +1,49 @@
+import test_tabs { BrowserTab, css }
+import ../steps { open_six_trips, open_topic, percent_in }
+
+with test_tabs
+
+fn open_chart() -> BrowserTab {
+  tab = open_six_trips()
+  open_topic(tab, "closure")
+  tab.click("Crowfoot → Dunmere")
+  tab
+}
+
+fn sign(tab: BrowserTab) -> Text { tab.texts(css(".sign > *")).join(", ") }
+
+test "each bar is the trips that a closure starting then would disturb" {
+  // The stretch is reached at 00:14, 07:50, 08:11 and 16:20, and the scale goes up to two trips.
+  tab = open_chart()
+  slots = [0, 1, 15, 16, 17, 31, 32, 33, 80, 81]
+  expect slots.map(slot => percent_in(tab, "#start-{slot}"))
+    == [50, 0, 0, 50, 100, 100, 50, 0, 0, 50]
+  expect tab.attribute(css(".bar.best"), "id") == "start-1"
+
+  // By day, four hours can start from 07:00 to 15:00.
+  tab.click("Day, 07–19")
+  expect tab.count(css(".starts .bar:not(.outside)")) == 33
+}
+
+test "a start can be tried, until the question changes" {
+  tab = open_chart()
+  tab.type("Start of the closure", "92")
+  expect sign(tab) == "Closed 23:00–03:00, 1 trip disturbed" and tab.count(css(".band")) == 2
+  expect tab.texts(css("#answer-closure")) == ["00:15–04:15"]
+
+  tab.click("Day, 07–19")
+  expect sign(tab) == "Closed 08:15–12:15, 0 trips disturbed" and tab.count(css(".band")) == 1
+  tab.type("Start of the closure", "8")
+  expect tab.has_text(css(".verdict"), "That's outside the shift.")
+}
+
+test "a click on the chart tries the start that's under it" {
+  tab = open_chart()
+  width = tab.bounding_box(css(".starts .plot")).width
+  for (slot, text) in [(4, "01:00–05:00"), (28, "07:00–11:00"), (90, "22:30–02:30")] {
+    tab.point_at("Start of the closure", width * (F64(slot) + 0.5) / 96.0, 20.0)
+    tab.pointer_down()
+    tab.pointer_up()
+    expect tab.texts(css(".sign b")) == ["Closed {text}"]
+  }
+}

@@ -48,8 +48,6 @@ html, body { background: var(--page) }
   font-size: 1.3rem;
 }
 
-.map { overflow: hidden; border-radius: 0.9rem; background: var(--land); color: var(--on-land) }
-
 .board { display: grid; grid-template-columns: minmax(0, 1fr); gap: 0.75rem }
 @media (min-width: 72rem) {
   .board { grid-template: "map side" auto "under side" 1fr / minmax(0, 1fr) 31rem }

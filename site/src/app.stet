@@ -3,13 +3,12 @@ import site
 import widgets/toasts
 import widgets/tooltips
 import ./answers { Answers }
-import ./map/diagram { Diagram }
+import ./map/map { MapCard }
 import ./panels/hours { HourChart }
 
 import ./panels/starts { StartChart }
 import ./panels/tickets { TicketList }
 import ./panels/vehicles { VehicleChart }
-import ./picks { PickBar }
 import ./planner
 import ./source { SourceButton }
 import ./state
@@ -21,10 +20,7 @@ view Page() {
   <div class="app">
     <Masthead/>
     <main class="board">
-      <section class="map" aria-label="Road diagram">
-        <PickBar/>
-        <Diagram/>
-      </section>
+      <MapCard/>
       <Answers/>
       <div class="under">
         if planner.is_showing { <StartChart/> } else { <HourChart/><VehicleChart/> }

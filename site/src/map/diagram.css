@@ -23,6 +23,7 @@
 .traced :is(.flow, .asphalt) { stroke: white; stroke-width: 2.5; stroke-linejoin: round }
 .diagram:has(.traced) .stretch:not(.traced) { opacity: 0.4 }
 
-.of-closure { --flow: var(--disturbed) }
 .stretch.closed :is(.flow, .asphalt) { fill: url(#barrier) }
 .stretch.closed .figure { fill: white; font-weight: 700 }
+
+.replaying .asphalt { opacity: 0.4 }

@@ -5,6 +5,7 @@ import ../rules/tally { Tally }
 import ../state
 import ../words
 import ./layout { Layout }
+import ./replay { Dots }
 import ./scenery { JunctionMark, Land }
 
 // An arrow starts and ends this far from a junction, and runs this far from the road's middle.
@@ -15,6 +16,12 @@ const widest = 19.0
 var chosen_layout = layout_for_window()
 
 live traced = state.pointed.map(journey => route(journey.entry, journey.exit)) else []
+
+live is_replaying = replay.time is not none
+
+// In a replay, the road is closed for just the closure's hours.
+live is_closure_on = planner.is_showing
+  and (replay.time.map(now => planner.period.holds(replay.whole_seconds(now))) else true)
 
 fn layout_for_window() -> Layout {
   if Window.size().0 < 640 { :tall } else { :wide }
@@ -38,7 +45,7 @@ pub view Diagram() {
 
   <svg
     class="diagram layout-{@chosen_layout.name}"
-    class.of-closure={planner.is_showing}
+    class.replaying={@is_replaying}
     viewBox={@chosen_layout.view_box()}
     role="group"
     aria-label="The motorway"
@@ -57,6 +64,7 @@ pub view Diagram() {
     for stretch in Stretch.all {
       <StretchButton stretch={stretch} figure={@figures[Int(stretch)]} most={@most}/>
     }
+    if @is_replaying { <Dots layout={@chosen_layout}/> }
     for junction in Junction.all {
       <JunctionMark junction={junction} layout={@chosen_layout}/>
     }
@@ -72,7 +80,7 @@ view StretchButton(stretch: Stretch, figure: Int, most: Int) {
   <g
     id="stretch-{stretch.name}"
     class="stretch"
-    class.closed={planner.is_showing and planner.closed.has(stretch)}
+    class.closed={@is_closure_on and planner.closed.has(stretch)}
     class.traced={@traced.has(stretch)}
     role="button"
     tabindex="0"
@@ -85,10 +93,14 @@ view StretchButton(stretch: Stretch, figure: Int, most: Int) {
   >
     <g transform={line.transform()}>
       <rect class="target" x={inset - 4.0} width={length - 2.0 * inset + 8.0} height="40" rx="7"/>
-      if figure == 0 { <path class="asphalt" d={arrow(length, 4.0)}/> }
-      <path class="flow" d={arrow(length, width)}/>
+      if @is_replaying {
+        <rect class="asphalt" y={median} width={length} height="18" rx="6"/>
+      } else {
+        if figure == 0 { <path class="asphalt" d={arrow(length, 4.0)}/> }
+        <path class="flow" d={arrow(length, width)}/>
+      }
     </g>
-    if figure > 0 {
+    if figure > 0 and not @is_replaying {
       <text class="figure" x={label.x} y={label.y}>
         {if state.topic == :tolls { words.whole_euros(figure) } else { figure.with_commas() }}
       </text>

@@ -92,3 +92,13 @@ pub fn Trip.crosses(self, stretch: Stretch) -> Bool {
 
   @legs.any(leg => leg.stretch == stretch)
 }
+
+// `progress` is how far along the stretch a vehicle is, from 0 to 1.
+pub data Place { stretch: Stretch, progress: F64 }
+
+// Where the vehicle is at a time of day, which has fractions of a second so that it moves smoothly.
+pub fn Trip.place_at(self, time_of_day: F64) -> Place? {
+  now = if time_of_day < F64(@ticket.entered) { time_of_day + F64(clock.day) } else { time_of_day }
+  leg = try @legs.first_where(leg => now < F64(leg.left))
+  Place { stretch: leg.stretch, progress: (now - F64(leg.reached)) / F64(leg.left - leg.reached) }
+}

@@ -45,3 +45,12 @@ test "the legs follow each other from entry to exit" (
 
   expect time == Int(entered) + seconds
 }
+
+test "a vehicle is on the road from its entry until its exit, even past midnight" {
+  // Its legs begin at 23:30:00, 23:44:12 and 00:06:54, and it leaves at 00:25:18.
+  late = trip(:dunmere, :anchor_bay, 23 * hour + 30 * minute, seconds: 3318, toll: 0)
+  expect late.place_at(F64(23 * hour + 30 * minute - 1)) is none
+  expect late.place_at(F64(23 * hour + 30 * minute)) == Place { stretch: :dc, progress: 0.0 }
+  expect late.place_at(F64(16 * minute + 6)) == Place { stretch: :ba, progress: 0.5 }
+  expect late.place_at(F64(25 * minute + 18)) is none
+}

@@ -1,10 +1,10 @@
 // The bar above the diagram, which lists what's been picked, or suggests something to pick.
 import icons { Icon }
-import ./planner
-import ./rules/filter { Filter }
-import ./rules/network { Stretch }
-import ./state
-import ./words
+import ../planner
+import ../rules/filter { Filter }
+import ../rules/network { Stretch }
+import ../state
+import ../words
 
 table Suggestion | title: Str           | stretches: List<Stretch> {
   city           | "Into the city"      | [:cd]

@@ -1,0 +1,5 @@
+.map { overflow: hidden; border-radius: 0.9rem; background: var(--land); color: var(--on-land) }
+.of-closure { --flow: var(--disturbed) }
+
+footer { position: relative; display: flex; flex-wrap: wrap; align-items: center; gap: 0.4rem 0.75rem; min-height: 2rem; margin: 0 1rem 0.7rem; font-size: 0.85rem }
+.legend { margin: 0 0 0 auto; color: var(--on-land-muted); font-size: 0.8rem }

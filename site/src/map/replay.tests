@@ -1,0 +1,49 @@
+import test_tabs { BrowserTab, css, wait }
+import ../steps { open_six_trips, open_topic }
+
+with test_tabs
+
+fn drawn(tab: BrowserTab, selector: Str) -> Text { tab.attribute(css(selector), "d") else "" }
+
+fn pause_at(tab: BrowserTab, hour: Int, minute: Int) {
+  tab.click("Watch the day")
+  tab.click("Pause")
+  tab.type("Time of day", "{hour * 60 + minute}")
+}
+
+test "the clock runs at five minutes a second, pauses, and goes round midnight" {
+  tab = open_six_trips()
+  pause_at(tab, 23, 58)
+  wait(1s)
+  expect tab.texts(css(".map time")) == ["23:58"]
+  tab.click("Play")
+  wait(1100ms)
+  expect tab.texts(css(".map time")) == ["00:03"]
+  tab.click("End the replay")
+  expect tab.count(css(".dots")) == 0 and tab.is_focused("Watch the day")
+}
+
+test "each vehicle is a dot on its own side of the road, and the kept ones are lit" {
+  tab = open_six_trips()
+  tab.click("Dunmere → Crowfoot")
+  pause_at(tab, 8, 0)
+  expect tab.texts(css(".on-road")) == ["1 of 3 on the road"]
+
+  // The third car is just leaving Dunmere, at (510, 310). It's heading west, 11.1 to the north
+  // side.
+  expect drawn(tab, ".dots.lit") == "M508.9 299.0h0"
+  expect drawn(tab, ".dots:not(.lit)").split('M').list().size == 3
+}
+
+test "a closure's stripes are up for just its hours, and its disturbed trips are lit" {
+  tab = open_six_trips()
+  open_topic(tab, "closure")
+  tab.click("Crowfoot → Dunmere")
+  tab.click("00:00–04:00")
+  pause_at(tab, 23, 59)
+  expect tab.count(css(".stretch.closed")) == 0
+    and tab.texts(css(".on-road")) == ["1 of 1 on the road"]
+  tab.type("Time of day", "0")
+  expect tab.count(css(".stretch.closed")) == 1
+    and tab.texts(css(".on-road")) == ["1 of 1 on the road"]
+}

@@ -2,6 +2,7 @@ import icons { Icon }
 import site
 import widgets/toasts
 import widgets/tooltips
+import ./address { CopyLinkButton }
 import ./answers { Answers }
 import ./map/map { MapCard }
 import ./panels/hours { HourChart }
@@ -42,6 +43,10 @@ view Masthead() {
         if state.is_made_up { "on a made-up weekday" } else { "from your file" }
       </p>
     </hgroup>
-    <SourceButton/>
+    <div class="row">
+      // A link can't carry someone's own file.
+      if state.is_made_up { <CopyLinkButton/> }
+      <SourceButton/>
+    </div>
   </header>
 }

@@ -48,6 +48,8 @@ pub fn point_at(journey: Journey?) { @pointed = journey }
 
 pub fn clear_hours() { @picks.hours = [] }
 
+pub fn set_picks(picks: Filter) { @picks = picks }
+
 pub fn pick_only(stretches: List<Stretch>) { @picks = Filter { stretches } }
 
 fn made_up_trips() -> List<Trip> { traffic.tickets(seed: 1).map(ticket => Trip(ticket)) }

@@ -1,0 +1,85 @@
+// Keeps the question in the page's address, so that a reload or a link shows the same answer.
+import browser
+import icons { Icon }
+import router
+import widgets/toasts
+import ./planner { Works }
+import ./rules/clock { Hour }
+import ./rules/closure { Hours, Shift }
+import ./rules/filter { Filter, Journey }
+import ./rules/network { Junction, Stretch }
+import ./rules/trip { Vehicle }
+import ./state { Topic }
+
+live query = written(state.topic, state.picks, planner.works)
+
+// Only what differs from a fresh page is written.
+fn written(topic: Topic, picks: Filter, works: Works) -> Text {
+  usual = Works {}
+  parts: List<(Text, Text)> = [
+    ("stretches", picks.stretches.map(stretch => stretch.name).join(".")),
+    ("journey", picks.journey.map(journey => "{journey.entry.name}.{journey.exit.name}") else ""),
+    ("classes", picks.vehicles.map(vehicle => vehicle.name).join(".")),
+    ("hours", picks.hours.map(hour => "{hour}").join(".")),
+    ("show", if topic == :journeys { "" } else { topic.name }),
+    ("length", if works.hours == usual.hours { "" } else { "{works.hours}" }),
+    ("shift", if works.shift == usual.shift { "" } else { works.shift.name }),
+    ("sides", if works.closes_both_sides { "both" } else { "" }),
+  ]
+
+  parts.filter(part => part.1 != "").map(part => "{part.0}={part.1}").join("&")
+}
+
+// Anyone can edit an address, so whatever can't be read is left out, and so are repeats.
+fn restore() {
+  state.show(Topic.from_name(one("show")) else :journeys)
+  state.set_picks(Filter {
+    stretches: Set.of(several("stretches").filter_map(name => Stretch.from_name(name))).keys(),
+    journey: journey_between(several("journey").filter_map(name => Junction.from_name(name))),
+    vehicles: Set.of(several("classes").filter_map(name => Vehicle.from_name(name))).keys(),
+    hours: Set.of(several("hours").filter_map(hour => Hour.of(try hour.to_int()))).keys(),
+  })
+
+  usual = Works {}
+  planner.set_works(Works {
+    hours: Hours.of(one("length").to_int() else 0) else usual.hours,
+    shift: Shift.from_name(one("shift")) else usual.shift,
+    closes_both_sides: one("sides") == "both",
+  })
+}
+
+fn one(name: Str) -> Text { router.query(name) else "" }
+
+fn several(name: Str) -> List<Text> { one(name).split('.').list().map(part => Text(part)) }
+
+fn journey_between(ends: [Junction]) -> Journey? {
+  [entry, exit] = ends else return none
+  if entry == exit { none } else { Journey { entry, exit } }
+}
+
+var is_restored = false
+
+task follow_question {
+  restart on @query
+
+  if not @is_restored {
+    @is_restored = true
+    restore()
+  }
+
+  router.replace(safe_href("?{@query}") else panic("a query is a safe address"))
+}
+
+action copy_link() {
+  skip if running
+
+  if await Clipboard.write(window.location.href) {
+    toasts.show("The link is copied.", kind: :success)
+  } else {
+    toasts.show("This browser wouldn't copy it. The address bar has the same link.", kind: :warning)
+  }
+}
+
+pub view CopyLinkButton() {
+  <button class="ghost" on.click={copy_link()}><Icon name={icons.link}/>"Copy link"</button>
+}

@@ -1,0 +1,41 @@
+import test_tabs { css, open_tab }
+import ./steps { open_topic }
+
+with test_tabs
+
+test "a reload keeps the whole question, and its answers" {
+  tab = open_tab("/")
+  tab.click("Port to the border")
+  tab.click(css("#class-truck"))
+  tab.click(css("#hour-1"))
+  tab.click(css("#cell-A-G"))
+  chips = tab.texts(css(".chip"))
+  open_topic(tab, "closure")
+  tab.type("The work takes", "6")
+  tab.click("Day, 07–19")
+  tab.click("Close both directions")
+  expect tab.address()
+    == "/?stretches=ab.fg&journey=anchor_bay.greypass&classes=truck&hours=1&show=closure&length=6&shift=daylight&sides=both"
+
+  answers = tab.texts(css(".answer, .sign"))
+  tab.reload()
+  expect tab.texts(css(".answer, .sign")) == answers
+  open_topic(tab, "journeys")
+  expect tab.texts(css(".chip")) == chips and chips.size == 5
+}
+
+test "a mangled address keeps what can be read" {
+  tab = open_tab(
+    "/?stretches=cd.zz.cd&hours=24.-1.x&journey=brindle.brindle&length=99&show=nothing"
+  )
+  expect tab.texts(css(".chip")) == ["Crowfoot → Dunmere"]
+  expect tab.address() == "/?stretches=cd"
+}
+
+test "the link that's copied has the question" {
+  tab = open_tab("/")
+  tab.click("The airport spur")
+  tab.click("Copy link")
+  expect tab.is_visible("The link is copied.")
+    and (tab.copied() else "").ends_with("/?stretches=hj")
+}

@@ -58,11 +58,16 @@ html, body { background: var(--page) }
 .under { display: flex; flex-wrap: wrap; gap: 0.75rem; min-width: 0 }
 .under > .box { display: flex; flex-direction: column; max-height: 21rem }
 
-.box { min-width: 0; padding: 0.85rem 1rem; border: 1px solid var(--border); border-radius: 0.9rem; background: var(--card) }
+.box { --background: var(--card); min-width: 0; padding: 0.85rem 1rem; border: 1px solid var(--border); border-radius: 0.9rem; background: var(--card) }
 .box > header { display: flex; flex-wrap: wrap; align-items: baseline; justify-content: space-between; gap: 0 1rem; margin-bottom: 0.6rem }
 .box h2 { font-size: 0.95rem }
 .key { display: inline-flex; align-items: center; gap: 0.35rem; color: var(--muted-foreground); font-size: 0.78rem }
 .plot { position: relative; display: flex; flex: 1; min-height: 7.75rem; margin: 0.9rem 0.4rem 0 var(--axis-width) }
 .summary { margin: 0; min-height: 2lh }
 .note { margin: 0.7rem 0 0; color: var(--muted-foreground); font-size: 0.8rem }
-.no-trips { display: grid; justify-items: start; gap: 0.5rem }
+dialog pre { margin-top: 0.75rem }
+
+@media (max-width: 34rem) {
+  .app { padding-inline: 0.6rem }
+  .box { padding-inline: 0.7rem }
+}

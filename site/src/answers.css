@@ -28,3 +28,9 @@
   .topics :global([role="tab"]) { padding: 0.5rem }
   .question { font-size: 0.7rem }
 }
+
+/* In one column, the answers stay in sight while the diagram above them is being clicked. */
+@media (width < 72rem) {
+  .answers { display: contents }
+  .topics { position: sticky; bottom: 0; z-index: 1; margin-block: -0.4rem; padding-block: 0.4rem; background: var(--page) }
+}

@@ -1,5 +1,8 @@
 import test_tabs { BrowserTab, css, open_tab }
+import ./rules/clock
 import ./rules/traffic
+import ./rules/trip { Ticket }
+import ./steps { open_six_trips, open_topic }
 
 with test_tabs
 
@@ -32,4 +35,83 @@ test "picking stretches keeps the trips that crossed them all" {
   expect figure(tab, "cb") == tickets_between("HIJ", "AB")
   tab.click("Clear all")
   expect tab.is_visible("Click a stretch, or several.")
+}
+
+// An arrow's path is "M x y v WIDTH …".
+fn arrow_width(tab: BrowserTab, stretch: Str) -> Text {
+  (tab.attribute(css("#stretch-{stretch} .flow"), "d") else "").words().list()[4]
+}
+
+test "an arrow is as wide as its figure" {
+  tab = open_six_trips()
+  expect ["cd", "de", "dc", "km"].map(name => arrow_width(tab, name))
+    == ["19.0", "14.3", "4.8", "0.0"]
+}
+
+// This closes Brindle → Crowfoot and Dunmere → Eastgate, and uses none of the page's own rules.
+test "the best closure is the one that a search by hand finds" {
+  tickets = traffic.tickets(seed: 1)
+  arrivals = tickets.map(arrivals_by_hand).filter(times => not times.is_empty())
+  counts = List.filled_by(96, slot => {
+    arrivals.count(times => times.any(time => (time + 86_400 - slot * 900) % 86_400 < 3 * 3600))
+  })
+
+  fewest = counts.min() else 0
+  slot = counts.find(fewest) else 0
+
+  tab = open_tab("/?stretches=bc.de&show=closure&length=3")
+  expect tab.texts(css(".sign > *")) == [
+    "Closed {clock.text(slot * 900)}–{clock.text(slot * 900 + 3 * 3600)}",
+    "{fewest} trips disturbed",
+  ]
+}
+
+// How far each junction is from Crowfoot, in meters.
+table from_crowfoot(letter: Str) -> Int {
+  "A"  => 41_100
+  "B"  => 22_700
+  "C"  => 0
+  "D"  => 14_200
+  "E"  => 25_800
+  "F"  => 52_100
+  "G"  => 83_600
+  "H"  => 16_900
+  "I"  => 41_000
+  "J"  => 29_700
+  "K"  => 41_100
+  "L"  => 50_800
+  else => 60_700
+}
+
+fn arrivals_by_hand(ticket: Ticket) -> List<Int> {
+  (entry, exit) = (ticket.entry.letter, ticket.exit.letter)
+  to_crowfoot = if entry == "D" { -14_200 } else { from_crowfoot(entry) }
+  whole = F64(to_crowfoot + from_crowfoot(exit))
+
+  var distances = List<Int>()
+  if "AB".contains(entry) and not "AB".contains(exit) { distances.push(to_crowfoot - 22_700) }
+  if "ABCDHIJ".contains(entry) and "EFGKLM".contains(exit) { distances.push(to_crowfoot + 14_200) }
+  distances.map(
+    meters => ticket.entered
+      + (F64(ticket.seconds * meters) / whole).round().to_int_clamped(0, 86_400)
+  )
+}
+
+test "every question fits a phone" {
+  tab = open_tab("/?stretches=ab.bc.cd")
+  tab.resize(360, 740)
+  for topic in ["journeys", "tolls", "closure"] {
+    open_topic(tab, topic)
+    expect not tab.overflows_horizontally(css("html"))
+    if topic == "tolls" { expect not tab.overflows_horizontally(css(".shares")) }
+  }
+
+  expect tab.count(css(".layout-tall")) == 1
+}
+
+test "clicking at random breaks nothing" {
+  set_time_limit(5m)
+  tab = open_six_trips()
+  tab.set_frame_rate(4)
+  tab.run_random_steps(80)
 }

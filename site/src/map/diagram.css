@@ -1,4 +1,4 @@
-.diagram { display: block; width: 100%; max-height: 33rem; overflow: visible; font-size: 15px; user-select: none }
+.diagram { display: block; width: 100%; max-height: 31rem; overflow: visible; font-size: 15px; user-select: none }
 .layout-tall { max-height: none; font-size: 21px }
 
 .stretch { cursor: pointer; outline: none }
@@ -12,7 +12,7 @@
 
 .figure {
   fill: var(--flow);
-  font-size: 0.95em;
+  font-size: 1em;
   font-variant-numeric: tabular-nums;
   text-anchor: middle;
   dominant-baseline: central;

@@ -3,3 +3,6 @@
 
 footer { position: relative; display: flex; flex-wrap: wrap; align-items: center; gap: 0.4rem 0.75rem; min-height: 2rem; margin: 0 1rem 0.7rem; font-size: 0.85rem }
 .legend { margin: 0 0 0 auto; color: var(--on-land-muted); font-size: 0.8rem }
+
+.no-trips { display: flex; flex-wrap: wrap; align-items: center; gap: 0.3rem 0.6rem; margin-left: auto }
+.no-trips p { margin: 0; color: var(--picked); font-weight: 600 }

@@ -11,13 +11,38 @@ pub view MapCard() {
     <Diagram/>
     <footer>
       <ReplayControls/>
-      if replay.time is none { <p class="legend">{legend()}</p> }
+      if state.kept.trips == 0 and not planner.is_showing {
+        <NoTrips/>
+      } else if replay.time is none {
+        <p class="legend">{legend()}</p>
+      }
     </footer>
   </section>
 }
 
 fn legend() -> Str {
-  if planner.is_showing { return "Arrows count the disturbed trips along their whole routes. Stripes are closed." }
-  if state.topic == :tolls { return "Each arrow is that direction's share of these trips' tolls." }
+  if planner.is_showing {
+    return "Arrows count the disturbed trips along their whole routes. Stripes are closed."
+  }
+
+  if state.topic == :tolls {
+    return "Each arrow is that direction's share of these trips' tolls."
+  }
+
   "Each arrow counts these trips in that direction. Traffic keeps right."
+}
+
+// Says why nothing is left, and offers a way back.
+view NoTrips() {
+  <div class="no-trips" role="status">
+    if state.driving_order is none and state.picks.stretches.last() is some(latest) {
+      <p>"No journey crosses all of these."</p>
+      <button class="small" on.click={state.pick_only([latest])}>
+        "Keep only {latest.title()}"
+      </button>
+    } else {
+      <p>"No trip matches all that you've picked."</p>
+      <button class="small" on.click={state.pick_only([])}>"Start again"</button>
+    }
+  </div>
 }

@@ -1,13 +1,17 @@
 .pick-bar {
   position: relative;
   display: flex;
-  flex-wrap: wrap;
   align-items: center;
   gap: 0.4rem;
-  min-height: 2rem;
-  margin: 0.8rem 1rem 0;
+  height: 2.6rem;
+  margin: 0.5rem 0.8rem 0;
+  white-space: nowrap;
   outline: none;
 }
+
+/* The chips scroll and don't wrap, so that the diagram never moves between two clicks. */
+.chips { display: flex; align-items: center; gap: 0.4rem; padding: 3px; overflow-x: auto; scrollbar-width: thin; scrollbar-color: var(--asphalt) transparent }
+.chips > :global(*), .clear { flex: none }
 .hint { color: var(--on-land-muted) }
 
 .chip {

@@ -21,7 +21,12 @@ live shown = if planner.is_showing {
 
 pub view PickBar() {
   <div class="pick-bar" tabindex="-1">
-    if @shown == Filter {} { <Suggestions/> } else { <Chips/> }
+    if @shown == Filter {} {
+      <div class="chips"><Suggestions/></div>
+    } else {
+      <div class="chips"><Chips/></div>
+      <button class="plain clear" on.click={state.pick_only([])}>"Clear all"</button>
+    }
   </div>
 }
 
@@ -53,7 +58,6 @@ view Chips() {
       on.remove={state.clear_hours()}
     />
   }
-  <button class="plain clear" on.click={state.pick_only([])}>"Clear all"</button>
 }
 
 table hours_verb(stretches: Int) -> Str {

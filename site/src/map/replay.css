@@ -8,5 +8,5 @@ button:hover { background: #ffffff2e }
 
 time { font-size: 1.15rem; font-weight: 700; font-variant-numeric: tabular-nums }
 input { flex: 1 1 8rem; width: auto; min-height: 0; accent-color: var(--flow) }
-.on-road { min-width: 9.5rem; color: var(--on-land-muted); font-variant-numeric: tabular-nums; text-align: end }
+.on-road { margin-left: auto; min-width: 9.5rem; color: var(--on-land-muted); font-variant-numeric: tabular-nums; text-align: end }
 .on-road b { color: var(--flow) }

@@ -11,7 +11,7 @@ th b { display: inline-block; width: 1.1rem; text-align: center }
 .cell {
   display: block;
   width: calc(100% - 2px);
-  height: 1.95rem;
+  height: 2.3rem;
   min-height: 0;
   margin: 1px;
   padding: 0;

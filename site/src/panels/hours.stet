@@ -53,7 +53,7 @@ view HourBar(hour: Hour, count: Int, entered: Int?, top: Int) {
     on.click={state.toggle_hour(hour)}
   >
     <span class="bar" style.height="{100.0 * words.fraction(count, top)}%"></span>
-    if entered is some(entries) {
+    if entered is some(entries) and entries + count > 0 {
       <span class="entries" style.bottom="{100.0 * words.fraction(entries, top)}%"></span>
     }
   </button>

@@ -7,7 +7,11 @@ import ./grid { JourneyGrid }
 
 pub view Journeys() {
   <header><h2>"Where they enter and leave"</h2></header>
-  if state.kept.trips == 0 { <NoTrips/> } else { <Summary/> }
+  if state.kept.trips == 0 {
+    <p class="summary">"No trips are left. Remove a pick to get some back."</p>
+  } else {
+    <Summary/>
+  }
   <JourneyGrid/>
   <p class="note">
     "Point at a cell to see its route. Click a cell, an hour or a class to keep only its trips."
@@ -31,21 +35,4 @@ view Summary() {
       }
     }
   </p>
-}
-
-// Says why nothing is left, and offers a way back.
-pub view NoTrips() {
-  <div class="alert warning no-trips">
-    if state.driving_order is none and state.picks.stretches.last() is some(latest) {
-      <p>
-        "No journey crosses all of these. They're on different branches, or run in opposite directions."
-      </p>
-      <button class="small" on.click={state.pick_only([latest])}>
-        "Keep only {latest.title()}"
-      </button>
-    } else {
-      <p>"No trip matches all that you've picked."</p>
-      <button class="small" on.click={state.pick_only([])}>"Start again"</button>
-    }
-  </div>
 }

@@ -4,7 +4,6 @@ import extra/data_table { column }
 import ../rules/network { Stretch }
 import ../state
 import ../words
-import ./journeys { NoTrips }
 
 data Share { stretch: Stretch, title: Text, trips: Int, cents: Int, cents_per_km: Int }
 Share is fields.Fields
@@ -20,7 +19,7 @@ pub view Shares() {
 
   <header><h2>"Where their tolls go"</h2></header>
   if @shares.is_empty() {
-    <NoTrips/>
+    <p class="empty">"No trips are left, so there are no tolls to share."</p>
   } else {
     <Summary/>
     <ShareTable shares={@shares}/>

@@ -17,7 +17,7 @@
 .verdict { margin: 0.5rem 0 0; text-align: center }
 
 .choices { display: grid; grid-template-columns: auto 1fr; align-items: center; gap: 0.6rem 1rem; margin-top: 1rem }
-.choices > :is(label, span) { margin: 0; font-size: 0.875rem; font-weight: 400 }
+.choices > :is(label, span) { white-space: nowrap; margin: 0; font-size: 0.875rem; font-weight: 400 }
 .length { display: flex; align-items: center; gap: 0.6rem }
 .length input { flex: 1; min-width: 0 }
 .length b { width: 4.2rem; text-align: end }

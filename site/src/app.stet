@@ -6,7 +6,6 @@ import ./address { CopyLinkButton }
 import ./answers { Answers }
 import ./map/map { MapCard }
 import ./panels/hours { HourChart }
-
 import ./panels/starts { StartChart }
 import ./panels/tickets { TicketList }
 import ./panels/vehicles { VehicleChart }

@@ -48,6 +48,13 @@ test "an arrow is as wide as its figure" {
     == ["19.0", "14.3", "4.8", "0.0"]
 }
 
+test "a stretch's tooltip has its whole day's trips, whatever is picked" {
+  tab = open_six_trips()
+  tab.click("Anchor Bay → Brindle")
+  expect tab.attribute(css("#stretch-cd"), "data-tip")
+    == "Crowfoot → Dunmere · 14.2 km · 4 trips a day in all"
+}
+
 // This closes Brindle → Crowfoot and Dunmere → Eastgate, and uses none of the page's own rules.
 test "the best closure is the one that a search by hand finds" {
   tickets = traffic.tickets(seed: 1)

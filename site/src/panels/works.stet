@@ -40,7 +40,7 @@ view Sign() {
   </div>
   <p class="verdict">
     if planner.period == best {
-      "No other {words.hour_count(best.hours)}{planner.works.shift.phrase} would disturb fewer."
+      "The quietest {words.hour_count(best.hours)}{planner.works.shift.phrase}, to the quarter hour."
     } else {
       if not planner.works.shift.allows(planner.period) { "That's outside the shift. " }
       "The best is {best.text()}, with {words.trip_count(count_for(best))}. "

@@ -35,7 +35,7 @@ test "the closure is as long as the work, and fits the shift" {
   expect sign(tab) == "Closed 08:15–18:15, 1 trip disturbed"
   tab.click("Night, 20–06")
   expect sign(tab) == "Closed 20:00–06:00, 1 trip disturbed"
-  expect tab.is_visible("No other 10 hours of the night would disturb fewer.")
+  expect tab.is_visible("The quietest 10 hours of the night, to the quarter hour.")
   tab.type("The work takes", "9")
   tab.click("Day, 07–19")
   expect sign(tab) == "Closed 08:15–17:15, 1 trip disturbed"

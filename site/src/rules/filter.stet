@@ -31,6 +31,13 @@ pub fn Filter.keeps(self, trip: Trip) -> Bool {
 
 // The hour in which the trip reaches the first of the picked stretches, or enters if there's none.
 pub fn Filter.hour_of(self, trip: Trip) -> Hour {
+  claim every i, leg in trip.legs {
+    if @stretches.has(leg.stretch)
+        and trip.legs[..i].all(earlier => not @stretches.has(earlier.stretch)) {
+      result == clock.hour_of(leg.reached)
+    }
+  }
+
   first = trip.legs.first_where(leg => @stretches.has(leg.stretch))
   clock.hour_of(first?.reached else trip.ticket.entered)
 }

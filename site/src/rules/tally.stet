@@ -79,6 +79,13 @@ pub fn distance(tallies: [Tally]) -> Int {
 // picked.
 
 pub fn by_hour(trips: [Trip], filter: Filter) -> List<Tally> {
+  claim result.size == 24
+  claim every hour in 0..24 {
+    result[hour].trips == trips.count(
+      trip => Filter { ..filter, hours: [] }.keeps(trip) and filter.hour_of(trip) == hour
+    )
+  }
+
   grouped(trips, Filter { ..filter, hours: [] }, 24, trip => filter.hour_of(trip))
 }
 
@@ -122,6 +129,10 @@ pub fn busiest_journeys(trips: [Trip], filter: Filter) -> (List<Journey>, Int) {
 fn grouped(trips: [Trip], filter: Filter, groups: Size, group_of: fn(Trip) -> Int) -> List<Tally> {
   // Each kept trip is in exactly one group.
   claim result.size == groups
+  claim every group in 0..groups {
+    result[group].trips == trips.count(trip => filter.keeps(trip) and group_of(trip) == group)
+  }
+
   claim result.sum(tally => tally.trips) == trips.count(trip => filter.keeps(trip))
 
   var tallies = List.filled(groups, Tally {})

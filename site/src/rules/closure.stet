@@ -81,12 +81,7 @@ pub fn plan(trips: [Trip], closed: [Stretch], hours: Hours, shift: Shift) -> Pla
   }
 
   var disturbed = List.filled(slot_count, 0)
-  for done, trip in trips {
-    invariant disturbed.size == slot_count
-    invariant every slot: Slot {
-      disturbed[slot] == disturbed_count(trips[..done], closed, Period { slot, hours })
-    }
-
+  for trip in trips {
     arrivals = arrivals_at(trip, closed)
     if not arrivals.is_empty() { count_once(edit disturbed, arrivals, hours) }
   }

@@ -43,10 +43,14 @@ pub fn diagram_figures(tab: BrowserTab) -> Text {
     .join(", ")
 }
 
+pub fn style_of(tab: BrowserTab, selector: Str) -> Text {
+  (tab.attribute(css(selector), "style") else panic("it has no style")).replace(" ", "")
+}
+
 // The size of a bar, which its style gives as a percentage.
 pub fn percent_in(tab: BrowserTab, selector: Str) -> Int {
-  style = tab.attribute(css(selector), "style") else panic("it has no style")
-  (number, _) = (style.cut(':').1 else "").trim().cut('%')
+  style = style_of(tab, selector)
+  (number, _) = (style.cut(':').1 else "").cut('%')
   (number.to_float() else panic("it isn't a percentage")).round().to_int_clamped(0, 1000)
 }
 

@@ -33,6 +33,10 @@ test "each vehicle is a dot on its own side of the road, and the kept ones are l
   // side.
   expect drawn(tab, ".dots.lit") == "M508.9 299.0h0"
   expect drawn(tab, ".dots:not(.lit)").split('M').list().size == 3
+
+  // Seven minutes later, it has gone 7 of the 14.2 km to Crowfoot, at (360, 325).
+  tab.type("Time of day", "{8 * 60 + 7}")
+  expect drawn(tab, ".dots.lit") == "M435.0 306.3h0"
 }
 
 test "a closure's stripes are up for just its hours, and its disturbed trips are lit" {

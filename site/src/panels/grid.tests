@@ -1,5 +1,5 @@
 import test_tabs { BrowserTab, css }
-import ../steps { diagram_figures, open_six_trips }
+import ../steps { diagram_figures, open_six_trips, style_of }
 
 with test_tabs
 
@@ -47,4 +47,10 @@ test "the arrow keys step over the diagonal, and stop at the edge" {
   tab.press("right")
   tab.press("enter")
   expect diagram_figures(tab) == "cd 2"
+}
+
+test "a cell's color goes by its trips, and not by their tolls" {
+  tab = open_six_trips()
+  expect style_of(tab, "#cell-C-D") == "--heat:1;" and style_of(tab, "#cell-A-B") == "--heat:0;"
+  expect style_of(tab, "#cell-A-E").starts_with("--heat:0.707")
 }

@@ -1,6 +1,6 @@
 import test_tabs { css, open_tab }
 import ../rules/traffic
-import ../steps { diagram_figures, open_six_trips, open_topic, table_rows }
+import ../steps { diagram_figures, open_six_trips, open_topic, percent_in, table_rows }
 
 with test_tabs
 
@@ -20,6 +20,8 @@ test "the kept trips' tolls are shared among all the stretches that they drove" 
   ]
   expect tab.texts(css(".answer"))[..2] == ["4 trips", "€34.01"]
   expect tab.texts(css(".total b")) == ["€34.01"]
+  expect [1, 2].map(row => percent_in(tab, ".shares tbody tr:nth-child({row}) .amount"))
+    == [100, 69]
   expect tab.has_text(css(".summary"), "The picked stretch gets €9.94, or 29%.")
   expect diagram_figures(tab) == "ab €6, bc €7, cd €10, de €6, hc €3, jh €3"
 }

@@ -1,5 +1,5 @@
 import test_tabs { BrowserTab, css }
-import ../steps { open_six_trips, open_topic, percent_in }
+import ../steps { open_six_trips, open_topic, percent_in, style_of }
 
 with test_tabs
 
@@ -46,4 +46,12 @@ test "a click on the chart tries the start that's under it" {
     tab.pointer_up()
     expect tab.texts(css(".sign b")) == ["Closed {text}"]
   }
+}
+
+test "the stripes cover the closed hours, on both sides of midnight" {
+  tab = open_chart()
+  tab.type("The work takes", "9")
+  tab.type("Start of the closure", "84")
+  expect style_of(tab, ".band:nth-child(1)") == "left:87.5%;width:12.5%;"
+  expect style_of(tab, ".band:nth-child(2)") == "left:0%;width:25%;"
 }

@@ -16,6 +16,7 @@ test "the list has the kept trips, and each has a receipt that adds up to its to
   tab.click("Receipt for trip 4")
   expect tab.is_visible("Coach no. 4 entered at 23:45, left at 00:40 and paid €11.10.")
   expect tab.texts(css(".receipt time")) == ["23:45", "23:57", "00:14", "00:28"]
+  expect tab.texts(css(".receipt small")) == ["12.8 km", "16.9 km", "14.2 km", "11.6 km", "55.5 km"]
   expect tab.texts(css(".receipt b")) == ["€2.56", "€3.38", "€2.84", "€2.32", "€11.10"]
   expect tab.texts(css(".receipt .picked .stop")) == ["Crowfoot → Dunmere", "Dunmere → Eastgate"]
   tab.press("escape")

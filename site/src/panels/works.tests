@@ -25,6 +25,7 @@ test "the best hours allow for the time that trips take to arrive" {
   expect diagram_figures(tab) == "cd 1, de 1, hc 1, jh 1"
   expect tab.texts(css(".classes b")) == ["0", "0", "0", "1", "0"]
     and tab.is_visible("They pay €11.10 in tolls")
+  expect tab.has_text(css(".verdict"), "The best is 00:15–04:15, with 0 trips.")
   tab.click("Use the best")
   expect sign(tab) == "Closed 00:15–04:15, 0 trips disturbed"
 }
@@ -71,10 +72,13 @@ test "the other direction stays open unless it's closed too" {
 test "a class that's picked doesn't hide the other trips from a closure" {
   tab = open_six_trips()
   tab.click(css("#class-car"))
+  tab.click(css("#hour-7"))
   tab.click("Crowfoot → Dunmere")
   open_topic(tab, "closure")
   tab.type("The work takes", "10")
   tab.click("Night, 20–06")
   expect sign(tab) == "Closed 20:00–06:00, 1 trip disturbed"
   expect tab.texts(css(".chip")) == ["Crowfoot → Dunmere"]
+  expect diagram_figures(tab) == "cd 1, de 1, hc 1, jh 1"
+  expect tab.texts(css(".classes b")) == ["0", "0", "0", "1", "0"]
 }

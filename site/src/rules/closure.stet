@@ -1,7 +1,7 @@
 // Finds when to close some stretches so that the fewest trips are disturbed.
 import ./clock { TimeOfDay, day, hour, minute }
 import ./network { Stretch }
-import ./trip { Trip }
+import ./trip { Ticket, Trip }
 
 // A closure can start at any quarter of an hour. Those are its slots.
 pub const slot_length = 15 * minute
@@ -14,19 +14,32 @@ pub type Hours = Int where 1 <= it <= most_hours
 // A time of day when stretches are closed. It may run past midnight.
 pub data Period { slot: Slot, hours: Hours }
 
-pub fn Period.start(self) -> TimeOfDay { @slot * slot_length }
+pub fn Period.start(self) -> TimeOfDay {
+  claim result == @slot * 900
 
-pub fn Period.end(self) -> Int { @start() + @hours * hour }
+  @slot * slot_length
+}
+
+pub fn Period.end(self) -> Int {
+  claim result == @slot * 900 + @hours * 3600
+
+  @start() + @hours * hour
+}
 
 pub fn Period.text(self) -> Text { "{clock.text(@start())}–{clock.text(@end())}" }
 
 // A vehicle that arrives just as the road closes is stopped, and one that arrives as it opens
 // isn't.
 pub fn Period.holds(self, time: Int) -> Bool {
-  spec now = time.floor_mod(day)
-  claim result == (@start() <= now < @end() or now + day < @end())
+  claim result == is_closed_at(self, time)
 
   clock.time_of_day(clock.time_of_day(time) - @start()) < @hours * hour
+}
+
+// The road is closed by today's closure, or by what's left of yesterday's.
+spec fn is_closed_at(period: Period, time: Int) -> Bool {
+  now = time.floor_mod(86_400)
+  period.start() <= now < period.end() or now + 86_400 < period.end()
 }
 
 // When the crew can work. A closure has to begin and end within the shift, so `any_time` lasts
@@ -48,14 +61,35 @@ pub fn Shift.allows(self, period: Period) -> Bool {
   clock.time_of_day(period.start() - @from * hour) + period.hours * hour <= @hours * hour
 }
 
-// A trip is disturbed if any of the stretches is closed when the trip would reach it.
+// What it means to be disturbed, going only by the ticket: some stretch of its route is closed, in
+// its own direction, at the time that it would get there.
+pub spec fn finds_closed(ticket: Ticket, closed: [Stretch], period: Period) -> Bool {
+  opaque
+
+  any i, stretch in ticket.way() {
+    closed.has(stretch) and is_closed_at(period, ticket.time_after(i))
+  }
+}
+
 pub fn is_disturbed(trip: Trip, closed: [Stretch], period: Period) -> Bool {
+  claim result == finds_closed(trip.ticket, closed, period)
+
+  // A trip that's off the motorway for all of the closure, or that never comes that way, is safe.
+  spec ticket = trip.ticket
+  claim if result {
+    any time in ticket.entered..=ticket.entered + ticket.seconds { is_closed_at(period, time) }
+  }
+
+  claim if result {
+    any stretch in closed { ticket.way().has(stretch) }
+  }
+
   trip.legs.any(leg => closed.has(leg.stretch) and period.holds(leg.reached))
 }
 
 // This counts trips and not crossings, so a trip that meets two closed stretches counts once.
 spec fn disturbed_count(trips: [Trip], closed: [Stretch], period: Period) -> Int {
-  trips.count(trip => is_disturbed(trip, closed, period))
+  trips.count(trip => finds_closed(trip.ticket, closed, period))
 }
 
 // `disturbed` has the number of trips for a closure that starts in each slot.

@@ -24,6 +24,17 @@ test "a trip is disturbed when it reaches the stretch, and not when it enters" {
   expect disturbed([:cd], starting((0, 0), hours: 1)) == 1
 }
 
+test "an arrival is rounded to the nearest second, and that decides who's stopped" {
+  // The second stretch starts 184/411 of the way along. That's 1343.51 seconds into a trip of 3001,
+  // and 1343.07 into one of 3000.
+  ticket = steady_trip(:car, :anchor_bay, :crowfoot, at: (0, 0)).ticket
+  slower = Trip(Ticket { ..ticket, entered: 8 * hour - 1344, seconds: 3001 })
+  faster = Trip(Ticket { ..ticket, entered: 8 * hour - 1344, seconds: 3000 })
+  (from_seven, from_eight) = (starting((7, 0), hours: 1), starting((8, 0), hours: 1))
+  expect is_disturbed(slower, [:bc], from_eight) and not is_disturbed(slower, [:bc], from_seven)
+  expect is_disturbed(faster, [:bc], from_seven) and not is_disturbed(faster, [:bc], from_eight)
+}
+
 test "closing one side of a road leaves the other open" {
   expect disturbed([:dc], starting((7, 15), hours: 1)) == 1
   expect disturbed([:cd, :dc], starting((7, 15), hours: 1)) == 3

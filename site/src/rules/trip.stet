@@ -34,22 +34,43 @@ pub type Trip { pub readonly ticket: Ticket, pub readonly legs: List<Leg> }
   // Its shares add up to its toll, to the cent.
   claim @legs.sum(leg => leg.share) == @ticket.toll
   claim is_shared_by_distance(@ticket, @legs)
-  claim is_timed_by_distance(@ticket, @legs)
+  // Its times follow from its ticket alone, so other rules can be stated without its legs.
+  claim every i, leg in @legs {
+    leg.reached == @ticket.time_after(i) and leg.left == @ticket.time_after(i + 1)
+  }
+
+// The stretches that the ticket's vehicle drove, in order.
+pub spec fn Ticket.way(self) -> [Stretch] { route(@entry, @exit) }
+
+// When the vehicle has driven the first `count` stretches of its way, to the nearest second.
+pub spec fn Ticket.time_after(self, count: Int) -> Int {
+  require 0 <= count <= @way().size
+
+  spec whole = meters_in(@way())
+  spec driven = meters_in(@way()[..count])
+
+  // That's within half a second of a steady speed, and never before its entry or after its exit.
+  claim -whole < 2 * ((result - @entered) * whole - @seconds * driven) <= whole
+  claim @entered <= result <= @entered + @seconds
+
+  @entered + nearest(@seconds * meters_in(@way()[..count]), meters_in(@way()))
+}
+
+// The whole number that's nearest to a fraction. A half goes up.
+spec fn nearest(top: Int, bottom: Int) -> Int {
+  require top >= 0 and bottom > 0
+
+  (2 * top + bottom) / (2 * bottom)
+}
+
+// The claims measure a way for themselves, so that a slip in `length` can't change them too.
+spec fn meters_in(way: [Stretch]) -> Int { way.sum(stretch => Int(stretch.meters)) }
 
 // No share is negative, or is as much as a cent away from its exact part of the toll.
 spec fn is_shared_by_distance(ticket: Ticket, legs: [Leg]) -> Bool {
-  whole = length(route(ticket.entry, ticket.exit))
+  whole = meters_in(ticket.way())
   every leg in legs {
     leg.share >= 0 and -whole < leg.share * whole - ticket.toll * leg.stretch.meters < whole
-  }
-}
-
-// At a steady speed, the vehicle reaches each stretch within a second of when its leg says.
-spec fn is_timed_by_distance(ticket: Ticket, legs: [Leg]) -> Bool {
-  way = route(ticket.entry, ticket.exit)
-  whole = length(way)
-  every i, leg in legs {
-    -whole < (leg.reached - ticket.entered) * whole - ticket.seconds * length(way[..i]) < whole
   }
 }
 

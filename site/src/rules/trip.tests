@@ -6,8 +6,6 @@ fn trip(entry: Junction, exit: Junction, entered: TimeOfDay, seconds: Size, toll
 
 test "a toll is shared by distance" {
   // The stretches are 18.4, 22.7 and 14.2 km, so the exact shares are 332.7, 410.5 and 256.8 cents.
-
-  // down.
   legs = trip(:anchor_bay, :dunmere, 0, hour, toll: 1000).legs
   expect legs.map(leg => (leg.stretch.name, leg.share)) == [("ab", 333), ("bc", 410), ("cd", 257)]
 }

@@ -1,5 +1,4 @@
 // Who uses the picked stretches: a sentence, and the grid of where they come from and go to.
-import ../rules/filter { Journey }
 import ../rules/tally
 import ../state
 import ../words

@@ -44,6 +44,12 @@ pub fn Filter.hour_of(self, trip: Trip) -> Hour {
 
 // The picked stretches in the order that they're driven, or none if no route takes in them all.
 pub fn in_driving_order(picked: [Stretch]) -> List<Stretch>? {
+  // Putting them in order neither drops a stretch nor adds one.
+  claim if result is some(ordered) {
+    every stretch: Stretch { ordered.has(stretch) == picked.has(stretch) }
+      and ordered.all_distinct(stretch => stretch)
+  }
+
   if picked.is_empty() { return [] }
   for first in picked {
     for last in picked {
@@ -59,5 +65,11 @@ pub fn in_driving_order(picked: [Stretch]) -> List<Stretch>? {
 
 // Takes the item out if it's there, and otherwise puts it in.
 pub fn toggle<T: Equal + Copy + Owned>(edit items: List<T>, item: T) {
+  claim every other: T {
+    items.has(other) == ((old items).has(other) != (other == item))
+  }
+
+  claim if (old items).all_distinct(it => it) { items.all_distinct(it => it) }
+
   if items.has(item) { items.retain(other => other != item) } else { items.push(item) }
 }

@@ -35,3 +35,12 @@ test "stretches have a driving order just when some route takes in them all" (
 
   expect (in_driving_order(picked) is not none) == is_drivable
 }
+
+test "a second click takes back just what the first one picked" {
+  var picked: List<Stretch> = [:ab]
+  toggle(edit picked, :cd)
+  toggle(edit picked, :de)
+  expect picked == [:ab, :cd, :de]
+  toggle(edit picked, :cd)
+  expect picked == [:ab, :de]
+}

@@ -48,18 +48,63 @@ pub table Stretch | from: Junction | to: Junction | meters: Meters {
 
 pub fn Stretch.title(self) -> Text { "{@from.title} → {@to.title}" }
 
+pub spec fn are_same_road(a: Stretch, b: Stretch) -> Bool {
+  a == b or (a.from == b.to and a.to == b.from)
+}
+
+fn Stretch.other_side(self) -> Stretch {
+  claim every other: Stretch {
+    (other == result) == (other.from == @to and other.to == @from)
+  }
+
+  claim never panics
+
+  Stretch.all.first_where(other => other.from == @to and other.to == @from)
+    else panic("every road has two sides")
+}
+
 // Each of the stretches, and then the other side of its road, with none of them repeated.
 pub fn with_other_sides(stretches: [Stretch]) -> List<Stretch> {
-  both = stretches.flat_map(stretch => [stretch] + route(stretch.to, stretch.from))
-  Set.of(both).keys()
+  claim every stretch: Stretch {
+    result.has(stretch) == any given in stretches { are_same_road(given, stretch) }
+  }
+
+  claim result.all_distinct(stretch => stretch)
+
+  var both = List<Stretch>()
+  for stretch in stretches {
+    if not both.has(stretch) { both.push(stretch) }
+    if not both.has(stretch.other_side()) { both.push(stretch.other_side()) }
+  }
+
+  both
 }
 
 // The stretches that a vehicle drives along, in order.
 pub fn route(entry: Junction, exit: Junction) -> List<Stretch> {
   claim result.is_empty() == (entry == exit)
+  claim is_direct(result, entry, exit)
+  claim result.all_distinct(stretch => stretch)
+  claim never panics
 
-  way_onward(entry, exit, came_from: none) else panic("every junction can be reached")
+  routes[Int(entry)][Int(exit)]
 }
+
+// Each stretch starts where the last one ended, from the entry to the exit, and no junction is
+// passed twice.
+spec fn is_direct(way: [Stretch], entry: Junction, exit: Junction) -> Bool {
+  opaque
+
+  passed = [entry] + way.map(stretch => stretch.to)
+  passed == way.map(stretch => stretch.from) + [exit] and passed.all_distinct(junction => junction)
+}
+
+// There are only 169 routes, so the build finds them all, and the prover checks each one.
+const routes: List<List<List<Stretch>>> = Junction.all.map(entry => {
+  Junction.all.map(
+    exit => way_onward(entry, exit, came_from: none) else panic("every junction can be reached")
+  )
+})
 
 // The motorway branches but has no loops, so a search that never turns back always ends.
 fn way_onward(at: Junction, exit: Junction, came_from: Junction?) -> List<Stretch>? {
@@ -73,17 +118,3 @@ fn way_onward(at: Junction, exit: Junction, came_from: Junction?) -> List<Stretc
 
   none
 }
-
-// Each stretch starts where the last one ended, from the entry to the exit, and no junction is
-// passed twice.
-fn is_direct(way: [Stretch], entry: Junction, exit: Junction) -> Bool {
-  passed = [entry] + way.map(stretch => stretch.to)
-  passed == way.map(stretch => stretch.from) + [exit] and Set.of(passed).size == passed.size
-}
-
-// There are only 169 routes, so the build tries them all.
-const are_all_routes_direct = Junction.all.all(entry => {
-  Junction.all.all(exit => is_direct(route(entry, exit), entry, exit))
-})
-
-claim are_all_routes_direct

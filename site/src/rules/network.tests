@@ -21,3 +21,4 @@ test "each stretch is named for its ends, and is as long as the other side of it
 }
 
 expect with_other_sides([:cd, :ab, :dc]) == [:cd, :dc, :ab, :ba]
+expect with_other_sides([]) == []

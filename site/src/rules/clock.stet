@@ -8,9 +8,23 @@ pub const day = 24 * hour
 pub type TimeOfDay = Int where 0 <= it < day
 pub type Hour = Int where 0 <= it < 24
 
-pub fn time_of_day(time: Int) -> TimeOfDay { time.floor_mod(day) }
+pub fn time_of_day(time: Int) -> TimeOfDay {
+  // It differs from the time by a whole number of days.
+  claim (time - result) % 86_400 == 0
 
-pub fn hour_of(time: Int) -> Hour { time_of_day(time) / hour }
+  time.floor_mod(day)
+}
+
+pub fn hour_of(time: Int) -> Hour {
+  claim is_in_hour(time, result)
+
+  time_of_day(time) / hour
+}
+
+// An hour has its first second, and ends just before the next hour's.
+pub spec fn is_in_hour(time: Int, which: Int) -> Bool {
+  which * 3600 <= time.floor_mod(86_400) < (which + 1) * 3600
+}
 
 // What a clock would show, such as "07:05".
 pub fn text(time: Int) -> Text {
@@ -38,3 +52,7 @@ expect ["7", "7:60", "-1:00", "1:2:3:4", ""].all(written => read(written) is non
 expect text(7 * hour + 5 * minute + 59) == "07:05"
 expect text(day + 30 * minute) == "00:30"
 expect hour_of(day - 1) == 23 and hour_of(day) == 0
+
+test "every second of the day reads back from what the clock shows" {
+  for time in 0..day { expect read(exact_text(time)) == time }
+}

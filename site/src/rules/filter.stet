@@ -1,7 +1,7 @@
 // Which trips the page is asked about.
-import ./clock { Hour }
+import ./clock { Hour, is_in_hour }
 import ./network { Junction, Stretch, route }
-import ./trip { Trip, Vehicle }
+import ./trip { Ticket, Trip, Vehicle }
 
 pub data Journey { entry: Junction, exit: Junction }
 
@@ -16,7 +16,31 @@ pub data Filter {
   hours: List<Hour> = [],
 }
 
+// What the picks ask for, going only by the ticket.
+pub spec fn Filter.asks_for(self, ticket: Ticket) -> Bool {
+  opaque
+
+  crosses_all = every stretch in @stretches { ticket.way().has(stretch) }
+  is_journey = match @journey {
+    some(journey) => journey.entry == ticket.entry and journey.exit == ticket.exit
+    none => true
+  }
+
+  is_class = @vehicles.is_empty() or any vehicle in @vehicles { vehicle == ticket.vehicle }
+  is_hour = @hours.is_empty()
+    or any hour in @hours { is_in_hour(arrival(ticket, @stretches), hour) }
+  crosses_all and is_journey and is_class and is_hour
+}
+
+// When the vehicle reaches the first of the stretches, or enters if it reaches none.
+pub spec fn arrival(ticket: Ticket, stretches: [Stretch]) -> Int {
+  first = ticket.way().find_where(stretch => stretches.has(stretch)) else return ticket.entered
+  ticket.time_after(first)
+}
+
 pub fn Filter.keeps(self, trip: Trip) -> Bool {
+  claim result == @asks_for(trip.ticket)
+
   spec way = route(trip.ticket.entry, trip.ticket.exit)
   spec crosses_all = every stretch in @stretches { way.has(stretch) }
   claim if result { crosses_all }
@@ -31,6 +55,8 @@ pub fn Filter.keeps(self, trip: Trip) -> Bool {
 
 // The hour in which the trip reaches the first of the picked stretches, or enters if there's none.
 pub fn Filter.hour_of(self, trip: Trip) -> Hour {
+  claim is_in_hour(arrival(trip.ticket, @stretches), result)
+  claim if @stretches.is_empty() { is_in_hour(trip.ticket.entered, result) }
   claim every i, leg in trip.legs {
     if @stretches.has(leg.stretch)
         and trip.legs[..i].all(earlier => not @stretches.has(earlier.stretch)) {

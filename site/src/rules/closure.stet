@@ -109,6 +109,8 @@ pub fn plan(trips: [Trip], closed: [Stretch], hours: Hours, shift: Shift) -> Pla
     }
   }
 
+  claim wins_ties(result.best, result.disturbed, shift)
+
   // A trip is never counted twice, or for a stretch that it doesn't cross.
   claim every count in result.disturbed {
     count <= trips.count(trip => closed.any(stretch => trip.crosses(stretch)))
@@ -154,6 +156,23 @@ fn count_once(edit disturbed: List<Int>, arrivals: [Int], hours: Hours) {
 }
 
 // A tie goes to the start of the shift, or else to the earliest time on the clock.
+spec fn wins_ties(best: Period, counts: [Int], shift: Shift) -> Bool {
+  require counts.size == slot_count
+
+  opening = match shift {
+    :any_time => 0
+    :night => 20 * 3600
+    :daylight => 7 * 3600
+  }
+
+  every slot: Slot {
+    rival = Period { slot, hours: best.hours }
+    if shift.allows(rival) and counts[slot] == counts[best.slot] {
+      best.start() == opening or (rival.start() != opening and best.start() <= rival.start())
+    }
+  }
+}
+
 fn quietest(disturbed: [Int], hours: Hours, shift: Shift) -> Period {
   require disturbed.size == slot_count
   claim result.hours == hours and shift.allows(result)
@@ -161,8 +180,22 @@ fn quietest(disturbed: [Int], hours: Hours, shift: Shift) -> Period {
     if shift.allows(Period { slot, hours }) { disturbed[result.slot] <= disturbed[slot] }
   }
 
-  var best = Period { slot: shift.from * hour / slot_length, hours }
+  claim wins_ties(result, disturbed, shift)
+
+  first = shift.from * hour / slot_length
+  var best = Period { slot: first, hours }
   for slot in 0..slot_count {
+    invariant best.slot == first or disturbed[best.slot] < disturbed[first]
+    invariant every earlier in 0..slot {
+      if shift.allows(Period { slot: earlier, hours }) {
+        disturbed[best.slot] <= disturbed[earlier]
+      }
+    }
+
+    invariant best.slot == first or every earlier in 0..best.slot {
+      if shift.allows(Period { slot: earlier, hours }) { disturbed[best.slot] < disturbed[earlier] }
+    }
+
     period = Period { slot, hours }
     if shift.allows(period) and disturbed[slot] < disturbed[best.slot] { best = period }
   }
@@ -172,12 +205,33 @@ fn quietest(disturbed: [Int], hours: Hours, shift: Shift) -> Period {
 
 // The closure that someone would pick who forgot that trips take time to reach the stretches.
 pub fn best_by_entry_times(trips: [Trip], closed: [Stretch], hours: Hours, shift: Shift) -> Period {
+  claim result.hours == hours and shift.allows(result)
+  claim every slot: Slot {
+    other = Period { slot, hours }
+    if shift.allows(other) {
+      entering_count(trips, closed, result) <= entering_count(trips, closed, other)
+    }
+  }
+
   var entering = List.filled(slot_count, 0)
-  for trip in trips {
+  for done, trip in trips {
+    invariant entering.size == slot_count
+    invariant every slot: Slot {
+      entering[slot] == entering_count(trips[..done], closed, Period { slot, hours })
+    }
+
     if closed.any(stretch => trip.crosses(stretch)) {
       count_once(edit entering, [trip.ticket.entered], hours)
     }
   }
 
   quietest(entering, hours, shift)
+}
+
+// The trips that enter during the period, on their way to any of the stretches.
+spec fn entering_count(trips: [Trip], closed: [Stretch], period: Period) -> Int {
+  trips.count(
+    trip => closed.any(stretch => trip.crosses(stretch))
+      and is_closed_at(period, trip.ticket.entered)
+  )
 }

@@ -65,6 +65,14 @@ test "the best closure fits the shift" {
   expect plan([], [:cd], 3, :daylight).best.text() == "07:00–10:00"
 }
 
+test "a tie goes to the start of the shift, and failing that, to the earliest time on the clock" {
+  // With the first hour of the night taken, 21:00 comes next in the shift, but 00:00 is earlier.
+  trips = [steady_trip(:car, :crowfoot, :dunmere, at: (20, 50))]
+  expect plan(trips, [:cd], 1, :night).best.text() == "00:00–01:00"
+  expect plan(trips, [:dc], 1, :night).best.text() == "20:00–21:00"
+  expect plan(trips, [:cd], 7, :night).best.text() == "21:00–04:00"
+}
+
 test "going by entry times would close the road in front of the coach" {
   expect best_by_entry_times(five_trips(), [:cd], 4, :any_time).text() == "00:00–04:00"
 }

@@ -1,8 +1,7 @@
 // The closure that's being planned. It's of the picked stretches, and counts every trip of the day.
-import ./rules/closure { Hours, Period, Shift, Slot, is_disturbed }
-import ./rules/filter { Filter }
+import ./rules/closure { Hours, Period, Shift, Slot }
+import ./rules/disturbance { Disturbance }
 import ./rules/network { with_other_sides }
-import ./rules/tally
 import ./state
 
 pub data Works { hours: Hours = 4, shift: Shift = :any_time, closes_both_sides: Bool = false }
@@ -21,8 +20,10 @@ pub live closed = if @works.closes_both_sides {
 pub live plan = closure.plan(state.trips, @closed, @works.hours, @works.shift)
 pub live period = Period { slot: @tried else @plan.best.slot, hours: @works.hours }
 
-pub live disturbed = state.trips.filter(trip => is_disturbed(trip, @closed, @period))
-pub live disturbed_by_stretch = tally.by_stretch(@disturbed, Filter {})
+pub live disturbance = Disturbance(state.trips, @closed, @period)
+
+// The rules prove that these agree when they're asked the same question. This checks that they are.
+tested claim @disturbance.total.trips == @plan.disturbed[@period.slot]
 
 // Whether the page is showing a closure, and not the kept trips.
 pub live is_showing = state.topic == :closure and not @closed.is_empty()

@@ -35,7 +35,7 @@ task follow_window {
 }
 
 fn tallies() -> List<Tally> {
-  if planner.is_showing { planner.disturbed_by_stretch } else { state.kept_by_stretch }
+  if planner.is_showing { planner.disturbance.by_stretch } else { state.kept_by_stretch }
 }
 
 pub view Diagram() {

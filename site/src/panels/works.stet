@@ -1,8 +1,6 @@
 // When to close the picked stretches: the answer, the choices behind it, and whom it disturbs.
 import ../planner { Works }
 import ../rules/closure { Period, Shift, most_hours }
-import ../rules/filter { Filter }
-import ../rules/tally
 import ../rules/trip { Vehicle }
 import ../state
 import ../words
@@ -88,16 +86,16 @@ view Choices() {
 }
 
 view Disturbed() {
-  live classes = tally.by_vehicle(planner.disturbed, Filter {})
+  disturbance = planner.disturbance
 
   <h3>
-    "Who's disturbed" <small>"They pay {words.euros(@classes.sum(it => it.cents))} in tolls"</small>
+    "Who's disturbed" <small>"They pay {words.euros(disturbance.total.cents)} in tolls"</small>
   </h3>
   <ul class="classes">
     for vehicle in Vehicle.all {
       <li>
         <VehicleIcon vehicle={vehicle}/>
-        <b>{@classes[Int(vehicle)].trips.with_commas()}</b>
+        <b>{disturbance.by_vehicle[Int(vehicle)].trips.with_commas()}</b>
         <small>{vehicle.plural}</small>
       </li>
     }
@@ -106,20 +104,18 @@ view Disturbed() {
 
 // Shows why the stretches' own counts add up to more than the number of trips that are disturbed.
 view Meetings() {
-  live counts = planner.closed.map(stretch => {
-    planner.disturbed.count(trip => closure.is_disturbed(trip, [stretch], planner.period))
-  })
+  disturbance = planner.disturbance
 
   <h3>"Each trip counts once"</h3>
   <dl class="meetings">
     for i, stretch in planner.closed key stretch {
       <dt>"Find {stretch.title()} closed"</dt>
-      <dd>{@counts[i].with_commas()}</dd>
+      <dd>{disturbance.meetings[i].with_commas()}</dd>
     }
     <dt>"Already counted at another closed stretch"</dt>
-    <dd>"−{(@counts.sum() - planner.disturbed.size).with_commas()}"</dd>
+    <dd>"−{disturbance.repeats.with_commas()}"</dd>
     <dt class="sum">"Trips disturbed"</dt>
-    <dd class="sum">{planner.disturbed.size.with_commas()}</dd>
+    <dd class="sum">{disturbance.total.trips.with_commas()}</dd>
   </dl>
 }
 

@@ -88,7 +88,7 @@ pub fn is_disturbed(trip: Trip, closed: [Stretch], period: Period) -> Bool {
 }
 
 // This counts trips and not crossings, so a trip that meets two closed stretches counts once.
-spec fn disturbed_count(trips: [Trip], closed: [Stretch], period: Period) -> Int {
+pub spec fn disturbed_count(trips: [Trip], closed: [Stretch], period: Period) -> Int {
   trips.count(trip => finds_closed(trip.ticket, closed, period))
 }
 

@@ -1,0 +1,161 @@
+// A slow, plain model of the page, written from README.md. It uses none of the page's rules, and
+// has its own map of the motorway. A stretch is two letters, such as "cd", and a junction is one.
+import random { Rng }
+
+pub const junctions = "abcdefghijklm"
+pub const classes: List<Text> = ["car", "van", "truck", "coach", "motorcycle"]
+
+// The next junction on the way to Anchor Bay, and how far off it is, in hundreds of meters.
+table toward_port(junction: Str) -> (Str, Int)? {
+  "b"  => ("a", 184)
+  "c"  => ("b", 227)
+  "d"  => ("c", 142)
+  "e"  => ("d", 116)
+  "f"  => ("e", 263)
+  "g"  => ("f", 315)
+  "h"  => ("c", 169)
+  "i"  => ("h", 241)
+  "j"  => ("h", 128)
+  "k"  => ("e", 153)
+  "l"  => ("k", 97)
+  "m"  => ("k", 196)
+  else => none
+}
+
+fn way_to_port(junction: Str) -> List<(Text, Int)> {
+  (next, length) = toward_port(junction) else return []
+  [("{junction}{next}", length)] + way_to_port(next)
+}
+
+pub fn reversed(stretch: Str) -> Text { "{stretch[1..]}{stretch[..1]}" }
+
+// Drive toward the port until the two ways meet, and then back out along the other.
+fn way(entry: Str, exit: Str) -> List<(Text, Int)> {
+  (inward, outward) = (way_to_port(entry), way_to_port(exit))
+  inward.filter(road => not outward.has(road))
+    + outward
+      .filter(road => not inward.has(road))
+      .reversed()
+      .map(road => (reversed(road.0), road.1))
+}
+
+pub data Crossing { stretch: Text, time: Int, cents: Int }
+
+pub data Drive {
+  class: Text,
+  entry: Text,
+  exit: Text,
+  entered: Int,
+  left: Int,
+  toll: Int,
+  crossings: List<Crossing>,
+}
+
+// Half of the trips enter within a second of a quarter hour, where a closure starts or ends. Some
+// take no time, and some most of a day. A toll is a rate by distance, so that its shares are exact.
+pub fn random_drive(edit rng: Rng) -> Drive {
+  from = rng.below(13)
+  to = (from + 1 + rng.below(12)) % 13
+  (entry, exit) = (junctions[from..from + 1], junctions[to..to + 1])
+  entered = if rng.below(2) == 0 {
+    rng.below(86_400)
+  } else {
+    (rng.below(96) * 900 + 86_399 + rng.below(3)) % 86_400
+  }
+
+  seconds = match rng.below(8) {
+    0 => 0
+    1 => rng.below(86_400)
+    else => rng.below(7200)
+  }
+
+  rate = rng.below(4)
+  roads = way(entry, exit)
+  whole = roads.sum(road => road.1)
+  crossings = List.filled_by(roads.size, i => {
+    driven = roads[..i].sum(road => road.1)
+    delay = (F64(seconds * driven) / F64(whole)).round().to_int_clamped(0, 86_400)
+    Crossing { stretch: roads[i].0, time: (entered + delay) % 86_400, cents: rate * roads[i].1 }
+  })
+
+  Drive {
+    class: classes[rng.below(5)],
+    entry,
+    exit,
+    entered,
+    left: entered + seconds,
+    toll: rate * whole,
+    crossings,
+  }
+}
+
+pub fn time_text(time: Int) -> Text {
+  "{(time / 3600 % 24).zero_pad(2)}:{(time / 60 % 60).zero_pad(2)}"
+}
+
+pub fn file_of(drives: [Drive]) -> Text {
+  var file = "vehicle,entry,exit,entered,left,toll\n"
+  for drive in drives {
+    times = [drive.entered, drive.left].map(time => "{time_text(time)}:{(time % 60).zero_pad(2)}")
+    toll = "{drive.toll / 100}.{(drive.toll % 100).zero_pad(2)}"
+    file.add("{drive.class},{drive.entry},{drive.exit},{times.join(",")},{toll}\n")
+  }
+
+  file
+}
+
+pub fn Drive.crosses(self, stretch: Str) -> Bool { @crossings.any(it => it.stretch == stretch) }
+
+pub fn Drive.journey(self) -> Text { "{@entry}-{@exit}".upper_ascii() }
+
+pub data Picks {
+  stretches: List<Text> = [],
+  journey: Text? = none,
+  classes: List<Text> = [],
+  hours: List<Int> = [],
+}
+
+pub fn Picks.hour_of(self, drive: Drive) -> Int {
+  for crossing in drive.crossings {
+    if @stretches.has(crossing.stretch) { return crossing.time / 3600 }
+  }
+
+  drive.entered / 3600
+}
+
+pub fn Picks.kept(self, drives: [Drive]) -> List<Drive> {
+  drives
+    .filter(drive => @stretches.all(stretch => drive.crosses(stretch)))
+    .filter(drive => @journey is none or @journey == drive.journey())
+    .filter(drive => @classes.is_empty() or @classes.has(drive.class))
+    .filter(drive => @hours.is_empty() or @hours.has(@hour_of(drive)))
+}
+
+// Times are in quarter hours from here on.
+
+pub fn stopped(drives: [Drive], closed: [Text], start: Int, hours: Int) -> List<Drive> {
+  quarters = List.filled_by(hours * 4, i => (start + i) % 96)
+  drives.filter(
+    drive => drive.crossings.any(it => closed.has(it.stretch) and quarters.has(it.time / 900))
+  )
+}
+
+// The starts that fit a shift, with those that win a tie first.
+pub fn starts(shift: Str, hours: Int) -> List<Int> {
+  (from, to) = match shift {
+    "Night, 20–06" => (20, 30)
+    "Day, 07–19" => (7, 19)
+    else => return List.filled_by(96, start => start)
+  }
+
+  [from * 4] + List.filled_by((to - from - hours) * 4, i => (from * 4 + 1 + i) % 96).sorted()
+}
+
+pub fn best_start(drives: [Drive], closed: [Text], shift: Str, hours: Int) -> Int {
+  fitting = starts(shift, hours)
+  counts = fitting.map(start => stopped(drives, closed, start, hours).size)
+  fitting[counts.find(counts.min() else 0) else 0]
+}
+
+expect way("m", "j").map(road => road.0) == ["mk", "ke", "ed", "dc", "ch", "hj"]
+expect starts("Night, 20–06", 9) == [80, 81, 82, 83, 84]

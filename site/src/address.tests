@@ -32,6 +32,12 @@ test "a mangled address keeps what can be read" {
   expect tab.address() == "/?stretches=cd"
 }
 
+test "a pick that's repeated in the address counts once" {
+  tab = open_tab("/?classes=van.car.van&hours=7.8.7")
+  expect tab.texts(css(".chip")) == ["Vans", "Cars", "Entering 07:00–09:00"]
+  expect tab.address() == "/?classes=van.car&hours=7.8"
+}
+
 test "the link that's copied has the question" {
   tab = open_tab("/")
   tab.click("The airport spur")

@@ -42,6 +42,7 @@ fn way(entry: Str, exit: Str) -> List<(Text, Int)> {
 pub data Crossing { stretch: Text, time: Int, cents: Int }
 
 pub data Drive {
+  number: Int,
   class: Text,
   entry: Text,
   exit: Text,
@@ -53,7 +54,7 @@ pub data Drive {
 
 // Half of the trips enter within a second of a quarter hour, where a closure starts or ends. Some
 // take no time, and some most of a day. A toll is a rate by distance, so that its shares are exact.
-pub fn random_drive(edit rng: Rng) -> Drive {
+pub fn random_drive(edit rng: Rng, number: Int) -> Drive {
   from = rng.below(13)
   to = (from + 1 + rng.below(12)) % 13
   (entry, exit) = (junctions[from..from + 1], junctions[to..to + 1])
@@ -79,6 +80,7 @@ pub fn random_drive(edit rng: Rng) -> Drive {
   })
 
   Drive {
+    number,
     class: classes[rng.below(5)],
     entry,
     exit,
@@ -107,6 +109,15 @@ pub fn file_of(drives: [Drive]) -> Text {
 pub fn Drive.crosses(self, stretch: Str) -> Bool { @crossings.any(it => it.stretch == stretch) }
 
 pub fn Drive.journey(self) -> Text { "{@entry}-{@exit}".upper_ascii() }
+
+pub fn Drive.is_on_road(self, time: Int) -> Bool {
+  @entered <= time < @left or time + 86_400 < @left
+}
+
+// The same trip, if it reached every stretch as soon as it entered.
+pub fn Drive.without_travel_time(self) -> Drive {
+  Drive { ..self, crossings: @crossings.map(it => Crossing { ..it, time: @entered }) }
+}
 
 pub data Picks {
   stretches: List<Text> = [],

@@ -5,7 +5,7 @@ import random { Rng }
 import test_tabs { BrowserTab, css, open_tab }
 import ./model { Drive, Picks, best_start, classes, stopped, time_text }
 import ./rules/network { Stretch }
-import ./steps { diagram_figures, load, open_topic }
+import ./steps { diagram_figures, load, open_topic, percent_in }
 import ./words
 
 with test_tabs
@@ -34,7 +34,7 @@ fn toggled<T: Equal + Copy + Owned>(items: List<T>, item: T) -> List<T> {
 
 fn Session.load_drives(edit self, tab: BrowserTab, edit rng: Rng, count: Int) {
   @drives = []
-  for _ in 0..count { @drives.push(model.random_drive(edit rng)) }
+  for number in 1..=count { @drives.push(model.random_drive(edit rng, number)) }
   tab.click("Trip data")
   load(tab, model.file_of(@drives))
 }
@@ -112,12 +112,28 @@ fn Session.check_journeys(self, tab: BrowserTab) {
     expect label_figures(tab, "#hour-{hour}") == words.trip_count(count)
   }
 
+  if not @picks.stretches.is_empty() { check_entry_marks(tab, at_any_hour) }
+  if not kept.is_empty() and @picks.journey is none { check_most_common(tab, kept) }
+
   on_any_journey = Picks { ..@picks, journey: none }.kept(@drives)
   expect tab.texts(css(".cell")).sum(text => text.to_int() else 0) == on_any_journey.size
   for journey in Set.of(on_any_journey.map(drive => drive.journey())) {
     cell = on_any_journey.filter(drive => drive.journey() == journey)
     expect label_figures(tab, "#cell-{journey}") == trips_and_tolls(cell)
   }
+}
+
+fn check_entry_marks(tab: BrowserTab, drives: [Drive]) {
+  top = tab.texts(css(".hours .scale span"))[0].to_int() else panic("a scale has numbers")
+  for hour in Set.of(drives.map(drive => drive.entered / 3600)) {
+    count = drives.count(drive => drive.entered / 3600 == hour)
+    expect percent_in(tab, "#hour-{hour} .entries") == (200 * count + top) / (2 * top)
+  }
+}
+
+fn check_most_common(tab: BrowserTab, kept: [Drive]) {
+  most = kept.map(drive => kept.count(other => other.journey() == drive.journey())).max() else 0
+  expect tab.has_text(css(".summary"), ", with {words.percent(most, kept.size)} of the trips")
 }
 
 fn Session.check_tolls(self, tab: BrowserTab) {
@@ -130,17 +146,49 @@ fn Session.check_tolls(self, tab: BrowserTab) {
 
   expect tab.texts(css(".shares .amount"))
     == shares.sorted().reversed().map(cents => words.euros(cents))
-  if not kept.is_empty() { expect tab.texts(css(".total b")) == [tolls(kept)] }
+  expect tab.texts(css(".tickets .row-link"))
+    == kept[..min(kept.size, 10)].map(drive => "No. {drive.number}")
+  if kept.is_empty() { return }
+
+  expect tab.texts(css(".total b")) == [tolls(kept)]
+  earned = crossings.filter(it => @picks.stretches.has(it.stretch)).sum(it => it.cents)
+  expect tab.texts(css(".summary b"))
+    == if @picks.stretches.is_empty() { [] } else { [words.euros(earned)] }
+}
+
+// Pauses the replay a minute or so after one of the lit trips has entered.
+fn Session.check_replay(self, tab: BrowserTab, lit: [Drive]) {
+  minute = ((lit.first()?.entered else 0) / 60 + 1) % 1440
+  tab.click("Watch the day")
+  tab.click("Pause")
+  tab.type("Time of day", "{minute}")
+  on_road = @drives.filter(drive => drive.is_on_road(minute * 60))
+  expect tab.texts(css(".on-road"))
+    == ["{on_road.count(drive => lit.has(drive))} of {on_road.size} on the road"]
+  tab.click("End the replay")
+}
+
+fn Session.period_text(self, start: Int) -> Text {
+  "{time_text(start * 900)}–{time_text(start * 900 + @hours * 3600)}"
+}
+
+fn Session.check_entry_times_warning(self, tab: BrowserTab, best: Int) {
+  closed = @closed()
+  hasty = best_start(@drives.map(drive => drive.without_travel_time()), closed, @shift, @hours)
+  extra = stopped(@drives, closed, hasty, @hours).size - stopped(@drives, closed, best, @hours).size
+  if extra == 0 {
+    expect tab.count(css(".hasty")) == 0
+  } else {
+    expect tab.has_text(css(".hasty"), "close it {@period_text(hasty)} and disturb {extra} more")
+  }
 }
 
 fn Session.check_closure(self, tab: BrowserTab, start: Int) {
   closed = @closed()
   found = stopped(@drives, closed, start, @hours)
   expect stretch_names.filter(name => tab.count(css("#stretch-{name}.closed")) == 1) == closed
-  expect tab.texts(css(".sign > *")) == [
-    "Closed {time_text(start * 900)}–{time_text(start * 900 + @hours * 3600)}",
-    "{words.trip_count(found.size)} disturbed",
-  ]
+  expect tab.texts(css(".sign > *"))
+    == ["Closed {@period_text(start)}", "{words.trip_count(found.size)} disturbed"]
   expect diagram_figures(tab) == arrows(found)
   expect tab.texts(css(".classes b")) == class_counts(found)
   expect tab.is_visible("They pay {tolls(found)} in tolls")
@@ -185,19 +233,20 @@ test "the page's figures are the model's, whatever is clicked" {
 
     open_topic(tab, "tolls")
     session.check_tolls(tab)
+    session.check_replay(tab, session.picks.kept(session.drives))
 
     // The stretches of a closure needn't be on one route.
     open_topic(tab, "closure")
     if rng.below(2) == 0 { session.click_stretch(tab, stretch_names[rng.below(24)]) }
     session.change_works(tab, edit rng)
     if session.closed().is_empty() { continue }
-    session.check_closure(
-      tab,
-      best_start(session.drives, session.closed(), session.shift, session.hours),
-    )
+    best = best_start(session.drives, session.closed(), session.shift, session.hours)
+    session.check_closure(tab, best)
+    session.check_entry_times_warning(tab, best)
     tried = rng.below(96)
     tab.type("Start of the closure", "{tried}")
     session.check_closure(tab, tried)
+    session.check_replay(tab, stopped(session.drives, session.closed(), tried, session.hours))
     if tab.is_visible("Use the best") { tab.click("Use the best") }
   }
 }

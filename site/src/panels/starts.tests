@@ -1,5 +1,5 @@
 import test_tabs { BrowserTab, css }
-import ../steps { open_six_trips, open_topic, percent_in, style_of }
+import ../steps { load, open_six_trips, open_topic, percent_in, style_of }
 
 with test_tabs
 
@@ -35,6 +35,19 @@ test "a start can be tried, until the question changes" {
   expect sign(tab) == "Closed 08:15–12:15, 0 trips disturbed" and tab.count(css(".band")) == 1
   tab.type("Start of the closure", "8")
   expect tab.has_text(css(".verdict"), "That's outside the shift.")
+}
+
+test "a tried start is forgotten when other stretches are picked, or other trips are loaded" {
+  // Nobody drives to Larkspur, so closing that too changes none of the bars.
+  tab = open_chart()
+  tab.type("Start of the closure", "92")
+  tab.click("Kilnside → Larkspur")
+  expect sign(tab) == "Closed 00:15–04:15, 0 trips disturbed"
+
+  tab.type("Start of the closure", "92")
+  tab.click("Trip data")
+  load(tab, "vehicle,entry,exit,entered,left,toll\ncar,C,D,01:00,01:10,1")
+  expect sign(tab) == "Closed 01:15–05:15, 0 trips disturbed"
 }
 
 test "a click on the chart tries the start that's under it" {

@@ -10,6 +10,21 @@ test "the made-up day reads back as it was written" {
   expect read(write(day)) == day
 }
 
+type Toll = Int where 0 <= it <= 1_000_000
+
+test "any trip that a file can hold reads back as it was written" (
+  vehicle: Vehicle,
+  entry: Junction,
+  exit: Junction,
+  entered: TimeOfDay,
+  seconds: TimeOfDay,
+  toll: Toll,
+) {
+  if entry == exit { return }
+  ticket = Ticket { number: 1, vehicle, entry, exit, entered, seconds, toll }
+  expect read(write([ticket])) == [ticket]
+}
+
 test "a spreadsheet's file is read, with a trip that runs past midnight" {
   expect read(
     "\u{feff}Vehicle;Entry;Exit;Entered;Left;Toll\r\nVan; a ;dunmere;23:50;0:20:30;7.5\r\n\r\n"
@@ -36,6 +51,11 @@ expect refusal("car,A,Z,07:00,07:10,1") == "Trip 1: “Z” isn't a junction on 
 expect refusal("car,A,B,24:00,07:10,1") == "Trip 1: “24:00” isn't a time such as 07:30."
 expect refusal("car,A,B,07:00,07:10,-1") == "Trip 1: “-1” isn't a toll from 0.00 to 10000.00."
 expect refusal("car,A,B,07:00,07:10,1.005") == "Trip 1: “1.005” isn't a toll from 0.00 to 10000.00."
+
+expect refusal("car,A,B,07:00,07:10,10000") == "none"
+
+expect refusal("car,A,B,07:00,07:10,10000.01")
+  == "Trip 1: “10000.01” isn't a toll from 0.00 to 10000.00."
 
 expect refusal("tank,A,B,07:00,07:10,1")
   == "Trip 1: “tank” isn't a car, van, truck, coach or motorcycle."

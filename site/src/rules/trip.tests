@@ -52,3 +52,17 @@ test "a vehicle is on the road from its entry until its exit, even past midnight
   expect late.place_at(F64(16 * minute + 6)) == Place { stretch: :ba, progress: 0.5 }
   expect late.place_at(F64(25 * minute + 18)) is none
 }
+
+test "a vehicle is at the start of each stretch at the second that it reaches it" (
+  entry: Junction,
+  exit: Junction,
+  entered: TimeOfDay,
+  seconds: TimeOfDay,
+) {
+  if entry == exit { return }
+  driven = trip(entry, exit, entered, seconds, toll: 0)
+  for leg in driven.legs.filter(leg => leg.left > leg.reached) {
+    expect driven.place_at(F64(leg.reached % clock.day))
+      == Place { stretch: leg.stretch, progress: 0.0 }
+  }
+}

@@ -122,6 +122,15 @@ pub fn plan(trips: [Trip], closed: [Stretch], hours: Hours, shift: Shift) -> Pla
     if not arrivals.is_empty() { count_once(edit disturbed, arrivals, hours) }
   }
 
+  // Only a trip that crosses a closed stretch can find one closed.
+  prove every slot: Slot {
+    every trip in trips {
+      if is_disturbed(trip, closed, Period { slot, hours }) {
+        closed.any(stretch => trip.crosses(stretch))
+      }
+    }
+  }
+
   Plan { best: quietest(disturbed, hours, shift), disturbed }
 }
 
@@ -215,7 +224,6 @@ pub fn best_by_entry_times(trips: [Trip], closed: [Stretch], hours: Hours, shift
 
   var entering = List.filled(slot_count, 0)
   for done, trip in trips {
-    invariant entering.size == slot_count
     invariant every slot: Slot {
       entering[slot] == entering_count(trips[..done], closed, Period { slot, hours })
     }

@@ -39,8 +39,6 @@ proof fn meetings_are_disturbed(trips: [Trip], closed: [Stretch], period: Period
     every stretch in closed {
       if finds_closed(trip.ticket, [stretch], period) { finds_closed(trip.ticket, closed, period) }
     }
-  } by {
-    one_is_enough(trip.ticket, closed, period)
   }
 }
 

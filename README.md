@@ -24,7 +24,7 @@ It's written in Stet, whose pages are experimental, and has only been tried in C
 Where the brief is silent, the page decides as follows.
 
 - A stretch is one direction of the road between two junctions. The other direction stays open unless you close it too.
-- A vehicle keeps a steady speed from its entry to its exit. Every day is the same, so a trip or a closure that passes midnight goes on into the small hours.
+- A vehicle keeps a steady speed from its entry to its exit, and its times are rounded to the nearest second. Every day is the same, so a trip or a closure that passes midnight goes on into the small hours.
 - With several stretches picked, the hour chart goes by the first of them that a trip reaches. With none, it goes by the entry.
 - Picking keeps the trips that cross **all** the stretches, but a closure disturbs a trip at **any** of them, whatever class, hour or journey is picked.
 - A trip is disturbed if it would reach the start of a closed stretch from the closure's first second until just before its end. One that's already on the stretch drives out. Nobody is rerouted, so the replay shows disturbed trips where they would have been.
@@ -33,26 +33,47 @@ Where the brief is silent, the page decides as follows.
 
 ## What's proved
 
-These are claims in site/src/rules. They hold for any trips, made up or loaded, in every call that returns.
+These are claims in site/src/rules. They hold for any trips, made up or loaded, in every call that returns. They start from the tickets and the table of stretches, and stop at the numbers that the rules hand to the page.
+
+**Tolls (rule 1)**
 
 - Each trip's shares add up to its toll. None is negative, and each is less than a cent from its exact part by distance.
-- A trip's legs are exactly the stretches of its route, in order, and it reaches each within a second of when a steady speed would take it there. Each of the 169 routes leads from its entry to its exit without passing a junction twice, which the build checks by trying them all.
-- A kept trip crosses every picked stretch, and if only stretches are picked, every such trip is kept.
-- Each stretch's count and money come from the kept trips' legs on it and from nothing else, and together the stretches get exactly what those trips paid.
-- Each hour's count is of the trips that pass the other filters and reach the first picked stretch in that hour.
-- For every start, the closure's figure is the number of trips that would reach a closed stretch while it's closed, each counted once. The best start fits the shift, and no other start that fits disturbs fewer.
+- Each stretch's money is the kept trips' shares on it, and together the stretches get exactly what those trips paid.
+
+**Routes, times and counts (rule 2)**
+
+- Each of the 169 routes leads from its entry to its exit without passing a junction twice.
+- A trip's legs are exactly the stretches of its route, in order. It reaches each when a steady speed would take it there, to the nearest second, and never before its entry or after its exit.
+- A trip is kept just when it crosses every picked stretch, and fits the picked journey, one of the picked classes and one of the picked hours, where any are picked. Its hour is the one in which it reaches the first picked stretch, or enters if none is picked.
+- Each stretch counts each kept trip that crosses it in that direction once, and no other.
+- The total, each cell of the grid, each class and each hour have just the trips that belong there, and those trips' whole tolls. Each chart leaves out its own kind of pick. The most common journeys are just those with the most trips.
+- A click adds or takes back just the stretch, class or hour that it names. Putting the picked stretches in driving order neither drops nor adds one.
+
+**Closures (rules 2 and 3)**
+
+- A trip is disturbed just when its ticket's route has a closed stretch, in its own direction, that it would reach while it's closed. So it's never disturbed by a stretch that it doesn't drive, or by hours in which it isn't on the motorway.
+- Closing both directions adds the other side of each picked stretch, and nothing else, with none listed twice.
+- For every start, the closure's figure is the number of disturbed trips, each counted once.
+- The best start fits the shift, no other start that fits disturbs fewer, and a tie goes as the rule above says. The start that entry times would suggest fits the shift too, and no other that fits has fewer of those stretches' trips entering.
+- The figures under "Who's disturbed", and the arrows of a closure, are of just the disturbed trips. The classes add up to the count on the sign, and their tolls to what "They pay".
+- Under "Each trip counts once", each stretch has the trips that find it closed, and "Already counted" has one for each closed stretch that a trip meets after its first. What's left is the count on the sign.
 
 ## What's only tested
 
-- The filters by class, hour and journey, which cell of the grid or which class a trip falls in, and turning seconds into a time on the clock.
-- The one-line test for whether a trip is disturbed, which the closure's claims take as their definition. It's tried on trips that were worked out by hand, and against a separate search of the whole made-up day.
-- The closure that entry times alone would suggest, how ties are broken, and the breakdown of who's disturbed.
-- The made-up traffic, the CSV file, the address and the replay.
-- All that's drawn, and what the page passes to the rules. Page tests load six trips that were worked out by hand, and read back the figures, tables, bars, arrows and dots.
+- **What the page asks the rules, and all that it draws.** No proof covers state.stet, planner.stet or the views. sessions.tests loads random trips, clicks at random, and compares the figures after each step with those of model.tests, a plain model that shares no code with the rules and has its own map. Other page tests read back six trips that were worked out by hand. After every event in a test, a `tested claim` checks that the sign and the figures under it have the same count.
+- The table of stretches: their lengths, and that the motorway has no loops, so that a direct route is the only one.
+- That the picked stretches are listed in driving order, and when no journey crosses them all.
+- The average length of a trip, the price per kilometer, the picked stretches' part of the tolls, the percentages, and writing times and money as text.
+- How ties are broken for the start that entry times would suggest.
+- The made-up traffic, the CSV file, the address, and where a vehicle is in the replay.
+
+## What's checked as it runs
+
+An index or a sum that the compiler couldn't prove safe keeps a guard, which stops that click or blanks that view. Nothing proves that none is ever reached, and a loaded file's size has no limit.
 
 ## The code
 
-site/src/rules has the rules, with no vars or views. state.stet and planner.stet hold what's been asked. map/ draws the diagram and the replay, and panels/ draws the rest.
+site/src/rules has the rules, with no vars or views. Their claims are stated by spec functions, such as `finds_closed`, `Filter.asks_for` and `Ticket.time_after`, which are kept apart from the code on purpose. state.stet and planner.stet hold what's been asked. map/ draws the diagram and the replay, and panels/ draws the rest.
 
 It uses Stet's look, data tables, tabs, dialogs, toasts, tooltips, uploads and icons. It leaves three parts that might have fitted.
 

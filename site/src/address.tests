@@ -45,3 +45,13 @@ test "the link that's copied has the question" {
   expect tab.is_visible("The link is copied.")
     and (tab.copied() else "").ends_with("/?stretches=hj")
 }
+
+test "a link and a reload keep the start that's being tried" {
+  tab = open_tab("/?stretches=cd&show=closure")
+  tab.type("Start of the closure", "48")
+  sign: List<Text> = ["Closed 12:00–16:00", "892 trips disturbed"]
+  expect tab.texts(css(".sign > *")) == sign
+  expect open_tab(tab.address(), browser: "colleague").texts(css(".sign > *")) == sign
+  tab.reload()
+  expect tab.texts(css(".sign > *")) == sign
+}

@@ -1,4 +1,5 @@
-import test_tabs { css, open_tab }
+import random { Rng }
+import test_tabs { BrowserTab, css, open_tab }
 import ./steps { open_topic }
 
 with test_tabs
@@ -54,4 +55,44 @@ test "a link and a reload keep the start that's being tried" {
   expect open_tab(tab.address(), browser: "colleague").texts(css(".sign > *")) == sign
   tab.reload()
   expect tab.texts(css(".sign > *")) == sign
+}
+
+fn click_one(tab: BrowserTab, edit rng: Rng, targets: [Text]) {
+  tab.click(targets[rng.below(targets.size)])
+}
+
+// Uses one of the controls that ask the question, among those that are showing.
+fn ask_something(tab: BrowserTab, edit rng: Rng) {
+  if tab.count(css(".starts")) == 0 {
+    match rng.below(5) {
+      0 => click_one(tab, edit rng, ["Anchor Bay → Brindle", "Crowfoot → Dunmere"])
+      1 => tab.click(css("#hour-{rng.below(24)}"))
+      2 => click_one(tab, edit rng, [css("#class-car"), css("#class-truck")])
+      3 => {
+        open_topic(tab, "journeys")
+        click_one(tab, edit rng, [css("#cell-A-G"), css("#cell-C-D")])
+      }
+      else => open_topic(tab, "closure")
+    }
+  } else {
+    match rng.below(6) {
+      0 => click_one(tab, edit rng, ["Dunmere → Eastgate", "Close both directions"])
+      1 => click_one(tab, edit rng, ["Any time", "Night, 20–06", "Day, 07–19"])
+      2 => tab.type("The work takes", "{1 + rng.below(10)}")
+      3 | 4 => tab.type("Start of the closure", "{rng.below(96)}")
+      else => open_topic(tab, "tolls")
+    }
+  }
+}
+
+test "whatever has been asked, its link shows someone else the same page" {
+  set_time_limit(5m)
+  var rng = random.new(1)
+  tab = open_tab(each("/?stretches=cd", "/?stretches=bc&show=closure"))
+  colleague = open_tab("/", browser: "colleague")
+  for _ in 0..20 {
+    ask_something(tab, edit rng)
+    colleague.visit(tab.address())
+    expect colleague.texts(css("main")) == tab.texts(css("main"))
+  }
 }

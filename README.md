@@ -6,7 +6,7 @@ A toll road's booths know where vehicles enter and leave, but repairs are planne
 - **What do they pay?** Their tolls are shared by distance among all the stretches that they drove. Every trip has a receipt.
 - **When to close it?** Say how long the work takes and when the crew works, and it finds the hours that disturb the fewest trips. Drag on the chart to try others.
 
-*Watch the day* replays the traffic with a dot for each vehicle. *Copy link* shares the question, and *Trip data* downloads the trips as CSV or loads your own, which never leave the tab.
+*Watch the day* replays the traffic with a dot for each vehicle. *Copy link* shares the question, with any start that you're trying, and *Trip data* downloads the trips as CSV or loads your own, which never leave the tab.
 
 It's written in Stet, whose pages are experimental, and has only been tried in Chromium. It has no server.
 

@@ -5,16 +5,16 @@ import router
 import widgets/toasts
 import ./planner { Works }
 import ./rules/clock { Hour }
-import ./rules/closure { Hours, Shift }
+import ./rules/closure { Hours, Shift, Slot, slot_length }
 import ./rules/filter { Filter, Journey }
 import ./rules/network { Junction, Stretch }
 import ./rules/trip { Vehicle }
 import ./state { Topic }
 
-live query = written(state.topic, state.picks, planner.works)
+live query = written(state.topic, state.picks, planner.works, planner.tried)
 
 // Only what differs from a fresh page is written.
-fn written(topic: Topic, picks: Filter, works: Works) -> Text {
+fn written(topic: Topic, picks: Filter, works: Works, tried: Slot?) -> Text {
   usual = Works {}
   parts: List<(Text, Text)> = [
     ("stretches", picks.stretches.map(stretch => stretch.name).join(".")),
@@ -25,6 +25,7 @@ fn written(topic: Topic, picks: Filter, works: Works) -> Text {
     ("length", if works.hours == usual.hours { "" } else { "{works.hours}" }),
     ("shift", if works.shift == usual.shift { "" } else { works.shift.name }),
     ("sides", if works.closes_both_sides { "both" } else { "" }),
+    ("start", tried.map(slot => clock.text(slot * slot_length)) else ""),
   ]
 
   parts.filter(part => part.1 != "").map(part => "{part.0}={part.1}").join("&")
@@ -46,6 +47,9 @@ fn restore() {
     shift: Shift.from_name(one("shift")) else usual.shift,
     closes_both_sides: one("sides") == "both",
   })
+
+  // This comes last, since a start is tried for the question that's being asked.
+  planner.try_start(read_start(one("start")))
 }
 
 fn one(name: Str) -> Text { router.query(name) else "" }
@@ -55,6 +59,11 @@ fn several(name: Str) -> List<Text> { one(name).split('.').list().map(part => Te
 fn journey_between(ends: [Junction]) -> Journey? {
   [entry, exit] = ends else return none
   if entry == exit { none } else { Journey { entry, exit } }
+}
+
+fn read_start(text: Str) -> Slot? {
+  time = try clock.read(text)
+  if time % slot_length == 0 { time / slot_length } else { none }
 }
 
 var is_restored = false
@@ -73,7 +82,9 @@ task follow_question {
 action copy_link() {
   skip if running
 
-  if await Clipboard.write(window.location.href) {
+  // The address can lag behind a drag, so the link's question doesn't come from there.
+  page = "{window.location.origin}{window.location.pathname}"
+  if await Clipboard.write(if @query == "" { page } else { "{page}?{@query}" }) {
     toasts.show("The link is copied.", kind: :success)
   } else {
     toasts.show("This browser wouldn't copy it. The address bar has the same link.", kind: :warning)

@@ -41,10 +41,12 @@ test "a pick that's repeated in the address counts once" {
 
 test "the link that's copied has the question" {
   tab = open_tab("/")
+  tab.click("Copy link")
+  fresh = tab.copied() else ""
+  expect fresh.starts_with("http") and fresh.ends_with("/")
   tab.click("The airport spur")
   tab.click("Copy link")
-  expect tab.is_visible("The link is copied.")
-    and (tab.copied() else "").ends_with("/?stretches=hj")
+  expect tab.is_visible("The link is copied.") and tab.copied() == "{fresh}?stretches=hj"
 }
 
 test "a link and a reload keep the start that's being tried" {
@@ -55,6 +57,22 @@ test "a link and a reload keep the start that's being tried" {
   expect open_tab(tab.address(), browser: "colleague").texts(css(".sign > *")) == sign
   tab.reload()
   expect tab.texts(css(".sign > *")) == sign
+}
+
+test "a link's start is dropped when the question changes, or if it isn't on a quarter hour" {
+  tab = open_tab("/?stretches=cd&show=closure&start=23:45")
+  expect tab.texts(css(".sign b")) == ["Closed 23:45–03:45"]
+  expect tab.address() == "/?stretches=cd&show=closure&start=23:45"
+  tab.click("Close both directions")
+  tab.click("Close both directions")
+  expect tab.texts(css(".sign b")) == ["Closed 02:30–06:30"]
+  expect tab.address() == "/?stretches=cd&show=closure"
+
+  for start in ["12:05", "24:00", "48"] {
+    tab.visit("/?stretches=cd&show=closure&start={start}")
+    expect tab.texts(css(".sign b")) == ["Closed 02:30–06:30"]
+    expect tab.address() == "/?stretches=cd&show=closure"
+  }
 }
 
 fn click_one(tab: BrowserTab, edit rng: Rng, targets: [Text]) {

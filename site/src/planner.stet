@@ -1,15 +1,18 @@
 // The closure that's being planned. It's of the picked stretches, and counts every trip of the day.
-import ./rules/closure { Hours, Period, Shift, Slot }
+import ./rules/closure { Hours, Period, Plan, Shift, Slot }
 import ./rules/disturbance { Disturbance }
-import ./rules/network { with_other_sides }
+import ./rules/network { Stretch, with_other_sides }
 import ./state
 
 pub data Works { hours: Hours = 4, shift: Shift = :any_time, closes_both_sides: Bool = false }
 
 pub var works = Works {}
 
-// A start that's being tried out in place of the best one.
-var tried: Slot? = none
+data Question { closed: List<Stretch>, works: Works, plan: Plan }
+
+// A start that's being tried out in place of the best one, and the question that it's an answer to.
+pub var tried: Slot? = none
+var tried_for: Question? = none
 
 pub live closed = if @works.closes_both_sides {
   with_other_sides(state.picked_stretches)
@@ -18,6 +21,7 @@ pub live closed = if @works.closes_both_sides {
 }
 
 pub live plan = closure.plan(state.trips, @closed, @works.hours, @works.shift)
+live question = Question { closed: @closed, works: @works, plan: @plan }
 pub live period = Period { slot: @tried else @plan.best.slot, hours: @works.hours }
 
 pub live disturbance = Disturbance(state.trips, @closed, @period)
@@ -30,11 +34,14 @@ pub live is_showing = state.topic == :closure and not @closed.is_empty()
 
 pub fn set_works(works: Works) { @works = works }
 
-pub fn try_start(slot: Slot?) { @tried = slot }
+pub fn try_start(slot: Slot?) {
+  @tried = slot
+  @tried_for = @question
+}
 
-// A new question gets its own best answer.
+// A new question gets its own best answer, unless it came with a start, as a link's can.
 task forget_tried_start {
-  restart on @closed, @works, @plan
+  restart on @question
 
-  @tried = none
+  if @tried_for != @question { @tried = none }
 }

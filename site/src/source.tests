@@ -34,3 +34,16 @@ test "the download has the trips that are loaded" {
   lines = tab.downloads()[0].text().lines().map(line => Text(line))
   expect lines.size == 7 and lines[4] == "coach,Jetfield,Eastgate,23:45:00,00:40:30,11.10"
 }
+
+test "two files that are dropped together aren't passed off as one day" {
+  tab = open_six_trips()
+  before = diagram_figures(tab)
+  header = "vehicle,entry,exit,entered,left,toll"
+  tab.add_file("morning.csv", "text/csv", "{header}\ncar,A,B,07:00,07:10,1".bytes)
+  tab.add_file("evening.csv", "text/csv", "{header}\ncar,B,A,17:00,17:10,1".bytes)
+  tab.click("Trip data")
+  tab.drop_files(css(".drop-zone"), ["morning.csv", "evening.csv"])
+  expect diagram_figures(tab) == before
+  expect tab.texts(css("dialog .alert"))
+    == ["Those files weren't loaded. Put the whole day in one file."]
+}

@@ -47,3 +47,40 @@ test "two files that are dropped together aren't passed off as one day" {
   expect tab.texts(css("dialog .alert"))
     == ["Those files weren't loaded. Put the whole day in one file."]
 }
+
+table Sample | rows: List<u8> {
+  good       | "car,A,B,07:00,07:10,1".bytes
+  bad_row    | "car,A,B,07:00,07:10,1\ncar,A,A,07:00,07:10,1".bytes
+  not_text   | [0xff]
+}
+
+test "a drop loads every trip that it has, or else changes nothing and says why" {
+  set_time_limit(2m)
+  var drops = List<List<Sample>>()
+  for first in Sample.all {
+    drops.push([first])
+    for second in Sample.all { drops.extend([[first, second], [first, second, :good]]) }
+  }
+
+  var tab = open_six_trips()
+  for samples in drops {
+    before = diagram_figures(tab)
+    names = List.filled_by(samples.size, i => "{i}-{samples[i].name}.csv")
+    for i, sample in samples {
+      tab.add_file(names[i], "text/csv", concat([
+        "vehicle,entry,exit,entered,left,toll\n",
+        sample.rows,
+      ]))
+    }
+
+    tab.click("Trip data")
+    tab.drop_files(css(".drop-zone"), names.map(name => name[..]))
+    if samples == [:good] {
+      expect diagram_figures(tab) == "ab 1" and tab.count(css("dialog")) == 0
+      tab = open_six_trips()
+    } else {
+      expect diagram_figures(tab) == before and tab.count(css("dialog .alert")) == 1
+      tab.click("Close")
+    }
+  }
+}

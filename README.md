@@ -29,7 +29,7 @@ Where the brief is silent, the page decides as follows.
 - Picking keeps the trips that cross **all** the stretches, but a closure disturbs a trip at **any** of them, whatever class, hour or journey is picked.
 - A trip is disturbed if it would reach the start of a closed stretch from the closure's first second until just before its end. One that's already on the stretch drives out. Nobody is rerouted, so the replay shows disturbed trips where they would have been.
 - A closure lasts 1 to 10 hours, starts on a quarter hour, and fits within the shift. A tie goes to the start of the shift, or else to the earliest time on the clock.
-- In a loaded file, a trip that leaves earlier on the clock than it entered has passed midnight, and a toll is at most €10,000. One bad row refuses the file.
+- In a loaded file, a trip that leaves earlier on the clock than it entered has passed midnight, and a toll is at most €10,000. One bad row refuses the file, and several files dropped together are refused too.
 
 ## What's proved
 

@@ -24,9 +24,16 @@ fn download() {
 view SourceDialog(on.close) {
   var problem = ""
 
-  action open(file: File) {
+  action open(files: List<File>) {
     restart if running
 
+    // Loading just one of several would pass part of a day off as all of it.
+    if files.size > 1 {
+      @problem = "Those files weren't loaded. Put the whole day in one file."
+      return
+    }
+
+    file = files.first() else return
     text = await Files.read_text(file) else {
       @problem = "That file wasn't loaded. It isn't UTF-8 text."
       return
@@ -49,12 +56,8 @@ view SourceDialog(on.close) {
       "The rest is worked out from that. To try your own day on this motorway, load a file like this one."
     </p>
     <pre>"vehicle,entry,exit,entered,left,toll\ntruck,Anchor Bay,Eastgate,07:30,08:37,18.70"</pre>
-    <uploads.DropZone class="empty" on.files={for file in value { open(file) }}>
-      <uploads.FileButton
-        accept=".csv,text/csv"
-        multiple={false}
-        on.files={for file in value { open(file) }}
-      >
+    <uploads.DropZone class="empty" on.files={open(value)}>
+      <uploads.FileButton accept=".csv,text/csv" multiple={false} on.files={open(value)}>
         "Load a CSV file"
       </uploads.FileButton>
       <small>"Or drop one here. It stays in this tab, until you reload."</small>

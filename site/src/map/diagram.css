@@ -4,7 +4,7 @@
 .stretch { cursor: pointer; outline: none }
 .target { fill: transparent; transition: fill 0.15s }
 .stretch:hover .target { fill: #ffffff1a }
-.stretch:focus-visible .target { fill: #ffffff1a; stroke: white; stroke-width: 2 }
+.stretch:focus-visible .target { fill: #ffffff1a; stroke: white; stroke-width: 2; stroke-linejoin: round }
 
 .asphalt { fill: var(--asphalt) }
 .flow { fill: var(--flow); transition: d var(--glide), fill 0.2s }

@@ -92,7 +92,7 @@ view StretchButton(stretch: Stretch, figure: Int, most: Int) {
     on.keydown.space.prevent={state.toggle_stretch(stretch)}
   >
     <g transform={line.transform()}>
-      <rect class="target" x={inset - 4.0} width={length - 2.0 * inset + 8.0} height="40" rx="7"/>
+      <path class="target" d={target(length)}/>
       if @is_replaying {
         <rect class="asphalt" y={median} width={length} height="18" rx="6"/>
       } else {
@@ -106,6 +106,13 @@ view StretchButton(stretch: Stretch, figure: Int, most: Int) {
       </text>
     }
   </g>
+}
+
+// What takes a stretch's clicks. Roads meet at a right angle or wider, so mitered corners keep it
+// off its neighbors.
+fn target(length: F64) -> Text {
+  (near, far) = (inset - 4.0, 40.0)
+  "M {near} 0 V {near} L {far} {far} H {length - far} L {length - near} {near} V 0 Z"
 }
 
 // Half an arrow, with its barb on the outside of the road.

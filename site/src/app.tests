@@ -122,3 +122,14 @@ test "clicking at random breaks nothing" {
   tab.set_frame_rate(4)
   tab.run_random_steps(80)
 }
+
+fn is_under_tabs(tab: BrowserTab) -> Bool {
+  tab.bounding_box(css(":focus")).overlaps(tab.bounding_box(css(".topics")))
+}
+
+test "in a short window, the stretch that Tab reaches isn't hidden under the questions" {
+  tab = open_tab("/")
+  tab.resize(1100, 500)
+  tab.press_in("The airport spur", "tab")
+  expect tab.is_focused("Anchor Bay → Brindle") and not is_under_tabs(tab)
+}

@@ -133,3 +133,17 @@ test "in a short window, the stretch that Tab reaches isn't hidden under the que
   tab.press_in("The airport spur", "tab")
   expect tab.is_focused("Anchor Bay → Brindle") and not is_under_tabs(tab)
 }
+
+test "in one column, nothing that Tab reaches is under the questions" {
+  set_time_limit(5m)
+  (width, height) = each((1100, 500), (960, 600), (700, 450), (390, 700))
+  tab = open_tab("/")
+  tab.resize(width, height)
+
+  // The questions only stick while they're below what's in sight, so they can't cover what follows.
+  tab.focus("Copy link")
+  while tab.count(css(".topics :focus")) == 0 {
+    expect not is_under_tabs(tab)
+    tab.press("tab")
+  }
+}

@@ -33,4 +33,7 @@
 @media (width < 72rem) {
   .answers { display: contents }
   .topics { position: sticky; bottom: 0; z-index: 1; margin-block: -0.4rem; padding-block: 0.4rem; background: var(--page) }
+
+  /* What gets the focus scrolls clear of them. */
+  :global(.map *) { scroll-margin-bottom: 6rem }
 }

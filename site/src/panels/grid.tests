@@ -1,4 +1,4 @@
-import test_tabs { BrowserTab, css }
+import test_tabs { BrowserTab, css, role, wait }
 import ../steps { diagram_figures, open_six_trips, style_of }
 
 with test_tabs
@@ -53,4 +53,17 @@ test "a cell's color goes by its trips, and not by their tolls" {
   tab = open_six_trips()
   expect style_of(tab, "#cell-C-D") == "--heat:1;" and style_of(tab, "#cell-A-B") == "--heat:0;"
   expect style_of(tab, "#cell-A-E").starts_with("--heat:0.707")
+}
+
+test "a cell can be clicked while the tooltip of the one above it is showing" {
+  tab = open_six_trips()
+  tab.resize(1400, 900)
+  tab.hover(css("#cell-B-D"))
+  wait(1s)
+  below = tab.bounding_box(css("#cell-C-D"))
+  expect tab.bounding_box(role(:tooltip)).overlaps(below)
+  tab.point_at(css("#cell-C-D"), below.width / 2.0, below.height / 2.0)
+  tab.pointer_down()
+  tab.pointer_up()
+  expect tab.texts(css(".chip")) == ["Crowfoot to Dunmere"]
 }

@@ -1,4 +1,4 @@
-import test_tabs { BrowserTab, css, open_tab }
+import test_tabs { BrowserTab, css, open_tab, role, wait }
 import ./rules/clock
 import ./rules/traffic
 import ./rules/trip { Ticket }
@@ -145,5 +145,23 @@ test "in one column, nothing that Tab reaches is under the questions" {
   while tab.count(css(".topics :focus")) == 0 {
     expect not is_under_tabs(tab)
     tab.press("tab")
+  }
+}
+
+test "the pointer goes through every kind of tooltip, to what's under it" {
+  tab = open_six_trips()
+  tab.resize(1400, 900)
+  for selector in [
+    "#stretch-dc",
+    "#cell-B-D",
+    ".grid thead th:nth-child(3)",
+    "#hour-7",
+    "#class-car",
+  ] {
+    tab.hover(css(selector))
+    wait(1s)
+    (tip, page) = (tab.bounding_box(role(:tooltip)), tab.bounding_box(css("html")))
+    tab.point_at(css("html"), tip.x + tip.width / 2.0 - page.x, tip.y + tip.height / 2.0 - page.y)
+    expect tab.count(css("[role=tooltip]:hover")) == 0
   }
 }

@@ -67,6 +67,9 @@ html, body { background: var(--page) }
 .note { margin: 0.7rem 0 0; color: var(--muted-foreground); font-size: 0.8rem }
 dialog pre { margin-top: 0.75rem }
 
+/* A tooltip lies over the next cell or stretch, and mustn't take its clicks. */
+.tip { pointer-events: none }
+
 @media (max-width: 34rem) {
   .app { padding-inline: 0.6rem }
   .box { padding-inline: 0.7rem }

@@ -27,7 +27,7 @@ view Page() {
       </div>
       if state.topic == :tolls { <TicketList/> }
     </main>
-    <tooltips.Tooltips/>
+    <tooltips.Tooltips popup_class="tip"/>
     <toasts.ToastList/>
   </div>
 }

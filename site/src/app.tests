@@ -162,6 +162,6 @@ test "the pointer goes through every kind of tooltip, to what's under it" {
     wait(1s)
     (tip, page) = (tab.bounding_box(role(:tooltip)), tab.bounding_box(css("html")))
     tab.point_at(css("html"), tip.x + tip.width / 2.0 - page.x, tip.y + tip.height / 2.0 - page.y)
-    expect tab.count(css("[role=tooltip]:hover")) == 0
+    expect tab.count(css(":has([role=tooltip])[popover]:hover")) == 0
   }
 }

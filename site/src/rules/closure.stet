@@ -11,6 +11,9 @@ pub const most_hours = 10
 pub type Slot = Int where 0 <= it < slot_count
 pub type Hours = Int where 1 <= it <= most_hours
 
+// The best start is the best of every Slot, which is only worth having if none is left out.
+claim every quarter in 0..24 * 4 { Slot.of(quarter) is not none }
+
 // A time of day when stretches are closed. It may run past midnight.
 pub data Period { slot: Slot, hours: Hours }
 

@@ -36,6 +36,23 @@ test "stretches have a driving order just when some route takes in them all" (
   expect (in_driving_order(picked) is not none) == is_drivable
 }
 
+fn subsets(way: [Stretch]) -> List<List<Stretch>> {
+  first = way.first() else return [[]]
+  rest = subsets(way[1..])
+  rest + rest.map(others => [first] + others)
+}
+
+test "any of the stretches of any route are put in the order that it drives them" {
+  for entry in Junction.all {
+    for exit in Junction.all {
+      for driven in subsets(route(entry, exit)) {
+        expect in_driving_order(driven.reversed()) == driven
+        expect in_driving_order(driven.sorted_by(stretch => Int(stretch))) == driven
+      }
+    }
+  }
+}
+
 test "a second click takes back just what the first one picked" {
   var picked: List<Stretch> = [:ab]
   toggle(edit picked, :cd)

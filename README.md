@@ -15,6 +15,18 @@ It's written in Stet, whose pages are experimental, and has only been tried in C
     stet test           # runs the tests, some of them in Chromium
     stet release        # writes the site to site/dist
 
+## Questions for the owner
+
+The brief doesn't settle these. The figures are from the made-up day, unless they're of a file.
+
+1. **Should a vehicle that's already on a stretch count as disturbed?** It doesn't, so a crew may find traffic there when its hours begin. At the best four hours for Crowfoot → Dunmere, 39 vehicles are still on it, besides the 191 that are disturbed. The closure could start with time for them to clear.
+2. **Should a file with an impossible trip be refused?** Any speed is taken. Leaving at 06:59 after entering at 07:00 is read as a trip of almost a day, and leaving at 07:00 as one that takes no time, which puts it on its stretches at the wrong hours. Refusing them needs a slowest and a fastest speed.
+3. **Should a file's size have a limit?** It has none. On one machine, a million trips loaded in 1.5 s, and a click took up to as long. Twelve million took 20 s to load, twenty million (470 MB) crashed the tab, and a 590 MB file was refused for the wrong reason, its first row.
+4. **Are quarter hours fine enough?** Starting on any minute would spare up to 11 more trips when one stretch is closed for four hours, as 203 against 214 on Dunmere → Eastgate.
+5. **Should a tie at night go to the earliest start in the shift?** Unless 20:00 is among them, it goes to the earliest on the clock, so Inkwell → Hawley closes for two hours at 00:00, though 23:45 is as good.
+6. **Is it enough that each trip's shares are fair to within a cent?** Like trips round alike, so a stretch's total can be €3.55 from its exact part, out of €10,233. Evening that out would give like trips different receipts.
+7. **Should a file with semicolons have decimal commas?** It can't, so `7,50` is refused, and `1.500` is €1.50.
+
 ## The rules
 
 1. A trip's toll shares add up to the cent.
@@ -47,14 +59,14 @@ These are claims in site/src/rules. They hold for any trips, made up or loaded, 
 - A trip is kept just when it crosses every picked stretch, and fits the picked journey, one of the picked classes and one of the picked hours, where any are picked. Its hour is the one in which it reaches the first picked stretch, or enters if none is picked.
 - Each stretch counts each kept trip that crosses it in that direction once, and no other.
 - The total, each cell of the grid, each class and each hour have just the trips that belong there, and those trips' whole tolls. Each chart leaves out its own kind of pick. The most common journeys are just those with the most trips.
-- A click adds or takes back just the stretch, class or hour that it names. Putting the picked stretches in driving order neither drops nor adds one.
+- Toggling a stretch, class or hour adds or takes back just that one. That a click toggles the right one is only tested. Putting the picked stretches in driving order neither drops nor adds one.
 
 **Closures (rules 2 and 3)**
 
 - A trip is disturbed just when its ticket's route has a closed stretch, in its own direction, that it would reach while it's closed. So it's never disturbed by a stretch that it doesn't drive, or by hours in which it isn't on the motorway.
 - Closing both directions adds the other side of each picked stretch, and nothing else, with none listed twice.
 - For every start, the closure's figure is the number of disturbed trips, each counted once.
-- The best start fits the shift, no other start that fits disturbs fewer, and a tie goes as the rule above says. The start that entry times would suggest fits the shift too, and no other that fits has fewer of those stretches' trips entering.
+- The best start fits the shift, no other quarter hour of the day that fits disturbs fewer, and a tie goes as the rule above says. The start that entry times would suggest fits the shift too, and no other that fits has fewer of those stretches' trips entering.
 - The figures under "Who's disturbed", and the arrows of a closure, are of just the disturbed trips. The classes add up to the count on the sign, and their tolls to what "They pay".
 - Under "Each trip counts once", each stretch has the trips that find it closed, and "Already counted" has one for each closed stretch that a trip meets after its first. What's left is the count on the sign.
 
@@ -62,14 +74,16 @@ These are claims in site/src/rules. They hold for any trips, made up or loaded, 
 
 - **What the page asks the rules, and all that it draws.** No proof covers state.stet, planner.stet or the views. sessions.tests loads random trips, clicks at random, and compares the figures after each step with those of model.tests, a plain model that shares no code with the rules and has its own map. Other page tests read back six trips that were worked out by hand. After every event in a test, a `tested claim` checks that the sign and the figures under it have the same count.
 - The table of stretches: their lengths, and that the motorway has no loops, so that a direct route is the only one.
-- That the picked stretches are listed in driving order, and when no journey crosses them all.
+- That the picked stretches are listed in driving order, which is tried for every set that a route takes in, and when no journey crosses them all.
 - The average length of a trip, the price per kilometer, the picked stretches' part of the tolls, the percentages, and writing times and money as text.
 - How ties are broken for the start that entry times would suggest.
-- The made-up traffic, the CSV file, the address, and where a vehicle is in the replay.
+- The made-up traffic, the CSV file, and where a vehicle is in the replay.
+- That a link shows someone else the same answers. It leaves out the replay, and a table's order and page.
+- That a click on an arrow picks its own stretch, that no tooltip takes a click, and that the row of questions doesn't hide the keyboard's focus.
 
 ## What's checked as it runs
 
-An index or a sum that the compiler couldn't prove safe keeps a guard, which stops that click or blanks that view. Nothing proves that none is ever reached, and a loaded file's size has no limit.
+An index or a sum that the compiler couldn't prove safe keeps a guard, which stops that click or blanks that view. Nothing proves that none is ever reached.
 
 ## The code
 

@@ -1,4 +1,4 @@
-import test_tabs { BrowserTab, css }
+import test_tabs { BrowserTab, css, open_tab }
 import ../steps { diagram_figures, open_six_trips, open_topic }
 
 with test_tabs
@@ -81,4 +81,22 @@ test "a class that's picked doesn't hide the other trips from a closure" {
   expect tab.texts(css(".chip")) == ["Crowfoot → Dunmere"]
   expect diagram_figures(tab) == "cd 1, de 1, hc 1, jh 1"
   expect tab.texts(css(".classes b")) == ["0", "0", "0", "1", "0"]
+}
+
+test "a class and an hour show under the closure, and can be taken back there" {
+  tab = open_tab("/")
+  tab.click("Crowfoot → Dunmere")
+  tab.click(css("#class-truck"))
+  tab.click(css("#hour-8"))
+  open_topic(tab, "closure")
+  expect tab.texts(css(".chip")) == ["Crowfoot → Dunmere", "Trucks", "Reaching it 08:00–09:00"]
+  expect sign(tab) == "Closed 02:30–06:30, 191 trips disturbed"
+  expect tab.texts(css("#answer-journeys")) == ["2 trips"]
+  expect tab.has_text(css(".side"), "don't narrow the closure")
+
+  tab.click("Remove Trucks")
+  tab.click("Remove Reaching it 08:00–09:00")
+  expect sign(tab) == "Closed 02:30–06:30, 191 trips disturbed"
+  expect tab.texts(css("#answer-journeys")) == ["4,308 trips"]
+  expect not tab.has_text(css(".side"), "don't narrow the closure")
 }

@@ -24,6 +24,7 @@
 .diagram:has(.traced) .stretch:not(.traced) { opacity: 0.4 }
 
 .stretch.closed :is(.flow, .asphalt) { fill: url(#barrier) }
+.stretch.closed[aria-pressed="true"] :is(.flow, .asphalt) { stroke: var(--picked); stroke-width: 4; stroke-linejoin: round; paint-order: stroke }
 .stretch.closed .figure { fill: white; font-weight: 700 }
 
 .replaying .asphalt { opacity: 0.4 }

@@ -12,19 +12,12 @@ table Suggestion | title: Str           | stretches: List<Stretch> {
   airport        | "The airport spur"   | [:hj]
 }
 
-// A closure counts every trip, so only the stretches matter to it.
-live shown = if planner.is_showing {
-  Filter { stretches: state.picks.stretches }
-} else {
-  state.picks
-}
-
 pub view PickBar() {
-  <div class="pick-bar" tabindex="-1">
-    if @shown == Filter {} {
+  <div class="pick-bar" class.over-closure={planner.is_showing} tabindex="-1">
+    if state.picks == Filter {} {
       <div class="chips"><Suggestions/></div>
     } else {
-      <div class="chips"><Chips/></div>
+      <Chips/>
       <button class="plain clear" on.click={state.pick_only([])}>"Clear all"</button>
     }
   </div>
@@ -41,10 +34,14 @@ view Suggestions() {
 }
 
 view Chips() {
-  picks = @shown
+  picks = state.picks
 
-  for stretch in state.picked_stretches {
-    <Chip label={stretch.title()} is_stretch on.remove={state.toggle_stretch(stretch)}/>
+  if not picks.stretches.is_empty() {
+    <div class="chips stretches">
+      for stretch in state.picked_stretches {
+        <Chip label={stretch.title()} is_stretch on.remove={state.toggle_stretch(stretch)}/>
+      }
+    </div>
   }
   if picks.journey is some(journey) {
     <Chip label={journey.title()} on.remove={state.toggle_journey(journey)}/>

@@ -1,6 +1,7 @@
 // When to close the picked stretches: the answer, the choices behind it, and whom it disturbs.
 import ../planner { Works }
 import ../rules/closure { Period, Shift, most_hours }
+import ../rules/filter { Filter }
 import ../rules/trip { Vehicle }
 import ../state
 import ../words
@@ -15,14 +16,17 @@ pub view WorksPanel() {
     <Choices/>
   } else {
     <Sign/>
+    if state.picks != Filter { stretches: state.picks.stretches } {
+      <p class="other-picks">
+        "Class, hour and journey picks don't narrow the closure, which counts every trip. "
+        "They only narrow the other two answers."
+      </p>
+    }
     <Choices/>
     <Disturbed/>
     if planner.closed.size > 1 { <Meetings/> }
     <EntryTimesWarning/>
-    <p class="note">
-      "A trip is disturbed if it would reach any closed stretch in these hours. "
-      "Every trip counts here, whatever class, hour or journey you've picked."
-    </p>
+    <p class="note">"A trip is disturbed if it would reach any closed stretch in these hours."</p>
   }
 }
 

@@ -78,7 +78,7 @@ test "a class that's picked doesn't hide the other trips from a closure" {
   tab.type("The work takes", "10")
   tab.click("Night, 20–06")
   expect sign(tab) == "Closed 20:00–06:00, 1 trip disturbed"
-  expect tab.texts(css(".chip")) == ["Crowfoot → Dunmere"]
+  expect tab.texts(css(".chip")) == ["Crowfoot → Dunmere", "Cars", "Reaching it 07:00–08:00"]
   expect diagram_figures(tab) == "cd 1, de 1, hc 1, jh 1"
   expect tab.texts(css(".classes b")) == ["0", "0", "0", "1", "0"]
 }

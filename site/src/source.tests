@@ -84,3 +84,19 @@ test "a drop loads every trip that it has, or else changes nothing and says why"
     }
   }
 }
+
+test "a trip at over 300 km/h refuses its file, and the page keeps its trips and picks" {
+  file = "vehicle,entry,exit,entered,left,toll\ncar,Foxhollow,Greypass,07:00:00,07:06:18,3.45"
+  tab = open_tab("/?stretches=fg&classes=car")
+  tab.click("Trip data")
+  load(tab, file)
+  expect diagram_figures(tab) == "fg 1"
+
+  before = tab.texts(css("main"))
+  tab.click("Trip data")
+  load(tab, "{file}\ncar,Foxhollow,Greypass,07:00:00,{each("07:06:17", "07:00:00")},3.45")
+  expect tab.texts(css("dialog .alert"))
+    == ["That file wasn't loaded. Trip 2: it averages more than 300 km/h."]
+  tab.click("Close")
+  expect tab.texts(css("main")) == before
+}

@@ -67,3 +67,10 @@ expect read("") fails Unreadable {
 }
 
 test "no text makes the reader panic" (rows: Text) { _ = refusal(rows) }
+
+test "a trip may take 12 hours, and no more" {
+  expect refusal("car,Anchor Bay,Greypass,07:00,19:00,11.85") == "none"
+  expect refusal("car,Anchor Bay,Greypass,23:50,01:05,11.85") == "none"
+  expect refusal("car,Anchor Bay,Greypass,07:00,{each("19:00:01", "06:59")},11.85")
+    == "Trip 1: it takes more than 12 hours."
+}

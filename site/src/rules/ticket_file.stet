@@ -30,8 +30,18 @@ pub fn write(tickets: [Ticket]) -> Text {
   out.take_text()
 }
 
+// It takes at most 12 hours, and averages at most 300 km/h.
+spec fn is_possible(ticket: Ticket) -> Bool {
+  meters = ticket.way().sum(stretch => Int(stretch.meters))
+  0 < ticket.seconds <= 12 * 3600 and meters * 3600 <= 300_000 * ticket.seconds
+}
+
 // One bad row refuses the whole file, since figures from part of a day would mislead.
 pub fn read(text: Str) -> List<Ticket> fails Unreadable {
+  claim if succeeds {
+    every ticket in result { is_possible(ticket) }
+  }
+
   rows = csv.rows(text, csv.guess_separator(text)) catch e {
     fail Unreadable { reason: "It isn't CSV: {e}." }
   }

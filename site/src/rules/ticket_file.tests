@@ -74,3 +74,21 @@ test "a trip may take 12 hours, and no more" {
   expect refusal("car,Anchor Bay,Greypass,07:00,{each("19:00:01", "06:59")},11.85")
     == "Trip 1: it takes more than 12 hours."
 }
+
+test "every journey loads from its fastest second to its slowest, and is refused outside them" {
+  entered = each(7 * clock.hour, clock.day - 1)
+  (too_fast, too_slow) =
+    ("Trip 1: it averages more than 300 km/h.", "Trip 1: it takes more than 12 hours.")
+  for entry in Junction.all {
+    for exit in Junction.all.filter(other => other != entry) {
+      // At 300 km/h, a kilometer takes 12 seconds.
+      fastest = network.route(entry, exit).sum(stretch => 12 * stretch.meters).ceil_div(1000)
+      answers = [0, fastest - 1, fastest, 43_200, 43_201, 86_399].map(seconds => {
+        times = "{clock.exact_text(entered)},{clock.exact_text(entered + seconds)}"
+        refusal("car,{entry.letter},{exit.letter},{times},1")
+      })
+
+      expect answers == [too_fast, too_fast, "none", "none", too_slow, too_slow]
+    }
+  }
+}

@@ -53,7 +53,7 @@ pub data Drive {
 }
 
 // Half of the trips enter within a second of a quarter hour, where a closure starts or ends. Some
-// take no time, and some most of a day. A toll is a rate by distance, so that its shares are exact.
+// drive at 300 km/h, and some take hours. A toll is a rate by distance, so its shares are exact.
 pub fn random_drive(edit rng: Rng, number: Int) -> Drive {
   from = rng.below(13)
   to = (from + 1 + rng.below(12)) % 13
@@ -64,15 +64,16 @@ pub fn random_drive(edit rng: Rng, number: Int) -> Drive {
     (rng.below(96) * 900 + 86_399 + rng.below(3)) % 86_400
   }
 
+  roads = way(entry, exit)
+  whole = roads.sum(road => road.1)
+  fastest = (whole * 12).ceil_div(10)
   seconds = match rng.below(8) {
-    0 => 0
-    1 => rng.below(86_400)
-    else => rng.below(7200)
+    0 => fastest
+    1 => 43_200 - rng.below(2) * rng.below(36_000)
+    else => fastest + rng.below(7200)
   }
 
   rate = rng.below(4)
-  roads = way(entry, exit)
-  whole = roads.sum(road => road.1)
   crossings = List.filled_by(roads.size, i => {
     driven = roads[..i].sum(road => road.1)
     delay = (F64(seconds * driven) / F64(whole)).round().to_int_clamped(0, 86_400)

@@ -2,7 +2,7 @@
 // rules are proved, so what this looks for is a page that asks them the wrong question, or shows
 // the wrong part of their answer.
 import random { Rng }
-import test_tabs { BrowserTab, css, open_tab }
+import test_tabs { BrowserTab, becomes_true, css, open_tab }
 import ./model { Drive, Picks, best_start, classes, stopped, time_text }
 import ./rules/network { Stretch }
 import ./steps { diagram_figures, load, open_topic, percent_in }
@@ -37,6 +37,9 @@ fn Session.load_drives(edit self, tab: BrowserTab, edit rng: Rng, count: Int) {
   for number in 1..=count { @drives.push(model.random_drive(edit rng, number)) }
   tab.click("Trip data")
   load(tab, model.file_of(@drives))
+
+  // The toast lies over the grid's last row.
+  expect becomes_true(1m, () => not tab.is_visible("Loaded {count} trips."))
 }
 
 fn Session.click_stretch(edit self, tab: BrowserTab, name: Text) {

@@ -1,7 +1,7 @@
 // Tickets as a CSV file, so that people can take the made-up day away, or bring one of their own.
 import csv
 import ./clock { TimeOfDay }
-import ./network { Junction }
+import ./network { Junction, route }
 import ./trip { Ticket, Vehicle }
 
 pub data Unreadable { reason: Text }
@@ -12,6 +12,10 @@ const columns: List<Text> = ["vehicle", "entry", "exit", "entered", "left", "tol
 
 // This keeps the sums of a file's tolls far from overflowing.
 const highest_toll: Euros = 10_000
+
+// A trip that's past either of these has a wrong time, and would be on the road at the wrong hours.
+const longest_hours = 12
+const fastest_km_per_hour = 300
 
 pub fn write(tickets: [Ticket]) -> Text {
   var out = csv.Writer.for_programs(',', line_ending: :lf)
@@ -65,6 +69,8 @@ pub fn read(text: Str) -> List<Ticket> fails Unreadable {
 }
 
 fn read_ticket(number: Int, cells: [Text]) -> Ticket {
+  claim if succeeds { is_possible(result) }
+
   [vehicle, from, to, start, end, toll] = cells
     else fail Unreadable { reason: "it needs six cells." }
   (entry, exit) = (read_junction(from), read_junction(to))
@@ -73,6 +79,14 @@ fn read_ticket(number: Int, cells: [Text]) -> Ticket {
 
   // A trip that leaves earlier on the clock than it entered has run past midnight.
   seconds = clock.time_of_day(read_time(end) - entered)
+  if seconds > longest_hours * clock.hour {
+    fail Unreadable { reason: "it takes more than {longest_hours} hours." }
+  }
+
+  if trip.length(route(entry, exit)) * clock.hour > fastest_km_per_hour * 1000 * seconds {
+    fail Unreadable { reason: "it averages more than {fastest_km_per_hour} km/h." }
+  }
+
   Ticket {
     number,
     vehicle: read_vehicle(vehicle),

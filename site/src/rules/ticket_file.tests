@@ -12,7 +12,7 @@ test "the made-up day reads back as it was written" {
 
 type Toll = Int where 0 <= it <= 1_000_000
 
-test "any trip that a file can hold reads back as it was written" (
+test "any possible trip reads back as it was written, and any other is refused" (
   vehicle: Vehicle,
   entry: Junction,
   exit: Junction,
@@ -22,7 +22,11 @@ test "any trip that a file can hold reads back as it was written" (
 ) {
   if entry == exit { return }
   ticket = Ticket { number: 1, vehicle, entry, exit, entered, seconds, toll }
-  expect read(write([ticket])) == [ticket]
+  if seconds <= 43_200 and 1000 * seconds >= 12 * trip.Trip(ticket).meters() {
+    expect read(write([ticket])) == [ticket]
+  } else {
+    expect read(write([ticket])) fails _
+  }
 }
 
 test "a spreadsheet's file is read, with a trip that runs past midnight" {

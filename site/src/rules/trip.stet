@@ -96,7 +96,7 @@ pub fn Trip.new(ticket: Ticket) -> Trip {
   Trip { ticket, legs }
 }
 
-fn length(way: [Stretch]) -> Int { way.sum(stretch => Int(stretch.meters)) }
+pub fn length(way: [Stretch]) -> Int { way.sum(stretch => Int(stretch.meters)) }
 
 // What's `part` out of `whole` of the amount, to the nearest whole number.
 fn portion(amount: Int, part: Int, whole: Int) -> Int {

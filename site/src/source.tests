@@ -1,5 +1,5 @@
 import test_tabs { css, open_tab, role }
-import ./steps { diagram_figures, load, open_six_trips }
+import ./steps { diagram_figures, fifty_made_up_days, load, open_six_trips, try_loading }
 
 with test_tabs
 
@@ -99,4 +99,15 @@ test "a trip at over 300 km/h refuses its file, and the page keeps its trips and
     == ["That file wasn't loaded. Trip 2: it averages more than 300 km/h."]
   tab.click("Close")
   expect tab.texts(css("main")) == before
+}
+
+test "a million trips load, and one more is refused" {
+  set_time_limit(5m)
+  million = fifty_made_up_days()
+  tab = open_six_trips()
+  expect try_loading(tab, "{million}car,A,B,07:00,07:10,1")
+    == "That file wasn't loaded. It has more than 1,000,000 trips."
+  expect tab.texts(css(".answer"))[..2] == ["6 trips", "€39.22"]
+  expect try_loading(tab, million) is none
+  expect tab.texts(css(".answer"))[..2] == ["1,000,000 trips", "€7,448,992.50"]
 }

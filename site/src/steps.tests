@@ -1,6 +1,8 @@
 // What the page tests share.
-import test_tabs { BrowserTab, css, open_tab }
+import test_tabs { BrowserTab, becomes_true, css, open_tab }
 import ./rules/network
+import ./rules/ticket_file
+import ./rules/traffic
 
 // Each trip drives a kilometer a minute. The tolls are ten cents a kilometer for a car, twenty for
 // the coach and thirty for the truck.
@@ -24,6 +26,23 @@ const six_trips = """
 pub fn load(tab: BrowserTab, text: Str) {
   tab.add_file("trips.csv", "text/csv", text.bytes)
   tab.drop_files(css(".drop-zone"), ["trips.csv"])
+}
+
+// Opens the dialog, and waits for as long as a large file takes. Returns why it was refused, if it
+// was.
+pub fn try_loading(tab: BrowserTab, text: Str) -> Text? {
+  tab.click("Trip data")
+  load(tab, text)
+  expect becomes_true(1m, () => tab.count(css("dialog")) == tab.count(css("dialog .alert")))
+  problem = try tab.texts(css("dialog .alert")).first()
+  tab.click("Close")
+  problem
+}
+
+pub fn fifty_made_up_days() -> Text {
+  day = ticket_file.write(traffic.tickets(seed: 1))
+  (header, some(rows)) = day.cut('\n') else panic("the day has trips")
+  "{header}\n{rows.repeat(50)}"
 }
 
 pub fn open_six_trips() -> BrowserTab {

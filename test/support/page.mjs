@@ -1,0 +1,65 @@
+// Opens the built site in Chromium, for the scripts in test/.
+import { spawn } from "node:child_process";
+import { once } from "node:events";
+import { mkdtemp, readFile, rm } from "node:fs/promises";
+import { createServer } from "node:http";
+import { tmpdir } from "node:os";
+import { extname, join } from "node:path";
+
+const types = { ".html": "text/html", ".js": "text/javascript", ".css": "text/css" };
+
+async function serve(request, response) {
+  const { pathname } = new URL(request.url, process.env.URL);
+  const path = join(process.env.SITE, pathname === "/" ? "index.html" : pathname);
+  const body = await readFile(path).catch(() => null);
+  response.writeHead(body ? 200 : 404, { "content-type": types[extname(path)] ?? "" }).end(body);
+}
+
+// `use` gets a function that runs JavaScript in the page, and returns its result.
+export async function withPage(use) {
+  const server = createServer(serve).listen(process.env.PORT, "127.0.0.1");
+  const profile = await mkdtemp(join(tmpdir(), "profile-"));
+  const flags = ["--headless", "--remote-debugging-pipe", `--user-data-dir=${profile}`];
+
+  // Chromium has no sandbox for root.
+  if (process.getuid() === 0) flags.push("--no-sandbox");
+  const browser = spawn(process.env.CHROME_PATH ?? "chromium", flags, {
+    stdio: ["ignore", "ignore", "ignore", "pipe", "pipe"],
+    timeout: 300_000,
+  });
+  const closed = once(browser, "close");
+
+  let lastId = 0, waiting, unread = "";
+  closed.then(() => waiting.reject(new Error("Chromium closed")));
+  browser.stdio[4].setEncoding("utf8").on("data", (text) => {
+    const messages = (unread + text).split("\0");
+    unread = messages.pop();
+    for (const message of messages.map((it) => JSON.parse(it))) {
+      if (message.method === "Inspector.targetCrashed") waiting.reject(new Error("The tab crashed"));
+      else if (message.error) waiting.reject(new Error(message.error.message));
+      else if (message.id === lastId) waiting.resolve(message.result);
+    }
+  });
+
+  const send = (method, params, sessionId) => new Promise((resolve, reject) => {
+    waiting = { resolve, reject };
+    browser.stdio[3].write(JSON.stringify({ id: ++lastId, method, params, sessionId }) + "\0");
+  });
+
+  try {
+    const { targetId } = await send("Target.createTarget", { url: "about:blank" });
+    const { sessionId } = await send("Target.attachToTarget", { targetId, flatten: true });
+    await send("Page.navigate", { url: process.env.URL }, sessionId);
+    await use(async (expression) => {
+      const options = { expression, awaitPromise: true, returnByValue: true };
+      const { result, exceptionDetails } = await send("Runtime.evaluate", options, sessionId);
+      if (exceptionDetails) throw new Error(result.description);
+      return result.value;
+    });
+  } finally {
+    browser.kill();
+    await closed;
+    server.close();
+    await rm(profile, { recursive: true, maxRetries: 10 });
+  }
+}

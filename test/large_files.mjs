@@ -5,10 +5,34 @@ import { withPage } from "./support/page.mjs";
 
 const limit = 100_000_000;
 const refused = (reason) => [`That file wasn't loaded. ${reason}`, "20,000 trips"];
+const tooLarge = refused("It's over 100 MB.");
+const tooMany = refused("It has more than 1,000,000 trips.");
+const noHeader = refused("Its first row has to be vehicle,entry,exit,entered,left,toll.");
+
+const header = "vehicle,entry,exit,entered,left,toll\n";
+const row = "car,I,M,7:0,9:0,10000\n";
+
+// A file of just `size` bytes, which has `filler` for as long as it fits, and then blank lines.
+function filled(size, start, filler) {
+  const [room, each] = [size - Buffer.byteLength(start), Buffer.byteLength(filler)];
+  return [[start, 1], [filler, Math.floor(room / each)], ["\n", room % each]];
+}
 
 // Each case has a file's parts, as a text and how often it's repeated, and what the page then says.
 const cases = [
-  [[[",", limit + 1]], refused("It's over 100 MB.")],
+  [[[",", limit + 1]], tooLarge],
+  [filled(limit + 1, header, row), tooLarge],
+  [filled(limit + 1, header, "€"), tooLarge],
+  [filled(limit + 1, "\ufeff" + header + row, "\n"), tooLarge],
+  [Array(5).fill(filled(118_000_000, header, row)).flat(), tooLarge],
+
+  ...[",", ";", "x", "€", ",\n", "\n"].map((filler) => [filled(limit, "", filler), noHeader]),
+  ...[",", ";", "x", '"",', ",\n"].map((filler) => [filled(limit, header, filler), refused("Trip 1: it needs six cells.")]),
+  [filled(limit, header, "\n"), refused("It has no trips.")],
+  [filled(limit, header, row), tooMany],
+
+  // This is at both limits, with the longest route and the highest toll.
+  [[[header, 1], [row.padStart(100), 999_999], [row.padStart(100 - header.length), 1]], ["loaded", "1,000,000 trips"]],
 ];
 
 // This runs in the page.

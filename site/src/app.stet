@@ -16,6 +16,13 @@ import ./words
 
 const config = site.Config { base: "./" }
 
+// A larger file could crash the tab just by being read.
+claim before Files.read_text(file) {
+  any Files.size(measured) returned bytes { measured == file and bytes <= 100_000_000 }
+}
+
+claim never uses Files.read_bytes
+
 view Page() {
   <div class="app">
     <Masthead/>

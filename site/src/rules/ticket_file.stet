@@ -46,6 +46,8 @@ pub fn read(text: Str) -> List<Ticket> fails Unreadable {
     every ticket in result { is_possible(ticket) }
   }
 
+  claim if succeeds { 1 <= result.size <= 1_000_000 }
+
   rows = csv.rows(text, csv.guess_separator(text)) catch e {
     fail Unreadable { reason: "It isn't CSV: {e}." }
   }

@@ -43,6 +43,7 @@ Where the brief is silent, the page decides as follows.
 - A trip is disturbed if it would reach the start of a closed stretch from the closure's first second until just before its end. One that's already on the stretch drives out. Nobody is rerouted, so the replay shows disturbed trips where they would have been.
 - A closure lasts 1 to 10 hours, starts on a quarter hour, and fits within the shift. A tie goes to the start of the shift, or else to the earliest time on the clock.
 - A file loads whole, or is refused with its reason and changes nothing. One bad row refuses it, and the first is named. Several files dropped together are refused too.
+- A file has at most 100 MB (100,000,000 bytes) and at most 1,000,000 trips. Its size in bytes comes first, whatever it holds. After that it's read from the top, and refused for the first fault that's met.
 - In a file, a trip that leaves earlier on the clock than it entered has passed midnight. Its row is bad if it takes more than 12 hours, or averages more than 300 km/h over its route, which includes taking no time.
 - A toll in a file is at most €10,000.
 

@@ -4,7 +4,8 @@ import icons { Icon }
 import uploads
 import widgets/dialog
 import widgets/toasts
-import ./rules/ticket_file
+import ./rules/ticket_file { Unreadable }
+import ./rules/trip { Ticket }
 import ./state
 import ./words
 
@@ -21,6 +22,12 @@ fn download() {
   Files.download(File([ticket_file.write(state.trips.map(trip => trip.ticket))], "trips.csv"))
 }
 
+fn read(file: File) -> List<Ticket> {
+  ticket_file.check_size(Files.size(file))
+  text = await Files.read_text(file) else fail Unreadable { reason: "It isn't UTF-8 text." }
+  ticket_file.read(text)
+}
+
 view SourceDialog(on.close) {
   var problem = ""
 
@@ -34,12 +41,7 @@ view SourceDialog(on.close) {
     }
 
     file = files.first() else return
-    text = await Files.read_text(file) else {
-      @problem = "That file wasn't loaded. It isn't UTF-8 text."
-      return
-    }
-
-    tickets = ticket_file.read(text) catch e {
+    tickets = (await read(file)) catch e {
       @problem = "That file wasn't loaded. {e.reason}"
       return
     }

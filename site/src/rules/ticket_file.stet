@@ -10,6 +10,9 @@ type Euros = Decimal(2)
 
 const columns: List<Text> = ["vehicle", "entry", "exit", "entered", "left", "toll"]
 
+const most_megabytes = 100
+const most_trips = 1_000_000
+
 // This keeps the sums of a file's tolls far from overflowing.
 const highest_toll: Euros = 10_000
 
@@ -34,6 +37,14 @@ pub fn write(tickets: [Ticket]) -> Text {
   out.take_text()
 }
 
+pub fn check_size(bytes: Int) fails Unreadable {
+  claim succeeds == (bytes <= 100_000_000)
+
+  if bytes > most_megabytes * 1_000_000 {
+    fail Unreadable { reason: "It's over {most_megabytes} MB." }
+  }
+}
+
 // It takes at most 12 hours, and averages at most 300 km/h.
 spec fn is_possible(ticket: Ticket) -> Bool {
   meters = ticket.way().sum(stretch => Int(stretch.meters))
@@ -48,26 +59,39 @@ pub fn read(text: Str) -> List<Ticket> fails Unreadable {
 
   claim if succeeds { 1 <= result.size <= 1_000_000 }
 
-  rows = csv.rows(text, csv.guess_separator(text)) catch e {
-    fail Unreadable { reason: "It isn't CSV: {e}." }
-  }
+  // All the rows at once, or one row of millions of cells, would take gigabytes.
+  var rows = csv.reader(text, csv.guess_separator(text))
+  rows.max_cells = columns.size
 
-  header = (rows.first() else []).map(name => name.trim().lower_ascii())
+  header = (next_row(edit rows) else []).map(name => name.lower_ascii())
   if header != columns {
     fail Unreadable { reason: "Its first row has to be {columns.join(",")}." }
   }
 
-  if rows.size == 1 { fail Unreadable { reason: "It has no trips." } }
-
   var tickets = List<Ticket>()
-  for number in 1..rows.size {
-    cells = rows[number].map(cell => Text(cell.trim()))
+  while next_row(edit rows) is some(cells) {
+    if tickets.size >= most_trips {
+      fail Unreadable { reason: "It has more than {most_trips.with_commas()} trips." }
+    }
+
+    number = tickets.size + 1
     tickets.push(read_ticket(number, cells) catch e {
       fail Unreadable { reason: "Trip {number}: {e.reason}" }
     })
   }
 
+  if tickets.is_empty() { fail Unreadable { reason: "It has no trips." } }
   tickets
+}
+
+// A row with too many cells isn't read, so it comes back with none, and is refused for that.
+fn next_row(edit rows: csv.Reader) -> List<Text>? {
+  has_row = rows.next() catch e {
+    if e.kind == :too_many_cells { return [] }
+    fail Unreadable { reason: "It isn't CSV: {e}." }
+  }
+
+  if has_row { rows.row.map(cell => Text(cell.trim())) } else { none }
 }
 
 fn read_ticket(number: Int, cells: [Text]) -> Ticket {

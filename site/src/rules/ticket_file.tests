@@ -65,6 +65,9 @@ expect refusal("tank,A,B,07:00,07:10,1")
   == "Trip 1: “tank” isn't a car, van, truck, coach or motorcycle."
 
 expect refusal("car,A,B") == "Trip 1: it needs six cells."
+expect refusal("car,A,B,07:00,07:10,7,50") == "Trip 1: it needs six cells."
+expect refusal("car,A,B,07:00,07:10,1\n\"car") == "It isn't CSV: a quote isn't closed, on line 3."
+expect refusal("car,A,A,07:00,07:10,1\n\"car") == "Trip 1: it leaves where it entered."
 
 expect read("") fails Unreadable {
   reason: "Its first row has to be vehicle,entry,exit,entered,left,toll.",

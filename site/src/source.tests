@@ -111,3 +111,19 @@ test "a million trips load, and one more is refused" {
   expect try_loading(tab, million) is none
   expect tab.texts(css(".answer"))[..2] == ["1,000,000 trips", "€7,448,992.50"]
 }
+
+test "a file with semicolons may have decimal commas, but nothing that could be thousands" {
+  car = "car;Anchor Bay;Brindle;07:00;07:10"
+  start = "vehicle;entry;exit;entered;left;toll\n{car};7,50\n{car};2.3\n{car};"
+  tab = open_tab("/")
+  expect try_loading(tab, "{start}4") is none
+  for toll in ["1.500", "1,500", "1.234,50"] {
+    expect try_loading(tab, "{start}{toll}")
+      == "That file wasn't loaded. Trip 3: “{toll}” isn't a toll such as 7,50 or 1500, with at most two decimals."
+  }
+
+  expect tab.texts(css("#answer-tolls")) == ["€13.80"]
+  tab.click("Trip data")
+  tab.click("Download these trips")
+  expect tab.downloads()[0].text().lines()[1] == "car,Anchor Bay,Brindle,07:00:00,07:10:00,7.50"
+}

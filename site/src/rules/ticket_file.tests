@@ -99,3 +99,43 @@ test "every journey loads from its fastest second to its slowest, and is refused
     }
   }
 }
+
+fn toll_between(separator: Str, toll: Str) -> Int? {
+  start = "vehicle,entry,exit,entered,left,toll\ncar,A,B,07:00,07:10,".replace(",", separator)
+  tickets = read("{start}{toll}") catch _ { return none }
+  tickets[0].toll
+}
+
+test "between semicolons, just the ways of writing an amount are read, each as that amount" {
+  var amounts = Map<Text, Int>()
+  for euros in [
+    0, 1, 10, 11, 100, 101, 110, 111, 1000, 1001, 1010, 1011, 1100, 1101, 1110, 1111, 10_000,
+  ] {
+    for width in 1..=5 {
+      digits = euros.zero_pad(width)
+      amounts[digits] = euros * 100
+      for (decimals, cents) in [("0", 0), ("1", 10), ("00", 0), ("01", 1), ("10", 10), ("11", 11)] {
+        for mark in [",", "."] { amounts["{digits}{mark}{decimals}"] = euros * 100 + cents }
+      }
+    }
+  }
+
+  // This tries every text of up to five of these characters.
+  var texts: List<Text> = [""]
+  for _ in 0..=5 {
+    for text in texts {
+      expect (text, toll_between(";", text)) == (text, amounts.get(text))
+    }
+
+    texts = texts.flat_map(text => ["0", "1", ",", ".", "+", "-", "e"].map(last => "{text}{last}"))
+  }
+}
+
+expect ["10000,00", "10000,01", "9223372036854775807", "1 500"].map(toll => toll_between(";", toll))
+  == [1_000_000, none, none, none]
+
+test "between other separators, a toll has a decimal point" {
+  separator = each(",", "\t", "|")
+  expect ["1.500", "+4", ".5", "\"7,50\""].map(toll => toll_between(separator, toll))
+    == [150, 400, 50, none]
+}

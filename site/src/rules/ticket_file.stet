@@ -59,8 +59,10 @@ pub fn read(text: Str) -> List<Ticket> fails Unreadable {
 
   claim if succeeds { 1 <= result.size <= 1_000_000 }
 
+  separator = csv.guess_separator(text)
+
   // All the rows at once, or one row of millions of cells, would take gigabytes.
-  var rows = csv.reader(text, csv.guess_separator(text))
+  var rows = csv.reader(text, separator)
   rows.max_cells = columns.size
 
   header = (next_row(edit rows) else []).map(name => name.lower_ascii())
@@ -75,7 +77,7 @@ pub fn read(text: Str) -> List<Ticket> fails Unreadable {
     }
 
     number = tickets.size + 1
-    tickets.push(read_ticket(number, cells) catch e {
+    tickets.push(read_ticket(number, cells, separator) catch e {
       fail Unreadable { reason: "Trip {number}: {e.reason}" }
     })
   }
@@ -94,7 +96,7 @@ fn next_row(edit rows: csv.Reader) -> List<Text>? {
   if has_row { rows.row.map(cell => Text(cell.trim())) } else { none }
 }
 
-fn read_ticket(number: Int, cells: [Text]) -> Ticket {
+fn read_ticket(number: Int, cells: [Text], separator: csv.Separator) -> Ticket {
   claim if succeeds { is_possible(result) }
 
   [vehicle, from, to, start, end, toll] = cells
@@ -120,7 +122,7 @@ fn read_ticket(number: Int, cells: [Text]) -> Ticket {
     exit,
     entered,
     seconds,
-    toll: read_toll(toll),
+    toll: read_toll(toll, separator),
   }
 }
 
@@ -139,9 +141,22 @@ fn read_time(cell: Str) -> TimeOfDay {
   clock.read(cell) else fail not_a(cell, "time such as 07:30")
 }
 
-fn read_toll(cell: Str) -> Int {
-  if Euros.read(cell) is some(toll) and 0 <= toll <= highest_toll { return toll.units }
+fn read_toll(cell: Str, separator: csv.Separator) -> Int {
+  amount = if separator == ';' { Euros.read(with_decimal_point(cell)) } else { Euros.read(cell) }
+  if amount is some(toll) and 0 <= toll <= highest_toll { return toll.units }
   fail not_a(cell, "toll from 0.00 to {highest_toll}")
+}
+
+// A spreadsheet that writes semicolons also writes 7,50, and means fifteen hundred by 1.500.
+fn with_decimal_point(cell: Str) -> Text {
+  (euros, decimals) = cell.cut(if cell.has(',') { ',' } else { '.' })
+  cents = decimals else "00"
+  if is_digits(euros) and is_digits(cents) and cents.size <= 2 { return "{euros}.{cents}" }
+  fail not_a(cell, "toll such as 7,50 or 1500, with at most two decimals")
+}
+
+fn is_digits(text: Str) -> Bool {
+  not text.is_empty() and text.bytes.all(byte => byte.is_digit())
 }
 
 fn not_a(cell: Str, wanted: Str) -> Unreadable {

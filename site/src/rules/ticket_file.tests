@@ -139,3 +139,13 @@ test "between other separators, a toll has a decimal point" {
   expect ["1.500", "+4", ".5", "\"7,50\""].map(toll => toll_between(separator, toll))
     == [150, 400, 50, none]
 }
+
+test "a row of commas in a file with semicolons is blamed, and not the first row" {
+  file = """
+    vehicle;entry;exit;entered;left;toll
+    car,A,B,07:00,07:10,7
+    car;A;B;07:00;07:10;7,50
+    car;A;B;07:00;07:10;7,50
+    """
+  expect read(file) fails Unreadable { reason: "Trip 1: it needs six cells." }
+}

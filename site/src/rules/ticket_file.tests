@@ -149,3 +149,17 @@ test "a row of commas in a file with semicolons is blamed, and not the first row
     """
   expect read(file) fails Unreadable { reason: "Trip 1: it needs six cells." }
 }
+
+test "whatever separators the rows have, the first that differs from the header's is blamed" {
+  separators = [",", ";", "\t", "|"]
+  first = separators[each(0..4)]
+  others = [separators[each(0..4)], separators[each(0..4)], separators[each(0..4)]]
+  header = each("vehicle", "\n\"Vehicle\"") + ",entry,exit,entered,left,toll".replace(",", first)
+  rows = others.map(separator => "car,A,B,07:00,07:10,1".replace(",", separator))
+  file = "{header}\n{rows.join("\n")}"
+  answer = "{read(file).size} trips" catch e { e.reason }
+  expect answer == match others.find_where(separator => separator != first) {
+    some(i) => "Trip {i + 1}: it needs six cells."
+    none => "3 trips"
+  }
+}

@@ -59,7 +59,8 @@ pub fn read(text: Str) -> List<Ticket> fails Unreadable {
 
   claim if succeeds { 1 <= result.size <= 1_000_000 }
 
-  separator = csv.guess_separator(text)
+  // Only the header counts, since a bad row and some decimal commas could outvote it.
+  separator = csv.guess_separator(text.trim().cut('\n').0.trim())
 
   // All the rows at once, or one row of millions of cells, would take gigabytes.
   var rows = csv.reader(text, separator)

@@ -1,5 +1,5 @@
 import test_tabs { BrowserTab, css, role, wait }
-import ../steps { diagram_figures, open_six_trips, style_of }
+import ../steps { diagram_figures, fifty_made_up_days, open_six_trips, style_of, try_loading }
 
 with test_tabs
 
@@ -66,4 +66,21 @@ test "a cell can be clicked while the tooltip of the one above it is showing" {
   tab.pointer_down()
   tab.pointer_up()
   expect tab.texts(css(".chip")) == ["Crowfoot to Dunmere"]
+}
+
+test "with a million trips, each count fits its cell, and its tooltip has it exactly" {
+  set_time_limit(5m)
+  tab = open_six_trips()
+  expect not tab.overflows_horizontally(css(".cell"))
+  expect try_loading(tab, fifty_made_up_days()) is none
+  for width in [360, 1400] {
+    tab.resize(width, 900)
+    expect not tab.overflows_horizontally(css(".cell"))
+  }
+
+  expect tab.texts(css("#cell-E-D")) == ["57k"]
+  tab.hover(css("#cell-E-D"))
+  wait(1s)
+  expect tab.has_text(role(:tooltip), "Eastgate to Dunmere: 56,850 trips")
+  expect tab.name_of(css("#cell-E-D")).starts_with("Eastgate to Dunmere: 56,850 trips")
 }

@@ -3,6 +3,7 @@
 
 .topics { display: flex; gap: 0.5rem; margin: 0; padding: 0; overflow: visible; border: 0; box-shadow: none }
 .topics :global([role="tab"]) {
+  container-type: inline-size;
   display: grid;
   flex: 1 1 0;
   justify-content: start;
@@ -22,12 +23,16 @@
 .topics :global([role="tab"][aria-selected="true"]) { border-color: transparent; background: #0b7a5c; color: white }
 
 .question { font-size: 0.8rem; font-weight: 400; opacity: 0.9 }
-.answer { font-size: clamp(0.9rem, 3.9vw, 1.3rem); font-weight: 700; font-variant-numeric: tabular-nums; letter-spacing: -0.01em }
+
+/* A long answer shrinks until it fits. Its characters are about half as wide as they're tall. */
+.answer { font-size: min(clamp(0.9rem, 3.9vw, 1.3rem), 2 * (100cqw + 0.4rem) / var(--length)); font-weight: 700; font-variant-numeric: tabular-nums; letter-spacing: -0.01em }
 
 @media (max-width: 34rem) {
   .topics :global([role="tab"]) { padding: 0.5rem }
   .question { font-size: 0.7rem }
 }
+
+@media (max-width: 22rem) { .question { white-space: normal } }
 
 /* In one column, the answers stay in sight while the diagram above them is being clicked. */
 @media (width < 72rem) {

@@ -18,8 +18,10 @@ pub view Answers() {
       on.select={state.show(value)}
     >
       view label(topic) {
+        text = answer(topic)
+
         <span class="question">{topic.question}</span>
-        <span class="answer" id="answer-{topic.name}">{answer(topic)}</span>
+        <span class="answer" id="answer-{topic.name}" style.--length={text.char_count()}>{text}</span>
       }
     </tabs.Tabs>
     <tabs.Panel id="topics" class="box side">

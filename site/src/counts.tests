@@ -1,6 +1,6 @@
 // Counts of every length, up to the limit on trips, in each place that has a box for one.
 import test_tabs { BrowserTab, css, open_tab }
-import ./steps { open_topic, try_loading }
+import ./steps { try_loading }
 
 with test_tabs
 

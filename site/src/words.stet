@@ -12,6 +12,13 @@ pub fn trip_count(count: Int) -> Text {
   if count == 1 { "1 trip" } else { "{count.with_commas()} trips" }
 }
 
+// This takes at most four characters, for as many trips as a file can have.
+pub fn short_count(count: Int) -> Text {
+  if count < 10_000 { return "{count}" }
+  thousands = (count + 500) / 1000
+  if thousands == 1000 { "1M" } else { "{thousands}k" }
+}
+
 pub fn hour_count(count: Int) -> Text { count.with_noun("hour", "hours") }
 
 // Hours that follow each other are joined, as in "07:00–09:00, 17:00–18:00".
@@ -45,6 +52,7 @@ pub fn fraction(value: Int, most: Int) -> F64 {
 expect euros(123_405) == "€1,234.05" and euros(7) == "€0.07"
 expect whole_euros(123_450) == "€1,235" and whole_euros(49) == "€0"
 expect hour_spans([17, 8, 23, 7]) == "07:00–09:00, 17:00–18:00, 23:00–00:00"
+expect [9999, 10_000, 999_499, 999_500].map(short_count) == ["9999", "10k", "999k", "1M"]
 expect kilometers(18_400) == "18.4 km"
 expect trip_count(1) == "1 trip" and trip_count(1200) == "1,200 trips"
 

@@ -12,7 +12,7 @@
 
 .figure {
   fill: var(--flow);
-  font-size: 1em;
+  font-size: min(1em, 7em / var(--length)); /* There's room for seven characters. */
   font-variant-numeric: tabular-nums;
   text-anchor: middle;
   dominant-baseline: central;

@@ -101,9 +101,8 @@ view StretchButton(stretch: Stretch, figure: Int, most: Int) {
       }
     </g>
     if figure > 0 and not @is_replaying {
-      <text class="figure" x={label.x} y={label.y}>
-        {if state.topic == :tolls { words.whole_euros(figure) } else { figure.with_commas() }}
-      </text>
+      text = if state.topic == :tolls { words.whole_euros(figure) } else { figure.with_commas() }
+      <text class="figure" x={label.x} y={label.y} style.--length={text.char_count()}>{text}</text>
     }
   </g>
 }

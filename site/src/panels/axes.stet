@@ -1,4 +1,5 @@
 // The axes that the charts of a day share.
+import ../words
 
 // The smallest round number that's at least `most`, and whose half is a whole number too.
 pub fn round_top(most: Int) -> Int {
@@ -14,7 +15,7 @@ expect [0, 3, 10, 11, 430, 801].map(round_top) == [2, 4, 10, 20, 500, 1000]
 
 pub view Scale(top: Int) {
   <div class="scale" aria-hidden="true">
-    for value in [top, top / 2, 0] { <div><span>{value.with_commas()}</span></div> }
+    for value in [top, top / 2, 0] { <div><span>{words.short_count(value)}</span></div> }
   </div>
 }
 

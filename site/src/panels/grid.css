@@ -9,6 +9,7 @@ th b { display: inline-block; width: 1.1rem; text-align: center }
 .corner { width: 5.9rem; padding-bottom: 0.2rem; font-size: 0.7rem; white-space: nowrap }
 
 .cell {
+  container-type: inline-size;
   display: block;
   width: calc(100% - 2px);
   height: 2.3rem;
@@ -27,6 +28,9 @@ th b { display: inline-block; width: 1.1rem; text-align: center }
 .cell.hot { color: light-dark(white, black) }
 .cell:hover { box-shadow: 0 0 0 2px var(--foreground) }
 .cell[aria-pressed="true"] { background: var(--picked); color: var(--land); font-weight: 700 }
+
+/* A count shrinks until it fits. Its digits are given the same width in any font. */
+.digits { font-size: min(1em, 162cqw / var(--length)); font-size-adjust: ch-width 0.556 }
 
 @media (max-width: 34rem) {
   .name { display: none }

@@ -63,6 +63,7 @@ pub view JourneyGrid() {
 view Cell(journey: Journey, part: Tally, most: Int, edit cursor: Journey) {
   // The square root keeps a small count from fading to nothing beside a large one.
   heat = words.fraction(part.trips, most).sqrt()
+  count = words.short_count(part.trips)
   label = "{journey.title()}: {words.trip_count(part.trips)}, {words.euros(part.cents)}"
 
   <button
@@ -83,7 +84,9 @@ view Cell(journey: Journey, part: Tally, most: Int, edit cursor: Journey) {
     on.pointerenter={state.point_at(journey)}
     on.pointerleave={state.point_at(none)}
   >
-    if part.trips > 0 { "{part.trips}" }
+    if part.trips > 0 {
+      <span class="digits" style.--length={count.size}>{count}</span>
+    }
   </button>
 }
 

@@ -3,7 +3,7 @@
 .vehicle {
   display: grid;
   flex: 1;
-  grid-template-columns: 1.1rem 5.2rem 1fr 3rem;
+  grid-template-columns: 1.1rem 5.2rem 1fr max(3rem, var(--count-width));
   align-items: center;
   gap: 0.4rem;
   width: calc(100% + 0.6rem);

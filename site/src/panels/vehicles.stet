@@ -24,6 +24,7 @@ view VehicleRow(vehicle: Vehicle, part: Tally, whole: Tally) {
     id="class-{vehicle.name}"
     class="plain vehicle"
     class.left-out={not is_picked and not state.picks.vehicles.is_empty()}
+    style.--count-width="{whole.trips.with_commas().size}ch"
     aria-pressed={is_picked}
     data-tip="{words.percent(part.trips, whole.trips)} of the trips, and {words.percent(part.cents, whole.cents)} of the tolls"
     on.click={state.toggle_vehicle(vehicle)}

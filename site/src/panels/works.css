@@ -27,8 +27,8 @@
 h3 { display: flex; justify-content: space-between; margin: 1rem 0 0.5rem; padding-top: 0.8rem; border-top: 1px solid var(--border); font-size: 0.9rem }
 h3 small { color: var(--muted-foreground); font-size: inherit; font-weight: 400 }
 
-.classes { display: grid; grid-template-columns: repeat(5, 1fr); gap: 0.3rem; margin: 0; padding: 0 }
-.classes li { display: grid; justify-items: center; margin: 0; padding: 0.5rem 0 0.3rem; border-radius: 0.5rem; background: var(--muted) }
+.classes { display: flex; flex-wrap: wrap; gap: 0.3rem; margin: 0; padding: 0 }
+.classes li { display: grid; flex: 1; justify-items: center; margin: 0; padding: 0.5rem 0 0.3rem; border-radius: 0.5rem; background: var(--muted) }
 .classes small { color: var(--muted-foreground); font-size: 0.7rem }
 
 .meetings { display: grid; grid-template-columns: 1fr auto; gap: 0.15rem 1rem; margin: 0; font-size: 0.875rem }

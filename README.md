@@ -41,7 +41,8 @@ Where the brief is silent, the page decides as follows.
 - Picking keeps the trips that cross **all** the stretches, but a closure disturbs a trip at **any** of them, whatever class, hour or journey is picked.
 - Every pick shows above the diagram under all three questions, and can be taken back there. Class, hour and journey picks narrow the first two answers, and the closure says that they don't narrow it. When there's no room, their chips wrap. The stretches' chips scroll instead, and the diagram marks each picked stretch in yellow.
 - A trip is disturbed if it would reach the start of a closed stretch from the closure's first second until just before its end. One that's already on the stretch drives out. Nobody is rerouted, so the replay shows disturbed trips where they would have been.
-- A closure lasts 1 to 10 hours, starts on a quarter hour, and fits within the shift. A tie goes to the start of the shift, or else to the earliest time on the clock.
+- A closure lasts 1 to 10 hours, starts on a quarter hour, and fits within the shift.
+- Among equally good starts, the earliest in the shift wins, since that leaves the crew time to overrun. The night runs from 20:00 through midnight, so 23:45 beats 00:00. "Any time" counts from 00:00, and the day from 07:00. The start that entry times would suggest breaks its ties the same way.
 - A count in the grid is exact up to 9,999. A larger one is rounded, as in "57k" or "1M", and its tooltip and spoken label give it exactly.
 - A file loads whole, or is refused with its reason and changes nothing. One bad row refuses it, and the first is named. Several files dropped together are refused too.
 - A file has at most 100 MB (100,000,000 bytes) and at most 1,000,000 trips. Its size in bytes comes first, whatever it holds. After that it's read from the top, and refused for the first fault that's met.
@@ -71,7 +72,7 @@ These are claims in site/src/rules. They hold for any trips, made up or loaded, 
 - A trip is disturbed just when its ticket's route has a closed stretch, in its own direction, that it would reach while it's closed. So it's never disturbed by a stretch that it doesn't drive, or by hours in which it isn't on the motorway.
 - Closing both directions adds the other side of each picked stretch, and nothing else, with none listed twice.
 - For every start, the closure's figure is the number of disturbed trips, each counted once.
-- The best start fits the shift, no other quarter hour of the day that fits disturbs fewer, and a tie goes as the rule above says. The start that entry times would suggest fits the shift too, and no other that fits has fewer of those stretches' trips entering.
+- The best start fits the shift, no other quarter hour of the day that fits disturbs fewer, and none earlier in the shift disturbs as few. The start that entry times would suggest fits the shift too, no other that fits has fewer of those stretches' trips entering, and none earlier has as few.
 - The figures under "Who's disturbed", and the arrows of a closure, are of just the disturbed trips. The classes add up to the count on the sign, and their tolls to what "They pay".
 - Under "Each trip counts once", each stretch has the trips that find it closed, and "Already counted" has one for each closed stretch that a trip meets after its first. What's left is the count on the sign.
 
@@ -81,7 +82,6 @@ These are claims in site/src/rules. They hold for any trips, made up or loaded, 
 - The table of stretches: their lengths, and that the motorway has no loops, so that a direct route is the only one.
 - That the picked stretches are listed in driving order, which is tried for every set that a route takes in, and when no journey crosses them all.
 - The average length of a trip, the price per kilometer, the picked stretches' part of the tolls, the percentages, and writing times and money as text.
-- How ties are broken for the start that entry times would suggest.
 - The made-up traffic, the CSV file, and where a vehicle is in the replay.
 - That a link shows someone else the same answers. It leaves out the replay, and a table's order and page.
 - That a click on an arrow picks its own stretch, that no tooltip takes a click, and that the row of questions doesn't hide the keyboard's focus.

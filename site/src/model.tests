@@ -160,7 +160,7 @@ pub fn starts(shift: Str, hours: Int) -> List<Int> {
     else => return List.filled_by(96, start => start)
   }
 
-  [from * 4] + List.filled_by((to - from - hours) * 4, i => (from * 4 + 1 + i) % 96).sorted()
+  List.filled_by((to - from - hours) * 4 + 1, i => (from * 4 + i) % 96)
 }
 
 pub fn best_start(drives: [Drive], closed: [Text], shift: Str, hours: Int) -> Int {

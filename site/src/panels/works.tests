@@ -1,5 +1,5 @@
 import test_tabs { BrowserTab, css, open_tab }
-import ../steps { diagram_figures, open_six_trips, open_topic }
+import ../steps { diagram_figures, open_six_trips, open_topic, try_loading }
 
 with test_tabs
 
@@ -99,4 +99,20 @@ test "a class and an hour show under the closure, and can be taken back there" {
   expect sign(tab) == "Closed 02:30–06:30, 191 trips disturbed"
   expect tab.texts(css("#answer-journeys")) == ["4,308 trips"]
   expect not tab.has_text(css(".side"), "don't narrow the closure")
+}
+
+test "at night, 23:45 beats an equally good 00:00" {
+  tab = open_tab("/?stretches=ih&show=closure&length=2&shift=night")
+  expect sign(tab) == "Closed 23:45–01:45, 9 trips disturbed"
+}
+
+test "each shift breaks a tie from its own start" {
+  tab = open_tab("/?stretches=ab&show=closure&length=1")
+  file = "vehicle,entry,exit,entered,left,toll\ncar,Anchor Bay,Brindle,20:45,20:55,2.30"
+  expect try_loading(tab, file) is none
+  expect sign(tab) == "Closed 00:00–01:00, 0 trips disturbed"
+  tab.click("Night, 20–06")
+  expect sign(tab) == "Closed 21:00–22:00, 0 trips disturbed"
+  tab.click("Day, 07–19")
+  expect sign(tab) == "Closed 07:00–08:00, 0 trips disturbed"
 }

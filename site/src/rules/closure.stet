@@ -167,21 +167,23 @@ fn count_once(edit disturbed: List<Int>, arrivals: [Int], hours: Hours) {
   }
 }
 
-// A tie goes to the start of the shift, or else to the earliest time on the clock.
+// Whether one closure starts before another in the shift. A night's evening comes before its
+// morning, and the other shifts go by the clock.
+spec fn is_earlier(first: Period, second: Period, shift: Shift) -> Bool {
+  if shift == :night and (first.start() >= 20 * 3600) != (second.start() >= 20 * 3600) {
+    first.start() >= 20 * 3600
+  } else {
+    first.start() < second.start()
+  }
+}
+
+// No start that's earlier in the shift is as good, which leaves the crew the most time to overrun.
 spec fn wins_ties(best: Period, counts: [Int], shift: Shift) -> Bool {
   require counts.size == slot_count
 
-  opening = match shift {
-    :any_time => 0
-    :night => 20 * 3600
-    :daylight => 7 * 3600
-  }
-
   every slot: Slot {
     rival = Period { slot, hours: best.hours }
-    if shift.allows(rival) and counts[slot] == counts[best.slot] {
-      best.start() == opening or (rival.start() != opening and best.start() <= rival.start())
-    }
+    if shift.allows(rival) and is_earlier(rival, best, shift) { counts[slot] > counts[best.slot] }
   }
 }
 
@@ -196,18 +198,17 @@ fn quietest(disturbed: [Int], hours: Hours, shift: Shift) -> Period {
 
   first = shift.from * hour / slot_length
   var best = Period { slot: first, hours }
-  for slot in 0..slot_count {
-    invariant best.slot == first or disturbed[best.slot] < disturbed[first]
-    invariant every earlier in 0..slot {
-      if shift.allows(Period { slot: earlier, hours }) {
-        disturbed[best.slot] <= disturbed[earlier]
+  for step in 0..slot_count {
+    invariant shift.allows(best) and (best.slot - first).floor_mod(slot_count) <= step
+    invariant every seen: Slot {
+      rival = Period { slot: seen, hours }
+      if (seen - first).floor_mod(slot_count) < step and shift.allows(rival) {
+        disturbed[best.slot] < disturbed[seen]
+          or (disturbed[best.slot] == disturbed[seen] and not is_earlier(rival, best, shift))
       }
     }
 
-    invariant best.slot == first or every earlier in 0..best.slot {
-      if shift.allows(Period { slot: earlier, hours }) { disturbed[best.slot] < disturbed[earlier] }
-    }
-
+    slot = (first + step) % slot_count
     period = Period { slot, hours }
     if shift.allows(period) and disturbed[slot] < disturbed[best.slot] { best = period }
   }
@@ -222,6 +223,13 @@ pub fn best_by_entry_times(trips: [Trip], closed: [Stretch], hours: Hours, shift
     other = Period { slot, hours }
     if shift.allows(other) {
       entering_count(trips, closed, result) <= entering_count(trips, closed, other)
+    }
+  }
+
+  claim every slot: Slot {
+    other = Period { slot, hours }
+    if shift.allows(other) and is_earlier(other, result, shift) {
+      entering_count(trips, closed, result) < entering_count(trips, closed, other)
     }
   }
 

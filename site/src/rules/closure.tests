@@ -65,10 +65,11 @@ test "the best closure fits the shift" {
   expect plan([], [:cd], 3, :daylight).best.text() == "07:00–10:00"
 }
 
-test "a tie goes to the start of the shift, and failing that, to the earliest time on the clock" {
-  // With the first hour of the night taken, 21:00 comes next in the shift, but 00:00 is earlier.
+test "a tie goes to the earliest start in the shift" {
+  // With the first hour of the night taken, 21:00 comes next in the shift, and so beats 00:00.
   trips = [steady_trip(:car, :crowfoot, :dunmere, at: (20, 50))]
-  expect plan(trips, [:cd], 1, :night).best.text() == "00:00–01:00"
+  expect plan(trips, [:cd], 1, :night).best.text() == "21:00–22:00"
+  expect best_by_entry_times(trips, [:cd], 1, :night).text() == "21:00–22:00"
   expect plan(trips, [:dc], 1, :night).best.text() == "20:00–21:00"
   expect plan(trips, [:cd], 7, :night).best.text() == "21:00–04:00"
 }

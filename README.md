@@ -12,20 +12,8 @@ It's written in Stet, whose pages are experimental, and has only been tried in C
 
     stet run --watch    # serves it at http://127.0.0.1:8080 (needs Node 22.15 or later)
     stet prove          # proves the claims
-    stet test           # runs the tests, some of them in Chromium
+    stet test           # runs the tests, some of them in Chromium (--scripts adds 100 MB files)
     stet release        # writes the site to site/dist
-
-## Questions for the owner
-
-The brief doesn't settle these. The figures are from the made-up day, unless they're of a file.
-
-1. **Should a vehicle that's already on a stretch count as disturbed?** It doesn't, so a crew may find traffic there when its hours begin. At the best four hours for Crowfoot → Dunmere, 39 vehicles are still on it, besides the 191 that are disturbed. The closure could start with time for them to clear.
-2. **Should a file with an impossible trip be refused?** Any speed is taken. Leaving at 06:59 after entering at 07:00 is read as a trip of almost a day, and leaving at 07:00 as one that takes no time, which puts it on its stretches at the wrong hours. Refusing them needs a slowest and a fastest speed.
-3. **Should a file's size have a limit?** It has none. On one machine, a million trips loaded in 1.5 s, and a click took up to as long. Twelve million took 20 s to load, twenty million (470 MB) crashed the tab, and a 590 MB file was refused for the wrong reason, its first row.
-4. **Are quarter hours fine enough?** Starting on any minute would spare up to 11 more trips when one stretch is closed for four hours, as 203 against 214 on Dunmere → Eastgate.
-5. **Should a tie at night go to the earliest start in the shift?** Unless 20:00 is among them, it goes to the earliest on the clock, so Inkwell → Hawley closes for two hours at 00:00, though 23:45 is as good.
-6. **Is it enough that each trip's shares are fair to within a cent?** Like trips round alike, so a stretch's total can be €3.55 from its exact part, out of €10,233. Evening that out would give like trips different receipts.
-7. **Should a file with semicolons have decimal commas?** It can't, so `7,50` is refused, and `1.500` is €1.50.
 
 ## The rules
 
@@ -33,14 +21,15 @@ The brief doesn't settle these. The figures are from the made-up day, unless the
 2. A trip counts only on stretches along its route, in its own direction, at the time it would reach them.
 3. A trip that crosses two closed stretches is disturbed once.
 
-Where the brief is silent, the page decides as follows.
+Where the brief is silent, these rules hold.
 
 - A stretch is one direction of the road between two junctions. The other direction stays open unless you close it too.
 - A vehicle keeps a steady speed from its entry to its exit, and its times are rounded to the nearest second. Every day is the same, so a trip or a closure that passes midnight goes on into the small hours.
+- Each trip's shares are rounded by themselves, so like trips have like receipts, and a stretch's total can be more than a cent from its exact part.
 - With several stretches picked, the hour chart goes by the first of them that a trip reaches. With none, it goes by the entry.
 - Picking keeps the trips that cross **all** the stretches, but a closure disturbs a trip at **any** of them, whatever class, hour or journey is picked.
 - Every pick shows above the diagram under all three questions, and can be taken back there. Class, hour and journey picks narrow the first two answers, and the closure says that they don't narrow it. When there's no room, their chips wrap. The stretches' chips scroll instead, and the diagram marks each picked stretch in yellow.
-- A trip is disturbed if it would reach the start of a closed stretch from the closure's first second until just before its end. One that's already on the stretch drives out. Nobody is rerouted, so the replay shows disturbed trips where they would have been.
+- A trip is disturbed if it would reach the start of a closed stretch from the closure's first second until just before its end. One that's already on the stretch isn't disturbed, and drives out. Nobody is rerouted, so the replay shows disturbed trips where they would have been.
 - A closure lasts 1 to 10 hours, starts on a quarter hour, and fits within the shift.
 - Among equally good starts, the earliest in the shift wins, since that leaves the crew time to overrun. The night runs from 20:00 through midnight, so 23:45 beats 00:00. "Any time" counts from 00:00, and the day from 07:00. The start that entry times would suggest breaks its ties the same way.
 - A count in the grid is exact up to 9,999. A larger one is rounded, as in "57k" or "1M", and its tooltip and spoken label give it exactly.
@@ -51,7 +40,7 @@ Where the brief is silent, the page decides as follows.
 
 ## What's proved
 
-These are claims in site/src/rules. They hold for any trips, made up or loaded, in every call that returns. They start from the tickets and the table of stretches, and stop at the numbers that the rules hand to the page.
+These are claims in site/src/rules, but for one in app.stet about reading files. They hold for any trips, made up or loaded, in every call that returns. They start from the tickets and the table of stretches, and stop at the numbers that the rules hand to the page.
 
 **Tolls (rule 1)**
 
@@ -76,13 +65,19 @@ These are claims in site/src/rules. They hold for any trips, made up or loaded, 
 - The figures under "Who's disturbed", and the arrows of a closure, are of just the disturbed trips. The classes add up to the count on the sign, and their tolls to what "They pay".
 - Under "Each trip counts once", each stretch has the trips that find it closed, and "Already counted" has one for each closed stretch that a trip meets after its first. What's left is the count on the sign.
 
+**Files**
+
+- A file's size is refused just when it's over 100,000,000 bytes, and the page never reads such a file.
+- A file that's accepted gives from 1 to 1,000,000 trips, and none takes more than 12 hours or averages more than 300 km/h. That a good file is accepted, with all its rows, and that a bad one gets its true reason, are only tested.
+
 ## What's only tested
 
 - **What the page asks the rules, and all that it draws.** No proof covers state.stet, planner.stet or the views. sessions.tests loads random trips, clicks at random, and compares the figures after each step with those of model.tests, a plain model that shares no code with the rules and has its own map. Other page tests read back six trips that were worked out by hand. After every event in a test, a `tested claim` checks that the sign and the figures under it have the same count.
 - The table of stretches: their lengths, and that the motorway has no loops, so that a direct route is the only one.
 - That the picked stretches are listed in driving order, which is tried for every set that a route takes in, and when no journey crosses them all.
 - The average length of a trip, the price per kilometer, the picked stretches' part of the tolls, the percentages, and writing times and money as text.
-- The made-up traffic, the CSV file, and where a vehicle is in the replay.
+- The made-up traffic, reading and writing a file's cells, and where a vehicle is in the replay. test/large_files.mjs gives the built page files at and over the limits.
+- That every pick shows under each question, and that counts fit their cells in windows from 320 pixels wide.
 - That a link shows someone else the same answers. It leaves out the replay, and a table's order and page.
 - That a click on an arrow picks its own stretch, that no tooltip takes a click, and that the row of questions doesn't hide the keyboard's focus.
 

@@ -9,7 +9,7 @@ import { extname, join } from "node:path";
 const types = { ".html": "text/html", ".js": "text/javascript", ".css": "text/css" };
 
 async function serve(request, response) {
-  const { pathname } = new URL(request.url, process.env.URL);
+  const { pathname } = new URL(request.url, "http://127.0.0.1");
   const path = join(process.env.SITE, pathname === "/" ? "index.html" : pathname);
   const body = await readFile(path).catch(() => null);
   response.writeHead(body ? 200 : 404, { "content-type": types[extname(path)] ?? "" }).end(body);
@@ -17,7 +17,8 @@ async function serve(request, response) {
 
 // `use` gets a function that runs JavaScript in the page, and returns its result.
 export async function withPage(use) {
-  const server = createServer(serve).listen(process.env.PORT, "127.0.0.1");
+  const server = createServer(serve).listen(0, "127.0.0.1");
+  await once(server, "listening");
   const profile = await mkdtemp(join(tmpdir(), "profile-"));
   const flags = ["--headless", "--remote-debugging-pipe", `--user-data-dir=${profile}`];
 
@@ -49,7 +50,7 @@ export async function withPage(use) {
   try {
     const { targetId } = await send("Target.createTarget", { url: "about:blank" });
     const { sessionId } = await send("Target.attachToTarget", { targetId, flatten: true });
-    await send("Page.navigate", { url: process.env.URL }, sessionId);
+    await send("Page.navigate", { url: `http://127.0.0.1:${server.address().port}/` }, sessionId);
     await use(async (expression) => {
       const options = { expression, awaitPromise: true, returnByValue: true };
       const { result, exceptionDetails } = await send("Runtime.evaluate", options, sessionId);

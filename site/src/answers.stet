@@ -21,7 +21,9 @@ pub view Answers() {
         text = answer(topic)
 
         <span class="question">{topic.question}</span>
-        <span class="answer" id="answer-{topic.name}" style.--length={text.char_count()}>{text}</span>
+        <span class="answer" id="answer-{topic.name}" style.--length={text.char_count()}>
+          {text}
+        </span>
       }
     </tabs.Tabs>
     <tabs.Panel id="topics" class="box side">

@@ -38,6 +38,22 @@ Where the brief is silent, these rules hold.
 - In a file, a trip that leaves earlier on the clock than it entered has passed midnight. Its row is bad if it takes more than 12 hours, or averages more than 300 km/h over its route, which includes taking no time.
 - A toll in a file is at most €10,000. In a file with semicolons, it's digits, which may be followed by a comma or a point and one or two more digits, so `7,50` loads and `1.500` is a bad row. Other files have a decimal point, and so does the download.
 
+### The plan
+
+4. No crew is on two jobs at once, no stretch is closed by two at once, and every job fits its shift.
+5. No allowed starts for the free jobs disturb fewer trips than the plan's.
+6. Each disturbed trip meets exactly one job first, so those trips and their tolls add up to the plan's, to the cent.
+
+- **Jobs.** "Add to plan" keeps the closure on show as a job: its closed stretches, with both directions if that's on, its length and its shift. It gets a crew from 1 to 4. Jobs are numbered in the order added, and removing one renumbers the rest. A job's crew, length, shift and start can be changed later, together or one at a time.
+- **Pinned and free.** A pinned job keeps its start, and the page chooses a free job's. A job is added free, unless a start is being tried, which pins it there, even if that's the best one. A job can be pinned where it stands or at any other quarter hour, and freed again. A plan has at most eight jobs, and at most three are free.
+- **What's allowed.** Every job fits its shift. Two jobs never overlap in time if they share a crew or a closed stretch, also across midnight, but one may start just as the other ends. A stretch's two directions are different stretches. A change that would break a limit, or leave no allowed starts, is refused with its reason and changes nothing.
+- **The best starts.** After each change, the free jobs together get the allowed starts that disturb the fewest trips over the whole plan, pinned jobs included. Each stretch is closed in its own job's hours, and a trip counts once however many jobs it meets. Among equals, job 1 starts earliest in its shift, then job 2, and so on. A change takes under two seconds on the made-up day, and under ten on that day 50 times over.
+- **Its view** shows the trips disturbed, their classes and their whole tolls. Each job shows its hours, the trips that would find it closed, and the trips that would meet it first along their route, with those trips' whole tolls. In that view, the diagram marks each job's stretches with its number, and the replay closes each in its own hours.
+- **The timeline** has a row for each crew. Its day begins at 07:00, so a night reads unbroken, and it runs on until the last job ends.
+- **"Download plan"** gives a CSV with a row for each job, under `job,crew,stretches,start,end,trips,first_met,tolls`. A job's stretches are in alphabetical order, and its tolls are those of the trips that meet it first.
+- **The link** and a reload keep the plan, with its pins. A link's jobs are taken in order, and any that can't be read or would be refused is left out, with a notice. One unknown stretch makes its whole job unreadable.
+- Picks and "Clear all" never change the plan, and the three questions answer the same whatever it holds. Loading a file, or going back to the made-up day, keeps the jobs and pins, and arranges the free jobs anew.
+
 ## What's proved
 
 These are claims in site/src/rules, but for one in app.stet about reading files. They hold for any trips, made up or loaded, in every call that returns. They start from the tickets and the table of stretches, and stop at the numbers that the rules hand to the page.

@@ -200,9 +200,8 @@ fn Session.check_closure(self, tab: BrowserTab, start: Int) {
   var rows = List<Text>(), meetings = 0
   for name in closed {
     count = stopped(@drives, [name], start, @hours).size
-    rows.push(
-      "Find {(Stretch.from_name(name) else panic("it's a stretch")).title()} closed {count}"
-    )
+    stretch = Stretch.from_name(name) else panic("it's a stretch")
+    rows.push("Trips that find {stretch.title()} closed {count}")
     meetings += count
   }
 

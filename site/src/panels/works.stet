@@ -113,7 +113,7 @@ view Meetings() {
   <h3>"Each trip counts once"</h3>
   <dl class="meetings">
     for i, stretch in planner.closed key stretch {
-      <dt>"Find {stretch.title()} closed"</dt>
+      <dt>"Trips that find {stretch.title()} closed"</dt>
       <dd>{disturbance.meetings[i].with_commas()}</dd>
     }
     <dt>"Already counted at another closed stretch"</dt>

@@ -16,7 +16,7 @@
 .idle { color: var(--flow); text-shadow: none }
 .verdict { margin: 0.5rem 0 0; text-align: center }
 
-.choices { display: grid; grid-template-columns: auto 1fr; align-items: center; gap: 0.6rem 1rem; margin-top: 1rem }
+.choices { display: grid; grid-template-columns: max-content minmax(0, 1fr); align-items: center; gap: 0.6rem 1rem; margin-top: 1rem }
 .choices > :is(label, span) { white-space: nowrap; margin: 0; font-size: 0.875rem; font-weight: 400 }
 .length { display: flex; align-items: center; gap: 0.6rem }
 .length input { flex: 1; min-width: 0 }

@@ -116,3 +116,13 @@ test "each shift breaks a tie from its own start" {
   tab.click("Day, 07–19")
   expect sign(tab) == "Closed 07:00–08:00, 0 trips disturbed"
 }
+
+test "on a phone, the switch is clear of its label" {
+  tab = open_tab("/?stretches=cd&show=closure")
+  for width in [320, 360, 390, 550, 1400] {
+    tab.resize(width, 800)
+    (label, switch) = (css("[for=both-sides]"), css("#both-sides"))
+    expect not tab.overflows_horizontally(label) and not tab.overflows_horizontally(css(".side"))
+    expect not tab.bounding_box(label).overlaps(tab.bounding_box(switch))
+  }
+}

@@ -39,8 +39,15 @@ pub fn Period.holds(self, time: Int) -> Bool {
   clock.time_of_day(clock.time_of_day(time) - @start()) < @hours * hour
 }
 
+// One may start just as the other ends.
+pub fn Period.overlaps(self, other: Period) -> Bool {
+  claim result == any time in 0..86_400 { is_closed_at(self, time) and is_closed_at(other, time) }
+
+  @holds(other.start()) or other.holds(@start())
+}
+
 // The road is closed by today's closure, or by what's left of yesterday's.
-spec fn is_closed_at(period: Period, time: Int) -> Bool {
+pub spec fn is_closed_at(period: Period, time: Int) -> Bool {
   now = time.floor_mod(86_400)
   period.start() <= now < period.end() or now + 86_400 < period.end()
 }
@@ -62,6 +69,11 @@ pub fn Shift.allows(self, period: Period) -> Bool {
   }
 
   clock.time_of_day(period.start() - @from * hour) + period.hours * hour <= @hours * hour
+}
+
+// The start that's so many quarter hours into the shift.
+pub fn Shift.slot_after(self, steps: Slot) -> Slot {
+  (@from * hour / slot_length + steps) % slot_count
 }
 
 // What it means to be disturbed, going only by the ticket: some stretch of its route is closed, in
@@ -169,7 +181,7 @@ fn count_once(edit disturbed: List<Int>, arrivals: [Int], hours: Hours) {
 
 // Whether one closure starts before another in the shift. A night's evening comes before its
 // morning, and the other shifts go by the clock.
-spec fn is_earlier(first: Period, second: Period, shift: Shift) -> Bool {
+pub spec fn is_earlier(first: Period, second: Period, shift: Shift) -> Bool {
   if shift == :night and (first.start() >= 20 * 3600) != (second.start() >= 20 * 3600) {
     first.start() >= 20 * 3600
   } else {

@@ -1,0 +1,70 @@
+// What the page calls the plan: several jobs, and when each starts.
+import ./closure { Period, Shift, Slot }
+import ./job { Crew, Job, are_allowed, crew_count }
+import ./network { Stretch }
+import ./search
+
+pub const most_jobs = 8
+pub const most_free = 3
+
+pub type Schedule { pub readonly jobs: List<Job>, pub readonly starts: List<Slot> }
+  claim is_within_limits(@jobs)
+  claim are_allowed(@jobs, @starts)
+
+spec fn is_within_limits(jobs: [Job]) -> Bool {
+  jobs.size <= 8 and jobs.count(job => job.pin is none) <= 3
+}
+
+// Why some jobs can't be a plan. A job is named by its position.
+pub type Refusal =
+  | too_many_jobs
+  | too_many_free
+  | outside_shift(job: Int)
+  | same_crew(first: Int, second: Int)
+  | same_stretch(first: Int, second: Int, stretch: Stretch)
+  | overbooked(crew: Crew, shift: Shift, hours: Int)
+  | no_room
+
+// Gives the jobs their earliest allowed starts. Whether they have any doesn't depend on the trips.
+pub fn Schedule.new(jobs: List<Job>) -> Schedule fails Refusal {
+  claim succeeds
+    == (is_within_limits(jobs) and any starts: List<Slot> { are_allowed(jobs, starts) })
+  claim if succeeds { result.jobs == jobs }
+
+  if jobs.size > most_jobs { fail Refusal.too_many_jobs }
+  if jobs.count(job => job.pin is none) > most_free { fail Refusal.too_many_free }
+  check_pins(jobs)
+  starts = search.cheapest(jobs, _ => 0) else fail why_no_room(jobs)
+  Schedule { jobs, starts }
+}
+
+pub fn Schedule.empty() -> Schedule { Schedule { jobs: [], starts: [] } }
+
+pub fn Schedule.period(self, job: Int) -> Period { @jobs[job].at(@starts[job]) }
+
+fn check_pins(jobs: [Job]) fails Refusal {
+  for second, job in jobs {
+    period = job.at(job.pin else continue)
+    if not job.shift.allows(period) { fail Refusal.outside_shift(second) }
+    for first, other in jobs[..second] {
+      if not period.overlaps(other.at(other.pin else continue)) { continue }
+      if job.crew == other.crew { fail Refusal.same_crew(first, second) }
+      if job.stretches.first_where(it => other.stretches.has(it)) is some(stretch) {
+        fail Refusal.same_stretch(first, second, stretch)
+      }
+    }
+  }
+}
+
+// The plainest reason is that a crew has more work than its shift has hours.
+fn why_no_room(jobs: [Job]) -> Refusal {
+  for crew in 1..=crew_count {
+    for shift in Shift.all {
+      hours =
+        jobs.sum(job => if job.crew == crew and job.shift == shift { Int(job.hours) } else { 0 })
+      if hours > min(shift.hours, 24) { return :overbooked(crew, shift, hours) }
+    }
+  }
+
+  :no_room
+}

@@ -171,3 +171,91 @@ pub fn best_start(drives: [Drive], closed: [Text], shift: Str, hours: Int) -> In
 
 expect way("m", "j").map(road => road.0) == ["mk", "ke", "ed", "dc", "ch", "hj"]
 expect starts("Night, 20–06", 9) == [80, 81, 82, 83, 84]
+
+// The plan, from here on.
+
+pub data Job { stretches: List<Text>, crew: Int, hours: Int, shift: Text, pin: Int? = none }
+
+fn Job.quarters(self, start: Int) -> List<Int> { List.filled_by(@hours * 4, i => (start + i) % 96) }
+
+fn Job.closes(self, start: Int, crossing: Crossing) -> Bool {
+  @stretches.has(crossing.stretch) and @quarters(start).has(crossing.time / 900)
+}
+
+// The position of the first job that the trip meets along its route.
+pub fn Drive.first_job(self, jobs: [Job], starts: [Int]) -> Int? {
+  for crossing in @crossings {
+    for i, job in jobs {
+      if job.closes(starts[i], crossing) { return i }
+    }
+  }
+
+  none
+}
+
+// All the allowed starts, with those that win a tie first.
+fn allowed_starts(jobs: [Job]) -> List<List<Int>> {
+  job = jobs.last() else return [[]]
+  earlier = jobs[..jobs.size - 1]
+  choices = starts(job.shift, job.hours).filter(start => job.pin is none or job.pin == start)
+  var all = List<List<Int>>()
+  for chosen in allowed_starts(earlier) {
+    var busy = List<Int>()
+    for i, other in earlier {
+      if other.crew == job.crew or other.stretches.any(it => job.stretches.has(it)) {
+        busy.extend(other.quarters(chosen[i]))
+      }
+    }
+
+    for start in choices {
+      if not job.quarters(start).any(it => busy.has(it)) { all.push(chosen + [start]) }
+    }
+  }
+
+  all
+}
+
+// This is none if the jobs would be refused.
+pub fn best_starts(drives: [Drive], jobs: [Job]) -> List<Int>? {
+  if jobs.size > 8 or jobs.count(job => job.pin is none) > 3 { return none }
+
+  // For each job and start, whether each trip would meet it.
+  meets = jobs.map(job => List.filled_by(96, start => {
+    drives.map(drive => drive.crossings.any(it => job.closes(start, it)))
+  }))
+
+  var best: List<Int>? = none, fewest = drives.size + 1
+  for starts in allowed_starts(jobs) {
+    var is_met = List.filled(drives.size, false)
+    for i, start in starts {
+      for trip, does_meet in meets[i][start] {
+        if does_meet { is_met[trip] = true }
+      }
+    }
+
+    if is_met.count(it => it) < fewest {
+      fewest = is_met.count(it => it)
+      best = starts
+    }
+  }
+
+  best
+}
+
+// Its stretches are among those that one of the trips drives, so that jobs often share trips.
+pub fn random_job(edit rng: Rng, drives: [Drive]) -> Job {
+  crossings = drives[rng.below(min(drives.size, 6))].crossings
+  var stretches = Set<Text>()
+  for _ in 0..=rng.below(3) { stretches.add(crossings[rng.below(crossings.size)].stretch) }
+
+  shift = ["Any time", "Night, 20–06", "Night, 20–06", "Day, 07–19"][rng.below(4)]
+  hours = 1 + rng.below(if rng.below(4) == 0 { 10 } else { 3 })
+  fitting = starts(shift, hours)
+  pin = match rng.below(10) {
+    0 => some(rng.below(96))
+    1..=4 => some(fitting[rng.below(fitting.size)])
+    else => none
+  }
+
+  Job { stretches: stretches.keys(), crew: 1 + rng.below(4), hours, shift, pin }
+}

@@ -150,7 +150,7 @@ pub fn plan(trips: [Trip], closed: [Stretch], hours: Hours, shift: Shift) -> Pla
 }
 
 // The times at which the trip reaches any of the stretches.
-fn arrivals_at(trip: Trip, closed: [Stretch]) -> List<Int> {
+pub fn arrivals_at(trip: Trip, closed: [Stretch]) -> List<Int> {
   claim every period: Period {
     result.any(time => period.holds(time)) == is_disturbed(trip, closed, period)
   }

@@ -1,6 +1,7 @@
 // A job of the plan, and which starts a plan's jobs may have.
-import ./closure { Hours, Period, Shift, Slot }
+import ./closure { Hours, Period, Shift, Slot, finds_closed }
 import ./network { Stretch }
+import ./trip { Ticket, Trip }
 
 pub const crew_count = 4
 
@@ -40,4 +41,18 @@ pub fn Job.competes_with(self, other: Job) -> Bool {
       or any stretch: Stretch { @stretches.has(stretch) and other.stretches.has(stretch) })
 
   @crew == other.crew or @stretches.any(stretch => other.stretches.has(stretch))
+}
+
+// Each stretch is closed in its own job's hours.
+pub spec fn meets_any(ticket: Ticket, jobs: [Job], starts: [Slot]) -> Bool {
+  require starts.size == jobs.size
+
+  any i, job in jobs { finds_closed(ticket, job.stretches, job.at(starts[i])) }
+}
+
+// A trip counts once, however many jobs it meets.
+pub spec fn disturbed_by(trips: [Trip], jobs: [Job], starts: [Slot]) -> Int {
+  require starts.size == jobs.size
+
+  trips.count(trip => meets_any(trip.ticket, jobs, starts))
 }

@@ -1,8 +1,10 @@
 // What the page calls the plan: several jobs, and when each starts.
 import ./closure { Period, Shift, Slot }
-import ./job { Crew, Job, are_allowed, crew_count }
+import ./job { Crew, Job, are_allowed, crew_count, disturbed_by }
 import ./network { Stretch }
-import ./search
+import ./search { comes_before }
+import ./spared { Spared }
+import ./trip { Trip }
 
 pub const most_jobs = 8
 pub const most_free = 3
@@ -39,6 +41,28 @@ pub fn Schedule.new(jobs: List<Job>) -> Schedule fails Refusal {
 }
 
 pub fn Schedule.empty() -> Schedule { Schedule { jobs: [], starts: [] } }
+
+// The same jobs, with the free ones at their best starts for these trips.
+pub fn Schedule.quietest(self, trips: [Trip]) -> Schedule {
+  claim result.jobs == @jobs
+
+  spec fewest = disturbed_by(trips, @jobs, result.starts)
+  claim every others: List<Slot> {
+    if are_allowed(@jobs, others) { fewest <= disturbed_by(trips, @jobs, others) }
+  }
+
+  // Among equals, job 1 starts earliest in its shift, then job 2, and so on.
+  claim every others: List<Slot> {
+    if are_allowed(@jobs, others) and comes_before(others, result.starts, @jobs) {
+      fewest < disturbed_by(trips, @jobs, others)
+    }
+  }
+
+  spared = Spared(trips, @jobs)
+  starts = search.cheapest(@jobs, tried => trips.size - spared.by(tried))
+    else panic("the starts that it has are allowed")
+  Schedule { jobs: @jobs, starts }
+}
 
 pub fn Schedule.period(self, job: Int) -> Period { @jobs[job].at(@starts[job]) }
 

@@ -1,3 +1,7 @@
+import random
+import ../model
+import ./ticket_file
+
 fn job(stretch: Stretch, crew: Crew, hours: closure.Hours, pin: Slot? = none) -> Job {
   Job { stretches: [stretch], crew, hours, shift: :night, pin }
 }
@@ -53,4 +57,32 @@ test "a plan has at most eight jobs, and at most three are free" {
   expect Schedule(pinned[..5] + List.filled(3, job(:cd, 2, 1))).jobs.size == 8
   expect Schedule(pinned) fails :too_many_jobs
   expect Schedule(List.filled(4, job(:cd, 2, 1))) fails :too_many_free
+}
+
+fn from_model(job: model.Job) -> Job {
+  Job {
+    stretches: job.stretches.map(name => Stretch.from_name(name) else panic("it's a stretch")),
+    crew: job.crew,
+    hours: job.hours,
+    shift: Shift.all.first_where(shift => shift.title == job.shift) else panic("it's a shift"),
+    pin: job.pin.map(pin => Slot(pin)),
+  }
+}
+
+test "as random jobs are added, the refusals and the best starts are the model's" {
+  set_time_limit(5m)
+  var rng = random.new(each(0..12)), drives = List<model.Drive>(), jobs = List<model.Job>()
+  for number in 0..[2, 30, 150][rng.below(3)] { drives.push(model.random_drive(edit rng, number)) }
+  trips = ticket_file.read(model.file_of(drives)).map(ticket => Trip(ticket))
+
+  for _ in 0..12 {
+    more = jobs + [model.random_job(edit rng, drives)]
+    best = model.best_starts(drives, more) else {
+      expect Schedule(more.map(from_model)) fails _
+      continue
+    }
+
+    expect Schedule(more.map(from_model)).quietest(trips).starts.map(it => Int(it)) == best
+    jobs = more
+  }
 }

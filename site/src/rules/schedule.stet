@@ -1,5 +1,5 @@
 // What the page calls the plan: several jobs, and when each starts.
-import ./closure { Period, Shift, Slot }
+import ./closure { Period, Shift, Slot, is_closed_at }
 import ./job { Crew, Job, are_allowed, crew_count, disturbed_by }
 import ./network { Stretch }
 import ./search { comes_before }
@@ -65,6 +65,20 @@ pub fn Schedule.quietest(self, trips: [Trip]) -> Schedule {
 }
 
 pub fn Schedule.period(self, job: Int) -> Period { @jobs[job].at(@starts[job]) }
+
+// The position of the job that has the stretch closed at that time. There's never more than one.
+pub fn Schedule.job_closing(self, stretch: Stretch, time: Int) -> Int? {
+  claim if result is some(i) { 0 <= i < @jobs.size }
+  claim every i, job in @jobs {
+    (result == i) == (job.stretches.has(stretch) and is_closed_at(@period(i), time))
+  }
+
+  for i, job in @jobs {
+    if job.stretches.has(stretch) and @period(i).holds(time) { return i }
+  }
+
+  none
+}
 
 fn check_pins(jobs: [Job]) fails Refusal {
   for second, job in jobs {

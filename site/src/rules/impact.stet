@@ -1,0 +1,100 @@
+// Whom a plan disturbs: its totals, each job's figures, and the arrows on the diagram.
+import ./closure { disturbed_count, is_closed_at, is_disturbed }
+import ./filter { Filter }
+import ./job { meets_any }
+import ./network { Stretch }
+import ./schedule { Schedule }
+import ./tally { Tally }
+import ./trip { Ticket, Trip, Vehicle }
+
+// For each job, `meetings` has the trips that would find it closed, and `first_met` has those that
+// would meet it before any other job.
+pub type Impact {
+  pub readonly total: Tally,
+  pub readonly by_vehicle: List<Tally>,
+  pub readonly by_stretch: List<Tally>,
+  pub readonly meetings: List<Int>,
+  pub readonly first_met: List<Tally>,
+}
+  // By class or by job, the trips and their tolls add up to the plan's.
+  claim @by_vehicle.sum(part => part.trips) == @total.trips
+  claim @by_vehicle.sum(part => part.cents) == @total.cents
+  claim @first_met.sum(part => part.trips) == @total.trips
+  claim @first_met.sum(part => part.cents) == @total.cents
+
+pub fn Impact.new(trips: [Trip], plan: Schedule) -> Impact {
+  claim result.total.is_of(trips, trip => meets_any(trip.ticket, plan.jobs, plan.starts))
+  claim result.by_vehicle.size == Vehicle.all.size and result.by_stretch.size == Stretch.all.size
+  claim every vehicle: Vehicle {
+    result.by_vehicle[Int(vehicle)].is_of(
+      trips,
+      trip => meets_any(trip.ticket, plan.jobs, plan.starts) and trip.ticket.vehicle == vehicle,
+    )
+  }
+
+  claim every stretch: Stretch {
+    result.by_stretch[Int(stretch)].trips == trips.count(
+      trip => meets_any(trip.ticket, plan.jobs, plan.starts) and trip.ticket.way().has(stretch)
+    )
+  }
+
+  claim result.meetings.size == plan.jobs.size and result.first_met.size == plan.jobs.size
+  claim every i, job in plan.jobs {
+    result.meetings[i] == disturbed_count(trips, job.stretches, job.at(plan.starts[i]))
+  }
+
+  claim every i in 0..plan.jobs.size {
+    result.first_met[i].is_of(trips, trip => meets_first(trip.ticket, plan, i))
+  }
+
+  disturbed = trips.filter(trip => first_job(trip, plan) is not none)
+  Impact {
+    total: tally.total(disturbed, Filter {}),
+    by_vehicle: tally.by_vehicle(disturbed, Filter {}),
+    by_stretch: tally.by_stretch(disturbed, Filter {}),
+    meetings: List.filled_by(
+      plan.jobs.size,
+      i => disturbed.count(trip => is_disturbed(trip, plan.jobs[i].stretches, plan.period(i))),
+    ),
+    first_met: tally.grouped(
+      disturbed,
+      Filter {},
+      plan.jobs.size,
+      trip => first_job(trip, plan) else panic("a disturbed trip meets a job"),
+    ),
+  }
+}
+
+// The job has that leg of the ticket's route closed, at the time that it would get there.
+spec fn blocks(ticket: Ticket, leg: Int, plan: Schedule, job: Int) -> Bool {
+  require 0 <= leg < ticket.way().size and 0 <= job < plan.jobs.size
+
+  plan.jobs[job].stretches.has(ticket.way()[leg])
+    and is_closed_at(plan.period(job), ticket.time_after(leg))
+}
+
+// The job blocks some leg, and no job blocks an earlier one.
+pub spec fn meets_first(ticket: Ticket, plan: Schedule, job: Int) -> Bool {
+  require 0 <= job < plan.jobs.size
+
+  any leg in 0..ticket.way().size {
+    blocks(ticket, leg, plan, job) and every earlier in 0..leg {
+      every other in 0..plan.jobs.size { not blocks(ticket, earlier, plan, other) }
+    }
+  }
+}
+
+// The position of the job that the trip meets first, or none if it isn't disturbed.
+pub fn first_job(trip: Trip, plan: Schedule) -> Int? {
+  claim (result is not none) == meets_any(trip.ticket, plan.jobs, plan.starts)
+  claim if result is some(job) { 0 <= job < plan.jobs.size }
+
+  // So a disturbed trip meets exactly one job first.
+  claim every job in 0..plan.jobs.size { meets_first(trip.ticket, plan, job) == (result == job) }
+
+  for leg in trip.legs {
+    if plan.job_closing(leg.stretch, leg.reached) is some(job) { return job }
+  }
+
+  none
+}

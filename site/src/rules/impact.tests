@@ -1,0 +1,24 @@
+import ./closure { Slot }
+import ./job { Crew, Job }
+import ./samples { five_trips }
+
+fn pinned(stretches: List<Stretch>, crew: Crew, pin: Slot) -> Job {
+  Job { stretches, crew, hours: 1, shift: :any_time, pin }
+}
+
+test "a trip that meets two jobs counts for the first on its route, and not the first in the plan" {
+  // The truck reaches cd at 08:11 and de at 08:25. The coach just misses the last job.
+  plan = Schedule([pinned([:de, :dc], 1, 32), pinned([:cd], 2, 31), pinned([:cd], 2, 1)])
+  impact = Impact(five_trips(), plan)
+  expect impact.total == Tally { trips: 3, cents: 669 + 142 + 142 }
+  expect impact.meetings == [2, 2, 0]
+  expect impact.first_met
+    == [Tally { trips: 1, cents: 142 }, Tally { trips: 2, cents: 669 + 142 }, Tally {}]
+  expect impact.by_vehicle.map(part => part.trips) == [2, 0, 1, 0, 0]
+  expect [Stretch.ab, :cd, :dc, :ef].map(it => impact.by_stretch[Int(it)].trips) == [1, 2, 1, 0]
+}
+
+test "an empty plan disturbs nobody" {
+  impact = Impact(five_trips(), Schedule.empty())
+  expect impact.total == Tally {} and impact.first_met == []
+}

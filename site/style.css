@@ -23,6 +23,7 @@
   --flow: #52d6ae;
   --picked: #ffc53d;
   --disturbed: #ff9466;
+  --job: #2563c9;
 }
 
 @media (prefers-reduced-motion: reduce) { :root { --glide: 0s } }

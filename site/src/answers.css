@@ -11,7 +11,7 @@
   min-width: 0;
   height: auto;
   margin: 0;
-  padding: 0.6rem 0.8rem;
+  padding: 0.6rem 0.7rem;
   border: 1px solid var(--border);
   border-radius: 0.9rem;
   background: var(--card);
@@ -19,6 +19,7 @@
   color: var(--foreground);
   text-align: start;
 }
+.topics :global([role="tab"]:last-child) { flex-grow: 0.55 }
 .topics :global([role="tab"]:hover) { border-color: var(--bar) }
 .topics :global([role="tab"][aria-selected="true"]) { border-color: transparent; background: #0b7a5c; color: white }
 
@@ -28,11 +29,12 @@
 .answer { font-size: min(clamp(0.9rem, 3.9vw, 1.3rem), 2 * (100cqw + 0.4rem) / var(--length)); font-weight: 700; font-variant-numeric: tabular-nums; letter-spacing: -0.01em }
 
 @media (max-width: 34rem) {
-  .topics :global([role="tab"]) { padding: 0.5rem }
+  .topics { gap: 0.3rem }
+  .topics :global([role="tab"]) { align-content: space-between; padding: 0.5rem 0.4rem }
   .question { font-size: 0.7rem }
 }
 
-@media (max-width: 22rem) { .question { white-space: normal } }
+@media (max-width: 27rem) { .question { white-space: normal } }
 
 /* In one column, the answers stay in sight while the diagram above them is being clicked. */
 @media (width < 72rem) {

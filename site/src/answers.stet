@@ -1,8 +1,10 @@
-// The page's questions, as tabs that each show their answer.
+// The page's questions and the plan, as tabs that each show their answer.
 import widgets/tabs
+import ./panels/jobs { PlanPanel }
 import ./panels/journeys { Journeys }
 import ./panels/shares { Shares }
 import ./panels/works { WorksPanel }
+import ./plan
 import ./planner
 import ./state { Topic }
 import ./words
@@ -31,6 +33,7 @@ pub view Answers() {
         :journeys => <Journeys/>
         :tolls => <Shares/>
         :closure => <WorksPanel/>
+        :plan => <PlanPanel/>
       }
     </tabs.Panel>
   </div>
@@ -41,5 +44,6 @@ fn answer(topic: Topic) -> Text {
     :journeys => words.trip_count(state.kept.trips)
     :tolls => words.euros(state.kept.cents)
     :closure => if planner.closed.is_empty() { "Pick a stretch" } else { planner.plan.best.text() }
+    :plan => words.job_count(plan.jobs.size)
   }
 }

@@ -10,6 +10,7 @@ pub table Topic | question: Str {
   journeys      | "Who uses it?"
   tolls         | "What do they pay?"
   closure       | "When to close it?"
+  plan          | "The plan"
 }
 
 pub var topic = Topic.journeys

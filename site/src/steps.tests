@@ -1,5 +1,6 @@
 // What the page tests share.
 import test_tabs { BrowserTab, becomes_true, css, open_tab }
+import ./rules/clock
 import ./rules/network
 import ./rules/ticket_file
 import ./rules/traffic
@@ -80,4 +81,38 @@ pub fn table_rows(tab: BrowserTab, table: Str) -> List<Text> {
   tab.texts(css("{table} tbody tr[aria-rowindex] > *"))
     .chunks(columns)
     .map(cells => cells.join(" | "))
+}
+
+pub const night = "Night, 20–06"
+
+// Adds a job by the page's controls, and opens the plan. Returns why it was refused, if it was.
+pub fn try_adding(
+  tab: BrowserTab,
+  stretches: Str,
+  hours: Int,
+  crew: Int,
+  shift: Str = night,
+  at: Str? = none,
+  is_both_ways: Bool = false,
+) -> Text? {
+  open_topic(tab, "closure")
+  if tab.is_visible("Clear all") { tab.click("Clear all") }
+  for name in stretches.words() { tab.press_in(css("#stretch-{name}"), "enter") }
+  tab.type("The work takes", "{hours}")
+  tab.click(shift)
+  if tab.is_checked("Close both directions") != is_both_ways { tab.click("Close both directions") }
+  if at is some(time) { tab.type("Start of the closure", "{quarters(time)}") }
+  if tab.is_checked(css("#pin")) != (at is not none) { tab.click(css("#pin")) }
+  tab.click("Crew {crew}")
+  tab.click("Add to plan")
+  problem = tab.texts(css(".side .alert")).first().map(text => Text(text))
+  open_topic(tab, "plan")
+  problem
+}
+
+fn quarters(time: Str) -> Int { (clock.read(time) else panic("it's a time")) / 900 }
+
+// Each job's hours, and then the plan's count.
+pub fn plan_summary(tab: BrowserTab) -> Text {
+  (tab.texts(css(".job .period")) + tab.texts(css(".plan .sign b"))).join(", ")
 }

@@ -21,6 +21,8 @@ pub fn short_count(count: Int) -> Text {
 
 pub fn hour_count(count: Int) -> Text { count.with_noun("hour", "hours") }
 
+pub fn job_count(count: Int) -> Text { count.with_noun("job", "jobs") }
+
 // Hours that follow each other are joined, as in "07:00–09:00, 17:00–18:00".
 pub fn hour_spans(hours: [Hour]) -> Text {
   sorted = hours.sorted()

@@ -22,7 +22,7 @@ test "any picks show under every question, and taking them back there leaves eve
     open_topic(tab, topic)
     expect tab.texts(css(".chip.picked")).size == picks.size
     for pick in reverse picks { tab.click(css(".chip.picked", showing: pick.chip)) }
-    expect tab.texts(css(".answer")) == ["6 trips", "€39.22", "Pick a stretch"]
+    expect tab.texts(css(".answer")) == ["6 trips", "€39.22", "Pick a stretch", "0 jobs"]
   }
 }
 

@@ -2,17 +2,17 @@
 import ../planner { Works }
 import ../rules/closure { Period, Shift, most_hours }
 import ../rules/filter { Filter }
+import ../rules/tally { Tally }
 import ../rules/trip { Vehicle }
 import ../state
 import ../words
+import ./adding { AddToPlan }
 import ./vehicles { VehicleIcon }
 
 pub view WorksPanel() {
   <header><h2>"When to close it"</h2></header>
   if planner.closed.is_empty() {
-    <div class="sign idle">
-      <b>"Road open"</b><span>"Click the stretches that need repairs"</span>
-    </div>
+    <RoadSign headline="Road open" detail="Click the stretches that need repairs" is_idle/>
     <Choices/>
   } else {
     <Sign/>
@@ -23,7 +23,8 @@ pub view WorksPanel() {
       </p>
     }
     <Choices/>
-    <Disturbed/>
+    <AddToPlan/>
+    <Disturbed total={planner.disturbance.total} by_vehicle={planner.disturbance.by_vehicle}/>
     if planner.closed.size > 1 { <Meetings/> }
     <EntryTimesWarning/>
     <p class="note">"A trip is disturbed if it would reach any closed stretch in these hours."</p>
@@ -32,14 +33,15 @@ pub view WorksPanel() {
 
 fn count_for(period: Period) -> Int { planner.plan.disturbed[period.slot] }
 
+pub view RoadSign(headline: Str, detail: Str, is_idle: Bool = false) {
+  <div class="sign" class.idle={is_idle} role="status"><b>{headline}</b><span>{detail}</span></div>
+}
+
 view Sign() {
   best = planner.plan.best
   count = count_for(planner.period)
 
-  <div class="sign" role="status">
-    <b>"Closed {planner.period.text()}"</b>
-    <span>"{words.trip_count(count)} disturbed"</span>
-  </div>
+  <RoadSign headline="Closed {planner.period.text()}" detail="{words.trip_count(count)} disturbed"/>
   <p class="verdict">
     if planner.period == best {
       "The quietest {words.hour_count(best.hours)}{planner.works.shift.phrase}, to the quarter hour."
@@ -89,17 +91,15 @@ view Choices() {
   </div>
 }
 
-view Disturbed() {
-  disturbance = planner.disturbance
-
+pub view Disturbed(total: Tally, by_vehicle: [Tally]) {
   <h3>
-    "Who's disturbed" <small>"They pay {words.euros(disturbance.total.cents)} in tolls"</small>
+    "Who's disturbed" <small>"They pay {words.euros(total.cents)} in tolls"</small>
   </h3>
   <ul class="classes">
     for vehicle in Vehicle.all {
       <li>
         <VehicleIcon vehicle={vehicle}/>
-        <b>{disturbance.by_vehicle[Int(vehicle)].trips.with_commas()}</b>
+        <b>{by_vehicle[Int(vehicle)].trips.with_commas()}</b>
         <small>{vehicle.plural}</small>
       </li>
     }

@@ -17,6 +17,8 @@ pub fn Job.at(self, start: Slot) -> Period {
   Period { slot: start, hours: @hours }
 }
 
+pub fn Job.alphabetical(self) -> List<Stretch> { @stretches.sorted_by(stretch => stretch.title()) }
+
 // Every job fits its shift and keeps any pin, and no two get in each other's way.
 pub spec fn are_allowed(jobs: [Job], starts: [Slot]) -> Bool {
   starts.size == jobs.size

@@ -1,0 +1,53 @@
+// The plan's own view: whom it disturbs, and its jobs.
+import ../plan
+import ../rules/job { Job }
+import ../words
+import ./works { Disturbed, RoadSign }
+
+pub view PlanPanel() {
+  <div id="plan" class="plan" tabindex="-1">
+    <header><h2>"The plan"</h2></header>
+    if plan.jobs.is_empty() {
+      <RoadSign headline="No jobs" detail="Nobody is disturbed" is_idle/>
+      <p class="note">
+        "Pick the stretches of a job, and press “Add to plan” under “When to close it?”. "
+        "The page arranges the jobs together, to disturb the fewest trips."
+      </p>
+    } else {
+      <RoadSign
+        headline={words.trip_count(plan.figures.total.trips)}
+        detail="disturbed by {words.job_count(plan.jobs.size)}"
+      />
+      <Disturbed total={plan.figures.total} by_vehicle={plan.figures.by_vehicle}/>
+      <ol class="jobs" aria-label="Jobs">
+        for i, job in plan.jobs key i { <JobCard position={i} job={job}/> }
+      </ol>
+      <p class="note">
+        "A trip counts once, for the first job that it would meet along its route. "
+        "Picks don't narrow the plan, which counts every trip."
+      </p>
+    }
+  </div>
+}
+
+view JobCard(position: Int, job: Job) {
+  number = position + 1
+  first_met = plan.figures.first_met.get(position) else return
+
+  <li id="job-{number}" class="job">
+    <h3>
+      <span class="job-number">"Job {number}"</span>
+      <span class="period">{plan.best.period(position).text()}</span>
+      <span class="badge" class.warning={job.pin is not none}>
+        if job.pin is none { "Free" } else { "Pinned" }
+      </span>
+    </h3>
+    <p class="closes">{job.alphabetical().map(stretch => stretch.title()).join(", ")}</p>
+    <p class="terms">"Crew {job.crew} · {words.hour_count(job.hours)} · {job.shift.title}"</p>
+    <dl>
+      <div><dt>"Found closed by"</dt><dd>{words.trip_count(plan.figures.meetings[position])}</dd></div>
+      <div><dt>"Met first by"</dt><dd>{words.trip_count(first_met.trips)}</dd></div>
+      <div><dt>"Who pay"</dt><dd>{words.euros(first_met.cents)}</dd></div>
+    </dl>
+  </li>
+}

@@ -1,0 +1,38 @@
+// The plan of several jobs. It counts every trip of the day, and no pick changes it.
+import ./rules/impact { Impact }
+import ./rules/job { Job }
+import ./rules/schedule { Refusal, Schedule, most_free, most_jobs }
+import ./state
+
+pub data Refused { reason: Text }
+
+// Its starts only show that the jobs have room. The best ones follow from the trips.
+var accepted = Schedule.empty()
+
+pub live jobs = @accepted.jobs
+pub live best = @accepted.quietest(state.trips)
+pub live figures = Impact(state.trips, @best)
+
+// Whether the page is showing the plan, and not the kept trips.
+pub live is_showing = state.topic == :plan and not @jobs.is_empty()
+
+pub fn add(job: Job) fails Refused { accept(@jobs + [job]) }
+
+fn accept(jobs: List<Job>) fails Refused {
+  @accepted = Schedule(jobs) catch refusal { fail Refused { reason: explain(refusal, jobs) } }
+}
+
+fn explain(refusal: Refusal, jobs: [Job]) -> Text {
+  match refusal {
+    :too_many_jobs => "A plan has at most {most_jobs} jobs."
+    :too_many_free => "At most {most_free} jobs can be free, so pin another first."
+    :outside_shift(i) => "Job {i + 1} would run outside its shift ({jobs[i].shift.title})."
+    :same_crew(a, b) => "Crew {jobs[a].crew} would be on jobs {a + 1} and {b + 1} at once."
+    :same_stretch(a, b, stretch) =>
+      "Jobs {a + 1} and {b + 1} would close {stretch.title()} at once."
+    :overbooked(crew, shift, hours) => {
+      "Crew {crew} would have {hours} hours of work, which don't fit the shift ({shift.title})."
+    }
+    :no_room => "The free jobs wouldn't all fit their shifts, unless a crew or a stretch had two jobs at once."
+  }
+}

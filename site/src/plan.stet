@@ -18,6 +18,18 @@ pub live is_showing = state.topic == :plan and not @jobs.is_empty()
 
 pub fn add(job: Job) fails Refused { accept(@jobs + [job]) }
 
+pub fn change(position: Int, job: Job) fails Refused {
+  var changed = copy @jobs
+  changed[position] = job
+  accept(changed)
+}
+
+pub fn remove(position: Int) {
+  var rest = copy @jobs
+  _ = rest.remove(position)
+  accept(rest) catch _ { panic("the other jobs can stay where they are") }
+}
+
 fn accept(jobs: List<Job>) fails Refused {
   @accepted = Schedule(jobs) catch refusal { fail Refused { reason: explain(refusal, jobs) } }
 }

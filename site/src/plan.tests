@@ -1,5 +1,5 @@
 import test_tabs { BrowserTab, css, open_tab }
-import ./steps { open_topic, plan_summary, try_adding }
+import ./steps { open_topic, plan_summary, try_adding, try_changing, try_loading }
 
 with test_tabs
 
@@ -17,6 +17,9 @@ test "two jobs are arranged together, and not each at its own best hours" {
   expect tab.texts(css("#job-2 dd"))[..2] == ["424 trips", "170 trips"]
   expect tab.texts(css("#job-2 :is(p, .badge)"))
     == ["Free", "Dunmere → Eastgate", "Crew 2 · 4 hours · Night, 20–06"]
+
+  expect try_changing(tab, 2, [("Crew", "Crew 1")]) is none
+  expect plan_summary(tab) == "02:00–06:00, 20:00–00:00, 644 trips"
 }
 
 test "a start that's being tried pins the job, and a clash refuses it with its reason" {
@@ -27,6 +30,87 @@ test "a start that's being tried pins the job, and a clash refuses it with its r
   expect try_adding(tab, "cd", 2, crew: 2, shift: "Any time", at: "03:00") is none
   expect plan_summary(tab) == "23:00–03:00, 03:00–05:00, 827 trips"
   expect tab.texts(css(".job .badge")) == ["Pinned", "Pinned"]
+
+  tab.click("Remove job 2")
+  expect try_adding(tab, "dc", 2, crew: 1, shift: "Any time", at: "02:45")
+    == "That job wasn't added. Crew 1 would be on jobs 1 and 2 at once."
+  expect try_adding(tab, "dc", 2, crew: 2, shift: "Any time", at: "02:45") is none
+  expect plan_summary(tab) == "23:00–03:00, 02:45–04:45, 1,079 trips"
+}
+
+fn open_three_jobs() -> BrowserTab {
+  tab = open_tab("/")
+  for (stretch, hours) in [("ih", 2), ("hj", 3), ("km", 3)] {
+    expect try_adding(tab, stretch, hours, crew: 1) is none
+  }
+
+  expect plan_summary(tab) == "21:15–23:15, 00:00–03:00, 03:00–06:00, 85 trips"
+  tab
+}
+
+const four_trips = """
+  vehicle,entry,exit,entered,left,toll
+  car,Anchor Bay,Dunmere,23:30:00,00:25:18,6.90
+  van,Crowfoot,Dunmere,00:30,00:45,2.50
+  truck,Dunmere,Crowfoot,00:30,00:45,5.00
+  coach,Anchor Bay,Brindle,00:00,00:15,4.00
+  """
+
+test "the free jobs move round a pin, and a change that leaves no room changes nothing" {
+  set_time_limit(2m)
+  tab = open_three_jobs()
+  before = tab.texts(css(".plan"))
+  expect try_changing(tab, 1, [("Start", "22:15, pinned")])
+    == "Nothing was changed. The free jobs wouldn't all fit their shifts, unless a crew or a stretch had two jobs at once."
+  expect try_changing(tab, 1, [("Start", "04:15, pinned")])
+    == "Nothing was changed. Job 1 would run outside its shift (Night, 20–06)."
+  expect tab.texts(css(".plan")) == before
+  expect try_changing(tab, 1, [("Start", "23:45, pinned")]) is none
+  expect plan_summary(tab) == "23:45–01:45, 20:00–23:00, 03:00–06:00, 94 trips"
+
+  expect try_adding(tab, "ab", 4, crew: 1)
+    == "That job wasn't added. Crew 1 would have 12 hours of work, which don't fit the shift (Night, 20–06)."
+  expect try_adding(tab, "ab", 4, crew: 2) is none
+  four_jobs = "23:45–01:45, 20:00–23:00, 03:00–06:00, 20:30–00:30, 138 trips"
+  expect plan_summary(tab) == four_jobs and tab.is_visible("They pay €1,446.25 in tolls")
+  tab.click("Free job 1")
+  expect tab.texts(css(".job .alert"))
+    == ["Nothing was changed. At most 3 jobs can be free, so pin another first."]
+  expect tab.texts(css(".job .badge")) == ["Pinned", "Free", "Free", "Free"]
+
+  // Other trips keep the jobs and the pin, and move the rest.
+  expect try_loading(tab, four_trips) is none
+  expect plan_summary(tab) == "23:45–01:45, 20:00–23:00, 01:45–04:45, 00:15–04:15, 0 trips"
+  tab.click("Trip data")
+  tab.click("Use the made-up day")
+  expect plan_summary(tab) == four_jobs
+}
+
+test "a job is pinned where it stands, freed, changed and removed by keyboard" {
+  set_time_limit(2m)
+  tab = open_three_jobs()
+  tab.press_in("Pin job 2", "enter")
+  expect plan_summary(tab) == "21:15–23:15, 00:00–03:00, 03:00–06:00, 85 trips"
+  expect tab.texts(css(".job .badge")) == ["Free", "Pinned", "Free"]
+  expect tab.is_focused("Free job 2")
+
+  // The pin only fits the new shift if they change together.
+  expect try_changing(tab, 2, [("Shift", "Day, 07–19")]) is not none
+  expect try_changing(tab, 2, [
+    ("Shift", "Day, 07–19"), ("Start", "09:15, pinned"), ("Length", "1 hour"),
+  ]) is none
+  expect tab.is_focused(css("#job-2 button", text: "Change"))
+
+  tab.press_in("Remove job 1", "enter")
+  expect tab.is_focused(css("#plan"))
+  expect tab.texts(css("#job-1 :is(h3 span, p)"))
+    == ["Job 1", "09:15–10:15", "Pinned", "Hawley → Jetfield", "Crew 1 · 1 hour · Day, 07–19"]
+  tab.press_in("Free job 1", "enter")
+  expect tab.texts(css(".job .badge")) == ["Free", "Free"]
+
+  tab.press_in("Remove job 2", "enter")
+  tab.press_in("Remove job 1", "enter")
+  expect plan_summary(tab) == "No jobs" and tab.texts(css("#answer-plan")) == ["0 jobs"]
 }
 
 test "adding says what will happen and what did, until the closure changes" {

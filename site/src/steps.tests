@@ -110,6 +110,17 @@ pub fn try_adding(
   problem
 }
 
+// Changes a job in its dialog, by each field's label and option. Returns why it was refused, if it
+// was.
+pub fn try_changing(tab: BrowserTab, number: Int, choices: [(Str, Str)]) -> Text? {
+  tab.click(css("#job-{number} button", text: "Change"))
+  for (field, option) in choices { tab.type(field, option) }
+  tab.click("Save")
+  problem = try tab.texts(css("dialog .alert")).first()
+  tab.click("Cancel")
+  problem
+}
+
 fn quarters(time: Str) -> Int { (clock.read(time) else panic("it's a time")) / 900 }
 
 // Each job's hours, and then the plan's count.

@@ -1,7 +1,9 @@
 // The plan's own view: whom it disturbs, and its jobs.
+import icons { Icon }
 import ../plan
 import ../rules/job { Job }
 import ../words
+import ./job_form { JobDialog }
 import ./works { Disturbed, RoadSign }
 
 pub view PlanPanel() {
@@ -31,7 +33,30 @@ pub view PlanPanel() {
 }
 
 view JobCard(position: Int, job: Job) {
+  var is_changing = false
+  var problem = ""
+
+  task forget_problem {
+    restart on plan.jobs
+
+    @problem = ""
+  }
+
+  fn toggle_pin() {
+    pin = if job.pin is none { some(plan.best.starts[position]) } else { none }
+    plan.change(position, Job { ..job, pin }) catch e {
+      @problem = "Nothing was changed. {e.reason}"
+    }
+  }
+
+  // The next job takes this one's place, so the focus leaves, or a second press would remove it.
+  fn remove() {
+    plan.remove(position)
+    Window.focus("plan")
+  }
+
   number = position + 1
+  pin_verb = if job.pin is none { "Pin" } else { "Free" }
   first_met = plan.figures.first_met.get(position) else return
 
   <li id="job-{number}" class="job">
@@ -42,6 +67,18 @@ view JobCard(position: Int, job: Job) {
         if job.pin is none { "Free" } else { "Pinned" }
       </span>
     </h3>
+    <div class="actions">
+      <button class="small" aria-label="{pin_verb} job {number}" on.click={toggle_pin()}>
+        {pin_verb}
+      </button>
+      <button class="small" aria-label="Change job {number}" on.click={@is_changing = true}>
+        "Change"
+      </button>
+      <button class="small icon" aria-label="Remove job {number}" on.click={remove()}>
+        <Icon name={icons.trash_2}/>
+      </button>
+    </div>
+    if @problem != "" { <p class="alert danger" role="alert">{@problem}</p> }
     <p class="closes">{job.alphabetical().map(stretch => stretch.title()).join(", ")}</p>
     <p class="terms">"Crew {job.crew} · {words.hour_count(job.hours)} · {job.shift.title}"</p>
     <dl>
@@ -49,5 +86,6 @@ view JobCard(position: Int, job: Job) {
       <div><dt>"Met first by"</dt><dd>{words.trip_count(first_met.trips)}</dd></div>
       <div><dt>"Who pay"</dt><dd>{words.euros(first_met.cents)}</dd></div>
     </dl>
+    if @is_changing { <JobDialog position={position} job={job} on.close={@is_changing = false}/> }
   </li>
 }

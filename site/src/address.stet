@@ -1,20 +1,23 @@
-// Keeps the question in the page's address, so that a reload or a link shows the same answer.
+// Keeps the question and the plan in the page's address, so that a reload or a link shows the same.
 import browser
 import icons { Icon }
 import router
 import widgets/toasts
+import ./plan
 import ./planner { Works }
 import ./rules/clock { Hour }
 import ./rules/closure { Hours, Shift, Slot, slot_length }
 import ./rules/filter { Filter, Journey }
+import ./rules/job { Crew, Job }
 import ./rules/network { Junction, Stretch }
 import ./rules/trip { Vehicle }
 import ./state { Topic }
+import ./words
 
-live query = written(state.topic, state.picks, planner.works, planner.tried)
+live query = written(state.topic, state.picks, planner.works, planner.tried, plan.jobs)
 
 // Only what differs from a fresh page is written.
-fn written(topic: Topic, picks: Filter, works: Works, tried: Slot?) -> Text {
+fn written(topic: Topic, picks: Filter, works: Works, tried: Slot?, jobs: [Job]) -> Text {
   usual = Works {}
   parts: List<(Text, Text)> = [
     ("stretches", picks.stretches.map(stretch => stretch.name).join(".")),
@@ -26,9 +29,55 @@ fn written(topic: Topic, picks: Filter, works: Works, tried: Slot?) -> Text {
     ("shift", if works.shift == usual.shift { "" } else { works.shift.name }),
     ("sides", if works.closes_both_sides { "both" } else { "" }),
     ("start", tried.map(slot => clock.text(slot * slot_length)) else ""),
+    ("jobs", jobs.map(written_job).join(",")),
   ]
 
   parts.filter(part => part.1 != "").map(part => "{part.0}={part.1}").join("&")
+}
+
+// Its stretches, crew, hours, shift and any pin, as in "cd.dc-1-4-night-23:45".
+fn written_job(job: Job) -> Text {
+  stretches = job.stretches.map(stretch => stretch.name).join(".")
+  pin = job.pin.map(slot => "-{clock.text(slot * slot_length)}") else ""
+  "{stretches}-{job.crew}-{job.hours}-{job.shift.name}{pin}"
+}
+
+// A job with a part left out would be another job, so it's read whole or not at all.
+fn read_job(text: Str) -> Job? {
+  parts = text.split('-').list()
+  [names, crew, hours, shift, ..] = parts else return none
+  if parts.size > 5 { return none }
+
+  var stretches = Set<Stretch>()
+  for name in names.split('.') { stretches.add(try Stretch.from_name(name)) }
+  if stretches.is_empty() { return none }
+
+  Job {
+    stretches: stretches.keys(),
+    crew: try Crew.of(try crew.to_int()),
+    hours: try Hours.of(try hours.to_int()),
+    shift: try Shift.from_name(shift),
+    pin: if parts.get(4) is some(start) { some(try read_start(start)) } else { none },
+  }
+}
+
+fn restore_jobs(texts: [Str]) {
+  var problems = List<Text>()
+  for i, text in texts {
+    if read_job(text) is some(job) {
+      plan.add(job) catch e { problems.push("Its job {i + 1} was refused. {e.reason}") }
+    } else {
+      problems.push("Its job {i + 1} can't be read.")
+    }
+  }
+
+  // Later reasons would name jobs by their new numbers, and not by the link's.
+  first = problems.first() else return
+  toasts.show(
+    "Left out {words.job_count(problems.size)} of the link's {texts.size}. {first}",
+    kind: :warning,
+    duration: 0s,
+  )
 }
 
 // Anyone can edit an address, so whatever can't be read is left out, and so are repeats.
@@ -47,6 +96,8 @@ fn restore() {
     shift: Shift.from_name(one("shift")) else usual.shift,
     closes_both_sides: one("sides") == "both",
   })
+
+  if one("jobs") != "" { restore_jobs(one("jobs").split(',').list()) }
 
   // This comes last, since a start is tried for the question that's being asked.
   planner.try_start(read_start(one("start")))

@@ -1,6 +1,6 @@
 import random { Rng }
 import test_tabs { BrowserTab, css, open_tab }
-import ./steps { open_topic }
+import ./steps { open_topic, try_adding }
 
 with test_tabs
 
@@ -73,6 +73,48 @@ test "a link's start is dropped when the question changes, or if it isn't on a q
     expect tab.texts(css(".sign b")) == ["Closed 02:30–06:30"]
     expect tab.address() == "/?stretches=cd&show=closure"
   }
+}
+
+test "a link and a reload keep the plan, with its pins" {
+  tab = open_tab("/")
+  expect try_adding(tab, "cd", 3, crew: 4, shift: "Any time", at: "00:00", is_both_ways: true)
+    is none
+  expect try_adding(tab, "ab fg", 10, crew: 2) is none
+  tab.click("Clear all")
+  tab.click("Copy link")
+  expect (tab.copied() else "").ends_with("&jobs=cd.dc-4-3-any_time-00:00,ab.fg-2-10-night")
+
+  shown = tab.texts(css("main"))
+  tab.reload()
+  expect tab.texts(css("main")) == shown and tab.count(css(".toast")) == 0
+}
+
+test "a link's job that can't be read is left out whole, with a notice" {
+  tab = open_tab("/")
+  for bad in [
+    "", "cd", "cd-1-4", "-1-4-night", "cd.zz-1-4-night", "cd.-1-4-night", "cd-0-4-night",
+    "cd-5-4-night", "cd-1-0-night", "cd-1-11-night", "cd-1-4-dusk", "cd-1-4-night-",
+    "cd-1-4-night-23:50", "cd-1-4-night-24:00", "cd-1-4-night-23:45-1",
+  ] {
+    tab.visit("/?jobs=ab.ab-1-2-night,{bad},de-2-1-daylight-07:00")
+    expect tab.address() == "/?jobs=ab-1-2-night,de-2-1-daylight-07:00"
+    expect tab.is_visible("Left out 1 job of the link's 3. Its job 2 can't be read.")
+  }
+}
+
+test "a link's jobs are taken in order, and those that would be refused are left out" {
+  free = "ab-1-4-night,bc-1-4-night"
+  tab = open_tab("/?jobs={free},cd-1-4-night,cd-2-4-night,de-3-1-night,de-3-1-night-12:00")
+  expect tab.address() == "/?jobs={free},cd-2-4-night"
+  expect tab.has_text(
+    css(".toast"),
+    "Left out 3 jobs of the link's 6. Its job 3 was refused. Crew 1 would have 12",
+  )
+
+  pinned = List.filled_by(9, hour => "ab-1-1-any_time-0{hour}:00")
+  tab.visit("/?jobs={pinned.join(",")}")
+  expect tab.address() == "/?jobs={pinned[..8].join(",")}"
+  expect tab.has_text(css(".toast"), "Its job 9 was refused. A plan has at most 8 jobs.")
 }
 
 fn click_one(tab: BrowserTab, edit rng: Rng, targets: [Text]) {

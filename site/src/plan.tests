@@ -78,6 +78,10 @@ test "the free jobs move round a pin, and a change that leaves no room changes n
     == ["Nothing was changed. At most 3 jobs can be free, so pin another first."]
   expect tab.texts(css(".job .badge")) == ["Pinned", "Free", "Free", "Free"]
 
+  colleague = open_tab(tab.address(), browser: "colleague")
+  expect plan_summary(colleague) == four_jobs
+  expect colleague.texts(css(".job .badge")) == ["Pinned", "Free", "Free", "Free"]
+
   // Other trips keep the jobs and the pin, and move the rest.
   expect try_loading(tab, four_trips) is none
   expect plan_summary(tab) == "23:45–01:45, 20:00–23:00, 01:45–04:45, 00:15–04:15, 0 trips"

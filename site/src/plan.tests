@@ -162,3 +162,36 @@ test "picks never change the plan, and the plan never changes an answer" {
   tab.click("Clear all")
   expect tab.texts(css(".plan")) == before
 }
+
+fn download(tab: BrowserTab) -> List<Text> {
+  tab.click("Download plan")
+  file = tab.downloads().last() else panic("nothing was downloaded")
+  expect file.name == "plan.csv"
+  file.text().lines().map(line => Text(line))
+}
+
+test "the download has a row for each job, with the trips that meet it first and their tolls" {
+  tab = open_tab("/?show=plan")
+  expect tab.is_disabled("Download plan")
+  expect try_loading(tab, four_trips) is none
+  expect try_adding(tab, "cd", 1, crew: 1, at: "00:00", is_both_ways: true) is none
+  expect try_adding(tab, "ab", 1, crew: 1, at: "23:00") is none
+  expect plan_summary(tab) == "00:00–01:00, 23:00–00:00, 3 trips"
+  expect tab.is_visible("They pay €14.40 in tolls")
+  expect tab.texts(css(".job dd")) == ["3 trips", "2 trips", "€7.50", "1 trip", "1 trip", "€6.90"]
+  expect download(tab) == [
+    "job,crew,stretches,start,end,trips,first_met,tolls",
+    "1,1,Crowfoot to Dunmere / Dunmere to Crowfoot,00:00,01:00,3,2,7.50",
+    "2,1,Anchor Bay to Brindle,23:00,00:00,1,1,6.90",
+  ]
+}
+
+test "a downloaded job's stretches are in alphabetical order, and its figures have no commas" {
+  tab = open_tab("/?show=plan&jobs=hc.cd.ch.cb-3-10-daylight-08:00")
+  cells = download(tab)[1].split(',').list().map(cell => Text(cell))
+  expect cells[2]
+    == "Crowfoot to Brindle / Crowfoot to Dunmere / Crowfoot to Hawley / Hawley to Crowfoot"
+  expect cells.size == 8 and cells[5].size == 4
+  expect ["{cells[5]} trips", "{cells[6]} trips", "€{cells[7]}"]
+    == tab.texts(css(".job dd")).map(text => text.replace(",", ""))
+}

@@ -1,14 +1,23 @@
 // The plan's own view: whom it disturbs, and its jobs.
+import browser
 import icons { Icon }
 import ../plan
 import ../rules/job { Job }
+import ../rules/plan_file
 import ../words
 import ./job_form { JobDialog }
 import ./works { Disturbed, RoadSign }
 
+fn download() { Files.download(File([plan_file.write(plan.best, plan.figures)], "plan.csv")) }
+
 pub view PlanPanel() {
   <div id="plan" class="plan" tabindex="-1">
-    <header><h2>"The plan"</h2></header>
+    <header>
+      <h2>"The plan"</h2>
+      <button class="small" disabled={plan.jobs.is_empty()} on.click={download()}>
+        <Icon name={icons.download}/>"Download plan"
+      </button>
+    </header>
     if plan.jobs.is_empty() {
       <RoadSign headline="No jobs" detail="Nobody is disturbed" is_idle/>
       <p class="note">

@@ -6,7 +6,7 @@ import ./trip { Ticket, Vehicle }
 
 pub data Unreadable { reason: Text }
 
-type Euros = Decimal(2)
+pub type Euros = Decimal(2)
 
 const columns: List<Text> = ["vehicle", "entry", "exit", "entered", "left", "toll"]
 

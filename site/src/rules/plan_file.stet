@@ -1,0 +1,25 @@
+// A plan as a CSV file, to hand on.
+import csv
+import ./clock
+import ./impact { Impact }
+import ./schedule { Schedule }
+import ./ticket_file { Euros }
+
+pub fn write(plan: Schedule, impact: Impact) -> Text {
+  var out = csv.Writer.for_programs(',', line_ending: :lf)
+  out.write_row(["job", "crew", "stretches", "start", "end", "trips", "first_met", "tolls"])
+  for i, job in plan.jobs {
+    out.write_row([
+      "{i + 1}",
+      "{job.crew}",
+      job.alphabetical().map(stretch => "{stretch.from.title} to {stretch.to.title}").join(" / "),
+      clock.text(plan.period(i).start()),
+      clock.text(plan.period(i).end()),
+      "{impact.meetings[i]}",
+      "{impact.first_met[i].trips}",
+      "{Euros.units(impact.first_met[i].cents)}",
+    ])
+  }
+
+  out.take_text()
+}

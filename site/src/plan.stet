@@ -1,4 +1,6 @@
 // The plan of several jobs. It counts every trip of the day, and no pick changes it.
+import ./rules/clock { hour }
+import ./rules/closure { Period }
 import ./rules/impact { Impact }
 import ./rules/job { Job }
 import ./rules/schedule { Refusal, Schedule, most_free, most_jobs }
@@ -15,6 +17,18 @@ pub live figures = Impact(state.trips, @best)
 
 // Whether the page is showing the plan, and not the kept trips.
 pub live is_showing = state.topic == :plan and not @jobs.is_empty()
+
+// The plan's day begins with the day shift, so that midnight falls in the middle of its night.
+const day_begins = 7 * hour
+
+// When each job starts and ends in that day. After midnight, these times go on from 24:00.
+pub live spans: List<(Int, Int)> = List.filled_by(@jobs.size, i => span(@best.period(i)))
+pub live first_start = @spans.map(span => span.0).min() else day_begins
+
+fn span(period: Period) -> (Int, Int) {
+  start = day_begins + clock.time_of_day(period.start() - day_begins)
+  (start, start + period.hours * hour)
+}
 
 pub fn add(job: Job) fails Refused { accept(@jobs + [job]) }
 

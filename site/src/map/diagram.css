@@ -27,4 +27,7 @@
 .stretch.closed[aria-pressed="true"] :is(.flow, .asphalt) { stroke: var(--picked); stroke-width: 4; stroke-linejoin: round; paint-order: stroke }
 .stretch.closed .figure { fill: white; font-weight: 700 }
 
+.job-mark circle { fill: var(--job); stroke: white; stroke-width: 1.2 }
+.job-mark text { fill: white; font-size: 14px; font-weight: 700; text-anchor: middle; dominant-baseline: central }
+
 .replaying .asphalt { opacity: 0.4 }

@@ -1,10 +1,11 @@
 // The road diagram. Each stretch is a button, drawn as an arrow that's as wide as its figure.
+import ../plan
 import ../planner
 import ../rules/network { Junction, Stretch, route }
 import ../rules/tally { Tally }
 import ../state
 import ../words
-import ./layout { Layout }
+import ./layout { Layout, Line }
 import ./replay { Dots }
 import ./scenery { JunctionMark, Land }
 
@@ -23,6 +24,18 @@ live is_replaying = replay.time is not none
 live is_closure_on = planner.is_showing
   and (replay.time.map(now => planner.period.holds(replay.whole_seconds(now))) else true)
 
+fn is_closed(stretch: Stretch) -> Bool {
+  if not plan.is_showing { return @is_closure_on and planner.closed.has(stretch) }
+  now = replay.time else return plan.jobs.any(job => job.stretches.has(stretch))
+  plan.best.job_closing(stretch, replay.whole_seconds(now)) is not none
+}
+
+// The positions of the jobs that the stretch is marked with.
+fn jobs_on(stretch: Stretch) -> List<Int> {
+  if not plan.is_showing { return [] }
+  List.filled_by(plan.jobs.size, i => i).filter(i => plan.jobs[i].stretches.has(stretch))
+}
+
 fn layout_for_window() -> Layout {
   if Window.size().0 < 640 { :tall } else { :wide }
 }
@@ -35,6 +48,7 @@ task follow_window {
 }
 
 fn tallies() -> List<Tally> {
+  if plan.is_showing { return plan.figures.by_stretch }
   if planner.is_showing { planner.disturbance.by_stretch } else { state.kept_by_stretch }
 }
 
@@ -75,12 +89,14 @@ view StretchButton(stretch: Stretch, figure: Int, most: Int) {
   line = @chosen_layout.line(stretch)
   length = line.length()
   width = if figure == 0 { 0.0 } else { max(widest * words.fraction(figure, most), 1.5) }
-  label = @chosen_layout.figure_point(line, aside: median + width)
+  jobs = jobs_on(stretch)
+  marks_width = if jobs.is_empty() { 0.0 } else { mark_size(line, jobs.size) }
+  label = @chosen_layout.figure_point(line, aside: median + max(width, marks_width))
 
   <g
     id="stretch-{stretch.name}"
     class="stretch"
-    class.closed={@is_closure_on and planner.closed.has(stretch)}
+    class.closed={is_closed(stretch)}
     class.traced={@traced.has(stretch)}
     role="button"
     tabindex="0"
@@ -100,11 +116,30 @@ view StretchButton(stretch: Stretch, figure: Int, most: Int) {
         <path class="flow" d={arrow(length, width)}/>
       }
     </g>
+    <JobMarks line={line} jobs={jobs}/>
     if figure > 0 and not @is_replaying {
       text = if state.topic == :tolls { words.whole_euros(figure) } else { figure.with_commas() }
       <text class="figure" x={label.x} y={label.y} style.--length={text.char_count()}>{text}</text>
     }
   </g>
+}
+
+// The marks shrink if that's the only way to fit them along the stretch.
+fn mark_size(line: Line, count: Int) -> F64 {
+  min(if @chosen_layout == :wide { 21.0 } else { 28.0 }, (line.length() - 2.0 * inset) / F64(count))
+}
+
+view JobMarks(line: Line, jobs: [Int]) {
+  for place, job in jobs key job {
+    size = mark_size(line, jobs.size)
+    along = (line.length() + size * F64(2 * place + 1 - jobs.size)) / 2.0
+    center = line.at(along, aside: median + size / 2.0)
+
+    <g class="job-mark" transform="translate({center.x} {center.y}) scale({size / 21.0})">
+      <circle r="10"/>
+      <text>"{job + 1}"</text>
+    </g>
+  }
 }
 
 // What takes a stretch's clicks. Roads meet at a right angle or wider, so mitered corners keep it
@@ -124,5 +159,6 @@ fn arrow(length: F64, width: F64) -> Text {
 
 fn describe(stretch: Stretch) -> Text {
   all = state.all_by_stretch[Int(stretch)]
-  "{stretch.title()} · {words.kilometers(stretch.meters)} · {words.trip_count(all.trips)} a day in all"
+  jobs = jobs_on(stretch).map(i => " · Job {i + 1}, {plan.best.period(i).text()}").join("")
+  "{stretch.title()} · {words.kilometers(stretch.meters)} · {words.trip_count(all.trips)} a day in all{jobs}"
 }

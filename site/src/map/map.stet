@@ -1,4 +1,5 @@
 // The dark card that holds the diagram, with the picks above it and its key below.
+import ../plan
 import ../planner
 import ../state
 import ./diagram { Diagram }
@@ -6,12 +7,14 @@ import ./picks { PickBar }
 import ./replay { ReplayControls }
 
 pub view MapCard() {
-  <section class="map" class.of-closure={planner.is_showing} aria-label="Road diagram">
-    <PickBar/>
+  is_of_closure = planner.is_showing or plan.is_showing
+
+  <section class="map" class.of-closure={is_of_closure} aria-label="Road diagram">
+    <PickBar is_over_closure={is_of_closure}/>
     <Diagram/>
     <footer>
       <ReplayControls/>
-      if state.kept.trips == 0 and not planner.is_showing {
+      if state.kept.trips == 0 and not is_of_closure {
         <NoTrips/>
       } else if replay.time is none {
         <p class="legend">{legend()}</p>
@@ -21,6 +24,10 @@ pub view MapCard() {
 }
 
 fn legend() -> Str {
+  if plan.is_showing {
+    return "Arrows count the disturbed trips. Stripes are closed, by the jobs in blue."
+  }
+
   if planner.is_showing {
     return "Arrows count the disturbed trips along their whole routes. Stripes are closed."
   }

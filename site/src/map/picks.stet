@@ -1,6 +1,5 @@
 // The bar above the diagram, which lists what's been picked, or suggests something to pick.
 import icons { Icon }
-import ../planner
 import ../rules/filter { Filter }
 import ../rules/network { Stretch }
 import ../state
@@ -12,8 +11,8 @@ table Suggestion | title: Str           | stretches: List<Stretch> {
   airport        | "The airport spur"   | [:hj]
 }
 
-pub view PickBar() {
-  <div class="pick-bar" class.over-closure={planner.is_showing} tabindex="-1">
+pub view PickBar(is_over_closure: Bool) {
+  <div class="pick-bar" class.over-closure={is_over_closure} tabindex="-1">
     if state.picks == Filter {} {
       <div class="chips"><Suggestions/></div>
     } else {

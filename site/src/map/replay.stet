@@ -1,8 +1,10 @@
 // Plays the day on the diagram, with a dot for each vehicle.
 import icons { Icon }
+import ../plan
 import ../planner
 import ../rules/clock
 import ../rules/closure { is_disturbed }
+import ../rules/impact { first_job }
 import ../rules/trip { Place, Trip }
 import ../state
 import ./layout { Layout }
@@ -26,7 +28,9 @@ fn dots_at(now: F64) -> List<Dot> {
 }
 
 fn is_lit(trip: Trip) -> Bool {
-  if planner.is_showing {
+  if plan.is_showing {
+    first_job(trip, plan.best) is not none
+  } else if planner.is_showing {
     is_disturbed(trip, planner.closed, planner.period)
   } else {
     state.picks.keeps(trip)
@@ -36,7 +40,9 @@ fn is_lit(trip: Trip) -> Bool {
 pub fn whole_seconds(now: F64) -> Int { now.floor().to_int_clamped(0, clock.day - 1) }
 
 fn start() {
-  from = if planner.is_showing {
+  from = if plan.is_showing {
+    plan.first_start - 20 * clock.minute
+  } else if planner.is_showing {
     planner.period.start() - 20 * clock.minute
   } else {
     7 * clock.hour

@@ -8,7 +8,9 @@ import ./map/map { MapCard }
 import ./panels/hours { HourChart }
 import ./panels/starts { StartChart }
 import ./panels/tickets { TicketList }
+import ./panels/timeline { Timeline }
 import ./panels/vehicles { VehicleChart }
+import ./plan
 import ./planner
 import ./source { SourceButton }
 import ./state
@@ -30,7 +32,13 @@ view Page() {
       <MapCard/>
       <Answers/>
       <div class="under">
-        if planner.is_showing { <StartChart/> } else { <HourChart/><VehicleChart/> }
+        if plan.is_showing {
+          <Timeline/>
+        } else if planner.is_showing {
+          <StartChart/>
+        } else {
+          <HourChart/><VehicleChart/>
+        }
       </div>
       if state.topic == :tolls { <TicketList/> }
     </main>

@@ -26,7 +26,7 @@
 .question { font-size: 0.8rem; font-weight: 400; opacity: 0.9 }
 
 /* A long answer shrinks until it fits. Its characters are about half as wide as they're tall. */
-.answer { font-size: min(clamp(0.9rem, 3.9vw, 1.3rem), 2 * (100cqw + 0.4rem) / var(--length)); font-weight: 700; font-variant-numeric: tabular-nums; letter-spacing: -0.01em }
+.answer { font-size: min(clamp(0.9rem, 3.9vw, 1.3rem), 2 * 100cqw / var(--length)); font-weight: 700; font-variant-numeric: tabular-nums; letter-spacing: -0.01em }
 
 @media (max-width: 34rem) {
   .topics { gap: 0.3rem }

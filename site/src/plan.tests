@@ -1,4 +1,5 @@
 import test_tabs { BrowserTab, css, open_tab }
+import ./rules/network { Stretch }
 import ./steps { open_topic, plan_summary, try_adding, try_changing, try_loading }
 
 with test_tabs
@@ -73,7 +74,7 @@ test "the free jobs move round a pin, and a change that leaves no room changes n
   expect try_adding(tab, "ab", 4, crew: 2) is none
   four_jobs = "23:45–01:45, 20:00–23:00, 03:00–06:00, 20:30–00:30, 138 trips"
   expect plan_summary(tab) == four_jobs and tab.is_visible("They pay €1,446.25 in tolls")
-  tab.click("Free job 1")
+  tab.click("Unpin job 1")
   expect tab.texts(css(".job .alert"))
     == ["Nothing was changed. At most 3 jobs can be free, so pin another first."]
   expect tab.texts(css(".job .badge")) == ["Pinned", "Free", "Free", "Free"]
@@ -96,7 +97,7 @@ test "a job is pinned where it stands, freed, changed and removed by keyboard" {
   tab.press_in("Pin job 2", "enter")
   expect plan_summary(tab) == "21:15–23:15, 00:00–03:00, 03:00–06:00, 85 trips"
   expect tab.texts(css(".job .badge")) == ["Free", "Pinned", "Free"]
-  expect tab.is_focused("Free job 2")
+  expect tab.is_focused("Unpin job 2")
 
   // The pin only fits the new shift if they change together.
   expect try_changing(tab, 2, [("Shift", "Day, 07–19")]) is not none
@@ -109,7 +110,7 @@ test "a job is pinned where it stands, freed, changed and removed by keyboard" {
   expect tab.is_focused(css("#plan"))
   expect tab.texts(css("#job-1 :is(h3 span, p)"))
     == ["Job 1", "09:15–10:15", "Pinned", "Hawley → Jetfield", "Crew 1 · 1 hour · Day, 07–19"]
-  tab.press_in("Free job 1", "enter")
+  tab.press_in("Unpin job 1", "enter")
   expect tab.texts(css(".job .badge")) == ["Free", "Free"]
 
   tab.press_in("Remove job 2", "enter")
@@ -194,4 +195,22 @@ test "a downloaded job's stretches are in alphabetical order, and its figures ha
   expect cells.size == 8 and cells[5].size == 4
   expect ["{cells[5]} trips", "{cells[6]} trips", "€{cells[7]}"]
     == tab.texts(css(".job dd")).map(text => text.replace(",", ""))
+}
+
+test "the fullest plan fits a phone, and so does its dialog" {
+  everything = Stretch.all.map(stretch => stretch.name).join(".")
+  fullest = List.filled_by(8, i => "{everything}-{i % 4 + 1}-3-any_time-{3 * i}:00")
+  tab = open_tab("/?show=plan&jobs={fullest.join(",")}")
+  expect tab.texts(css(".sign b")) == ["20,000 trips"]
+  for width in [320, 360, 390, 550, 1400] {
+    tab.resize(width, 800)
+    spilling = [
+      "html", ".topics [role=tab]", ".sign", ".classes", ".job", ".job dl", ".timeline",
+    ].filter(selector => tab.overflows_horizontally(css(selector)))
+    expect spilling == []
+
+    tab.click("Change job 8")
+    expect not tab.overflows_horizontally(css("dialog"))
+    tab.press("escape")
+  }
 }

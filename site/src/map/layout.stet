@@ -47,7 +47,7 @@ pub table name_offset(layout: Layout, junction: Junction) -> (F64, F64) {
   :wide | :eastgate                           => (-20.0, -36.0)
   :wide | :foxhollow                          => (46.0, 42.0)
   :wide | :hawley                             => (66.0, 18.0)
-  :wide | :kilnside                           => (56.0, -22.0)
+  :wide | :kilnside                           => (48.0, -30.0)
   :wide | :larkspur                           => (-62.0, 2.0)
   :wide | :millrace                           => (60.0, 4.0)
   :wide | :inkwell                            => (-54.0, 0.0)

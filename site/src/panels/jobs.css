@@ -10,6 +10,6 @@ header { display: flex; align-items: center; justify-content: space-between; mar
 .terms { color: var(--muted-foreground) }
 
 dl { display: flex; flex-wrap: wrap; gap: 0.3rem 0.8rem }
-dl div { flex: 1 0 auto }
+dl div { flex: 1; min-width: max-content }
 dt { color: var(--muted-foreground); font-size: 0.75rem; font-weight: 400 }
 dd { margin: 0; font-weight: 600; font-variant-numeric: tabular-nums }

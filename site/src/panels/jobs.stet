@@ -65,7 +65,7 @@ view JobCard(position: Int, job: Job) {
   }
 
   number = position + 1
-  pin_verb = if job.pin is none { "Pin" } else { "Free" }
+  pin_verb = if job.pin is none { "Pin" } else { "Unpin" }
   first_met = plan.figures.first_met.get(position) else return
 
   <li id="job-{number}" class="job">

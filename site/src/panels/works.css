@@ -39,5 +39,5 @@ h3 small { color: var(--muted-foreground); font-size: inherit; font-weight: 400 
 .hasty, .other-picks { margin: 1rem 0 0; padding: 0.6rem 0.8rem; border-radius: 0.5rem; background: var(--warning-soft); font-size: 0.875rem }
 
 @media (max-width: 34rem) {
-  #shift, .segmented { grid-column: 1 / -1 }
+  [for="hours"], .length, #shift, .segmented { grid-column: 1 / -1 }
 }

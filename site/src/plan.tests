@@ -1,6 +1,8 @@
 import test_tabs { BrowserTab, css, open_tab }
 import ./rules/network { Stretch }
-import ./steps { open_topic, plan_summary, try_adding, try_changing, try_loading }
+import ./steps {
+  fifty_made_up_days, open_topic, plan_summary, try_adding, try_changing, try_loading,
+}
 
 with test_tabs
 
@@ -162,6 +164,19 @@ test "picks never change the plan, and the plan never changes an answer" {
   expect tab.texts(css(".plan")) == before
   tab.click("Clear all")
   expect tab.texts(css(".plan")) == before
+}
+
+test "three jobs at any time get the same starts on the made-up day 50 times over" {
+  set_time_limit(5m)
+  tab = open_tab("/")
+  expect try_adding(tab, "cd", 3, crew: 1, shift: "Any time", is_both_ways: true) is none
+  expect try_adding(tab, "de", 3, crew: 2, shift: "Any time", is_both_ways: true) is none
+  expect try_adding(tab, "ef fg", 2, crew: 1, shift: "Any time") is none
+  expect plan_summary(tab) == "00:15–03:15, 00:15–03:15, 03:15–05:15, 823 trips"
+  expect tab.texts(css(".job dl div:nth-child(2) dd")) == ["626 trips", "134 trips", "63 trips"]
+
+  expect try_loading(tab, fifty_made_up_days()) is none
+  expect plan_summary(tab) == "00:15–03:15, 00:15–03:15, 03:15–05:15, 41,150 trips"
 }
 
 fn download(tab: BrowserTab) -> List<Text> {

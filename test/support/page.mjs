@@ -16,7 +16,7 @@ async function serve(request, response) {
 }
 
 // `use` gets a function that runs JavaScript in the page, and returns its result.
-export async function withPage(use) {
+export async function withPage(use, query = "") {
   const server = createServer(serve).listen(0, "127.0.0.1");
   await once(server, "listening");
   const profile = await mkdtemp(join(tmpdir(), "profile-"));
@@ -50,7 +50,7 @@ export async function withPage(use) {
   try {
     const { targetId } = await send("Target.createTarget", { url: "about:blank" });
     const { sessionId } = await send("Target.attachToTarget", { targetId, flatten: true });
-    await send("Page.navigate", { url: `http://127.0.0.1:${server.address().port}/` }, sessionId);
+    await send("Page.navigate", { url: `http://127.0.0.1:${server.address().port}/${query}` }, sessionId);
     await use(async (expression) => {
       const options = { expression, awaitPromise: true, returnByValue: true };
       const { result, exceptionDetails } = await send("Runtime.evaluate", options, sessionId);

@@ -3,9 +3,9 @@
 // the wrong part of their answer.
 import random { Rng }
 import test_tabs { BrowserTab, becomes_true, css, open_tab }
-import ./model { Drive, Picks, best_start, classes, stopped, time_text }
+import ./model { Drive, Job, Picks, best_start, classes, stopped, time_text }
 import ./rules/network { Stretch }
-import ./steps { diagram_figures, load, open_topic, percent_in }
+import ./steps { diagram_figures, load, open_topic, percent_in, try_adding, try_changing }
 import ./words
 
 with test_tabs
@@ -250,5 +250,72 @@ test "the page's figures are the model's, whatever is clicked" {
     session.check_closure(tab, tried)
     session.check_replay(tab, stopped(session.drives, session.closed(), tried, session.hours))
     if tab.is_visible("Use the best") { tab.click("Use the best") }
+  }
+}
+
+fn Session.check_plan(self, tab: BrowserTab, jobs: [Job], starts: [Int]) {
+  found = @drives.filter(drive => drive.first_job(jobs, starts) is not none)
+  expect tab.count(css(".job")) == jobs.size
+  expect tab.texts(css(".sign b")) == [words.trip_count(found.size)]
+  expect tab.texts(css(".classes b")) == class_counts(found)
+  expect tab.is_visible("They pay {tolls(found)} in tolls")
+  expect diagram_figures(tab) == arrows(found)
+
+  for i, job in jobs {
+    first = found.filter(drive => drive.first_job(jobs, starts) == i)
+    expect tab.texts(css("#job-{i + 1} :is(.period, .badge, dd)")) == [
+      Session { hours: job.hours }.period_text(starts[i]),
+      if job.pin is none { "Free" } else { "Pinned" },
+      words.trip_count(stopped(@drives, job.stretches, starts[i], job.hours).size),
+      words.trip_count(first.size),
+      tolls(first),
+    ]
+    expect tab.count(css("#crew-{job.crew} #hours-of-job-{i + 1}")) == 1
+  }
+}
+
+// Asks the page for one change to the plan. Returns the jobs that were asked for, and whether the
+// page refused them.
+fn Session.change_plan(self, tab: BrowserTab, edit rng: Rng, jobs: [Job]) -> (List<Job>, Bool) {
+  var asked: List<Job> = jobs
+  job = model.random_job(edit rng, @drives)
+  start = job.pin.map(pin => time_text(pin * 900))
+  if jobs.size < 2 or rng.below(2) == 0 {
+    problem = try_adding(tab, job.stretches.join(" "), job.hours, job.crew, job.shift, at: start)
+    return (asked + [job], problem is not none)
+  }
+
+  i = rng.below(jobs.size)
+  if rng.below(4) == 0 {
+    tab.click("Remove job {i + 1}")
+    _ = asked.remove(i)
+    return (asked, false)
+  }
+
+  asked[i] = Job { ..job, stretches: jobs[i].stretches }
+  option = start.map(time => "{time}, pinned") else "Free: the plan chooses"
+  problem = try_changing(tab, i + 1, [
+    ("Crew", "Crew {job.crew}"),
+    ("Length", words.hour_count(job.hours)),
+    ("Shift", job.shift),
+    ("Start", option),
+  ])
+  (asked, problem is not none)
+}
+
+test "the plan's starts, figures and refusals are the model's, however it's changed" {
+  set_time_limit(5m)
+  var rng = random.new(each(1, 2)), session = Session {}, jobs = List<Job>()
+  tab = open_tab("/")
+  for round in 0..16 {
+    if round % 8 == 0 { session.load_drives(tab, edit rng, count: 60) }
+
+    (asked, is_refused) = session.change_plan(tab, edit rng, jobs)
+    var starts = model.best_starts(session.drives, asked)
+    expect is_refused == (starts is none)
+    if is_refused { starts = model.best_starts(session.drives, jobs) } else { jobs = asked }
+    if not jobs.is_empty() {
+      session.check_plan(tab, jobs, starts else panic("they had room"))
+    }
   }
 }

@@ -38,11 +38,7 @@ pub fn change(position: Int, job: Job) fails Refused {
   accept(changed)
 }
 
-pub fn remove(position: Int) {
-  var rest = copy @jobs
-  _ = rest.remove(position)
-  accept(rest) catch _ { panic("the other jobs can stay where they are") }
-}
+pub fn remove(position: Int) { @accepted.remove(position) }
 
 fn accept(jobs: List<Job>) fails Refused {
   @accepted = Schedule(jobs) catch refusal { fail Refused { reason: explain(refusal, jobs) } }

@@ -8,7 +8,9 @@ import ../words
 import ./job_form { JobDialog }
 import ./works { Disturbed, RoadSign }
 
-fn download() { Files.download(File([plan_file.write(plan.best, plan.figures)], "plan.csv")) }
+fn download() {
+  Files.download(File([plan_file.write(plan.best, plan.figures)], "plan.csv"))
+}
 
 pub view PlanPanel() {
   <div id="plan" class="plan" tabindex="-1">
@@ -91,10 +93,14 @@ view JobCard(position: Int, job: Job) {
     <p class="closes">{job.alphabetical().map(stretch => stretch.title()).join(", ")}</p>
     <p class="terms">"Crew {job.crew} · {words.hour_count(job.hours)} · {job.shift.title}"</p>
     <dl>
-      <div><dt>"Found closed by"</dt><dd>{words.trip_count(plan.figures.meetings[position])}</dd></div>
+      <div>
+        <dt>"Found closed by"</dt><dd>{words.trip_count(plan.figures.meetings[position])}</dd>
+      </div>
       <div><dt>"Met first by"</dt><dd>{words.trip_count(first_met.trips)}</dd></div>
       <div><dt>"Who pay"</dt><dd>{words.euros(first_met.cents)}</dd></div>
     </dl>
-    if @is_changing { <JobDialog position={position} job={job} on.close={@is_changing = false}/> }
+    if @is_changing {
+      <JobDialog position={position} job={job} on.close={@is_changing = false}/>
+    }
   </li>
 }

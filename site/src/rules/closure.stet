@@ -73,8 +73,12 @@ pub fn Shift.allows(self, period: Period) -> Bool {
 
 // The start that's so many quarter hours into the shift.
 pub fn Shift.slot_after(self, steps: Slot) -> Slot {
+  claim every slot: Slot { (result == slot) == (@steps_to(slot) == steps) }
+
   (@from * hour / slot_length + steps) % slot_count
 }
+
+pub spec fn Shift.steps_to(self, slot: Slot) -> Int { (slot - @from * 4).floor_mod(96) }
 
 // What it means to be disturbed, going only by the ticket: some stretch of its route is closed, in
 // its own direction, at the time that it would get there.

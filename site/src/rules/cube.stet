@@ -41,22 +41,73 @@ pub fn mark(edit marks: Cube, first: [Step], second: [Step], third: [Step]) {
       == count_at(old marks, a, b, c) + level(first, a) * level(second, b) * level(third, c)
   }
 
-  for step in first { mark_plane(edit marks[step.slot], step.by, second, third) }
+  for done, step in first {
+    invariant every a: Slot, b: Slot, c: Slot {
+      count_at(marks, a, b, c)
+        == count_at(old marks, a, b, c)
+          + level(first[..done], a) * level(second, b) * level(third, c)
+    }
+
+    spec before = marks
+    mark_plane(edit marks[step.slot], step.by, second, third)
+    prove every a: Slot, b: Slot, c: Slot {
+      count_at(marks, a, b, c)
+        == count_at(before, a, b, c)
+          + if step.slot <= a { step.by * level(second, b) * level(third, c) } else { 0 }
+    }
+  }
 }
 
 fn mark_plane(edit marks: Plane, weight: Int, second: [Step], third: [Step]) {
-  for step in second { mark_line(edit marks[step.slot], weight * step.by, third) }
+  claim every b: Slot, c: Slot {
+    count_in_plane(marks, b, c)
+      == count_in_plane(old marks, b, c) + weight * level(second, b) * level(third, c)
+  }
+
+  for done, step in second {
+    invariant every b: Slot, c: Slot {
+      count_in_plane(marks, b, c)
+        == count_in_plane(old marks, b, c) + weight * level(second[..done], b) * level(third, c)
+    }
+
+    spec before = marks
+    mark_line(edit marks[step.slot], weight * step.by, third)
+    prove every b: Slot, c: Slot {
+      count_in_plane(marks, b, c)
+        == count_in_plane(before, b, c)
+          + if step.slot <= b { weight * step.by * level(third, c) } else { 0 }
+    }
+  }
 }
 
 fn mark_line(edit marks: Line, weight: Int, third: [Step]) {
-  for step in third { marks[step.slot] += weight * step.by }
+  claim every c: Slot {
+    count_in_line(marks, c) == count_in_line(old marks, c) + weight * level(third, c)
+  }
+
+  for done, step in third {
+    invariant every c: Slot {
+      count_in_line(marks, c) == count_in_line(old marks, c) + weight * level(third[..done], c)
+    }
+
+    marks[step.slot] += weight * step.by
+  }
 }
 
 pub fn counts(marks: Cube) -> Cube {
   claim every a: Slot, b: Slot, c: Slot { result[a][b][c] == count_at(marks, a, b, c) }
 
   var planes = List<Plane>(), so_far: Plane = empty_plane()
-  for plane in marks {
+  for done, plane in marks {
+    invariant planes.size == done
+    invariant every b: Slot, c: Slot {
+      so_far[b][c] == marks[..done].sum(earlier => count_in_plane(earlier, b, c))
+    }
+
+    invariant every a: Slot, b: Slot, c: Slot {
+      if a < done { planes[a][b][c] == count_at(marks, a, b, c) }
+    }
+
     add_plane(edit so_far, plane)
     planes.push(so_far)
   }
@@ -65,17 +116,37 @@ pub fn counts(marks: Cube) -> Cube {
 }
 
 fn add_plane(edit counts: Plane, marks: Plane) {
+  claim every b: Slot, c: Slot {
+    counts[b][c] == (old counts)[b][c] + count_in_plane(marks, b, c)
+  }
+
   var so_far: Line = empty_line()
-  for b, line in marks {
+  for done, line in marks {
+    invariant every c: Slot {
+      so_far[c] == marks[..done].sum(earlier => count_in_line(earlier, c))
+    }
+
+    invariant every b: Slot, c: Slot {
+      counts[b][c] == (old counts)[b][c] + if b < done { count_in_plane(marks, b, c) } else { 0 }
+    }
+
     add_line(edit so_far, line)
-    for c in 0..slot_count { counts[b][c] += so_far[c] }
+    add_each(edit counts[done], so_far)
   }
 }
 
 fn add_line(edit counts: Line, marks: Line) {
+  claim every c: Slot { counts[c] == (old counts)[c] + count_in_line(marks, c) }
+
   var so_far = 0
   for c, mark in marks {
     so_far += mark
     counts[c] += so_far
   }
+}
+
+fn add_each(edit counts: Line, more: Line) {
+  claim every c: Slot { counts[c] == (old counts)[c] + more[c] }
+
+  for c in 0..slot_count { counts[c] += more[c] }
 }

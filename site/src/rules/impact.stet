@@ -7,6 +7,8 @@ import ./schedule { Schedule }
 import ./tally { Tally }
 import ./trip { Ticket, Trip, Vehicle }
 
+part proofs/impact
+
 // For each job, `meetings` has the trips that would find it closed, and `first_met` has those that
 // would meet it before any other job.
 pub type Impact {
@@ -48,20 +50,32 @@ pub fn Impact.new(trips: [Trip], plan: Schedule) -> Impact {
   }
 
   disturbed = trips.filter(trip => first_job(trip, plan) is not none)
+  by_vehicle = tally.by_vehicle(disturbed, Filter {})
+  first_met = tally.grouped(
+    disturbed,
+    Filter {},
+    plan.jobs.size,
+    trip => first_job(trip, plan) else panic("a disturbed trip meets a job"),
+  )
+
+  proof classes_of_the_day(by_vehicle, trips, plan)
+  proof jobs_of_the_day(first_met, trips, plan)
+  prove every i, job in plan.jobs {
+    disturbed.count(trip => is_disturbed(trip, job.stretches, plan.period(i)))
+      == disturbed_count(trips, job.stretches, job.at(plan.starts[i]))
+  } by {
+    meetings_are_disturbed(trips, plan, i)
+  }
+
   Impact {
     total: tally.total(disturbed, Filter {}),
-    by_vehicle: tally.by_vehicle(disturbed, Filter {}),
+    by_vehicle,
     by_stretch: tally.by_stretch(disturbed, Filter {}),
     meetings: List.filled_by(
       plan.jobs.size,
       i => disturbed.count(trip => is_disturbed(trip, plan.jobs[i].stretches, plan.period(i))),
     ),
-    first_met: tally.grouped(
-      disturbed,
-      Filter {},
-      plan.jobs.size,
-      trip => first_job(trip, plan) else panic("a disturbed trip meets a job"),
-    ),
+    first_met,
   }
 }
 
@@ -75,6 +89,8 @@ spec fn blocks(ticket: Ticket, leg: Int, plan: Schedule, job: Int) -> Bool {
 
 // The job blocks some leg, and no job blocks an earlier one.
 pub spec fn meets_first(ticket: Ticket, plan: Schedule, job: Int) -> Bool {
+  opaque
+
   require 0 <= job < plan.jobs.size
 
   any leg in 0..ticket.way().size {
@@ -92,8 +108,18 @@ pub fn first_job(trip: Trip, plan: Schedule) -> Int? {
   // So a disturbed trip meets exactly one job first.
   claim every job in 0..plan.jobs.size { meets_first(trip.ticket, plan, job) == (result == job) }
 
-  for leg in trip.legs {
-    if plan.job_closing(leg.stretch, leg.reached) is some(job) { return job }
+  for driven, leg in trip.legs {
+    invariant every earlier in 0..driven {
+      every other in 0..plan.jobs.size { not blocks(trip.ticket, earlier, plan, other) }
+    }
+
+    if plan.job_closing(leg.stretch, leg.reached) is some(job) {
+      prove every other in 0..plan.jobs.size {
+        blocks(trip.ticket, driven, plan, other) == (other == job)
+      }
+
+      return job
+    }
   }
 
   none

@@ -11,11 +11,7 @@ pub type Crew = Int where 1 <= it <= crew_count
 pub data Job { stretches: List<Stretch>, crew: Crew, hours: Hours, shift: Shift, pin: Slot? = none }
   where not stretches.is_empty()
 
-pub fn Job.at(self, start: Slot) -> Period {
-  claim result == Period { slot: start, hours: @hours }
-
-  Period { slot: start, hours: @hours }
-}
+pub fn Job.at(self, start: Slot) -> Period { Period { slot: start, hours: @hours } }
 
 pub fn Job.alphabetical(self) -> List<Stretch> { @stretches.sorted_by(stretch => stretch.title()) }
 
@@ -26,6 +22,17 @@ pub spec fn are_allowed(jobs: [Job], starts: [Slot]) -> Bool {
     and every i, job in jobs {
       every j, other in jobs { i == j or not clash(job, starts[i], other, starts[j]) }
     }
+}
+
+// The pinned jobs would be allowed if there were no free ones.
+pub spec fn are_pins_allowed(jobs: [Job]) -> Bool {
+  every i, job in jobs {
+    if job.pin is some(pin) {
+      may_start(job, pin) and every j, other in jobs {
+        if i != j and other.pin is some(other_pin) { not clash(job, pin, other, other_pin) }
+      }
+    }
+  }
 }
 
 pub spec fn may_start(job: Job, start: Slot) -> Bool {
@@ -47,6 +54,8 @@ pub fn Job.competes_with(self, other: Job) -> Bool {
 
 // Each stretch is closed in its own job's hours.
 pub spec fn meets_any(ticket: Ticket, jobs: [Job], starts: [Slot]) -> Bool {
+  opaque
+
   require starts.size == jobs.size
 
   any i, job in jobs { finds_closed(ticket, job.stretches, job.at(starts[i])) }

@@ -1,6 +1,6 @@
 // What the page calls the plan: several jobs, and when each starts.
 import ./closure { Period, Shift, Slot, is_closed_at }
-import ./job { Crew, Job, are_allowed, crew_count, disturbed_by }
+import ./job { Crew, Job, are_allowed, are_pins_allowed, clash, crew_count, disturbed_by }
 import ./network { Stretch }
 import ./search { comes_before }
 import ./spared { Spared }
@@ -64,6 +64,15 @@ pub fn Schedule.quietest(self, trips: [Trip]) -> Schedule {
   Schedule { jobs: @jobs, starts }
 }
 
+// Taking a job away can't be refused, since the others can stay where they are.
+pub fn Schedule.remove(edit self, position: Size) {
+  require position < @jobs.size
+  claim @jobs == (old @jobs).without(position)
+
+  _ = @jobs.remove(position)
+  _ = @starts.remove(position)
+}
+
 pub fn Schedule.period(self, job: Int) -> Period { @jobs[job].at(@starts[job]) }
 
 // The position of the job that has the stretch closed at that time. There's never more than one.
@@ -80,11 +89,38 @@ pub fn Schedule.job_closing(self, stretch: Stretch, time: Int) -> Int? {
   none
 }
 
+// At no second is a crew on two jobs, or a stretch closed by two.
+pub proof fn nothing_is_double_booked(plan: Schedule, first: Int, second: Int, time: Int) {
+  require 0 <= first < second < plan.jobs.size
+  require is_closed_at(plan.period(first), time) and is_closed_at(plan.period(second), time)
+
+  claim plan.jobs[first].crew != plan.jobs[second].crew
+  claim every stretch in plan.jobs[first].stretches { not plan.jobs[second].stretches.has(stretch) }
+}
+
+// No night job closes a road by day, and no day job closes one by night.
+pub proof fn nobody_works_out_of_hours(plan: Schedule, job: Int, time: Int) {
+  require 0 <= job < plan.jobs.size and 0 <= time < 86_400 and is_closed_at(plan.period(job), time)
+
+  claim if plan.jobs[job].shift == :night { time < 6 * 3600 or time >= 20 * 3600 }
+  claim if plan.jobs[job].shift == :daylight { 7 * 3600 <= time < 19 * 3600 }
+}
+
 fn check_pins(jobs: [Job]) fails Refusal {
+  claim succeeds == are_pins_allowed(jobs)
+
   for second, job in jobs {
+    invariant are_pins_allowed(jobs[..second])
+
     period = job.at(job.pin else continue)
     if not job.shift.allows(period) { fail Refusal.outside_shift(second) }
     for first, other in jobs[..second] {
+      invariant every earlier in jobs[..first] {
+        if earlier.pin is some(pin) {
+          not clash(job, period.slot, earlier, pin) and not clash(earlier, pin, job, period.slot)
+        }
+      }
+
       if not period.overlaps(other.at(other.pin else continue)) { continue }
       if job.crew == other.crew { fail Refusal.same_crew(first, second) }
       if job.stretches.first_where(it => other.stretches.has(it)) is some(stretch) {

@@ -221,7 +221,12 @@ pub spec fn is_split(parts: [Tally], trips: [Trip], filter: Filter) -> Bool {
     and parts.sum(part => part.cents) == kept_tolls(trips, filter)
 }
 
-pub fn grouped(trips: [Trip], filter: Filter, groups: Size, group_of: fn(Trip) -> Int) -> List<Tally> {
+pub fn grouped(
+  trips: [Trip],
+  filter: Filter,
+  groups: Size,
+  group_of: fn(Trip) -> Int,
+) -> List<Tally> {
   // Each kept trip is in exactly one group.
   claim result.size == groups
   claim every group in 0..groups {

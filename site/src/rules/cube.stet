@@ -85,13 +85,7 @@ fn mark_line(edit marks: Line, weight: Int, third: [Step]) {
     count_in_line(marks, c) == count_in_line(old marks, c) + weight * level(third, c)
   }
 
-  for done, step in third {
-    invariant every c: Slot {
-      count_in_line(marks, c) == count_in_line(old marks, c) + weight * level(third[..done], c)
-    }
-
-    marks[step.slot] += weight * step.by
-  }
+  for step in third { marks[step.slot] += weight * step.by }
 }
 
 pub fn counts(marks: Cube) -> Cube {

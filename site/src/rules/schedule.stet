@@ -110,8 +110,6 @@ fn check_pins(jobs: [Job]) fails Refusal {
   claim succeeds == are_pins_allowed(jobs)
 
   for second, job in jobs {
-    invariant are_pins_allowed(jobs[..second])
-
     period = job.at(job.pin else continue)
     if not job.shift.allows(period) { fail Refusal.outside_shift(second) }
     for first, other in jobs[..second] {

@@ -37,9 +37,6 @@ pub fn cheapest(jobs: [Job], cost: fn([Slot]) -> Int) -> List<Slot>? {
   }
 
   var starts: List<Slot> = jobs.map(job => job.pin else 0)
-  prove every others: List<Slot> {
-    are_allowed(jobs, others) == goes_on(others, starts, jobs, 0)
-  }
 
   search(jobs, edit starts, 0, Int.max_value(), cost)?.starts
 }

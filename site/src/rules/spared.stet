@@ -68,8 +68,6 @@ fn free_positions(jobs: [Job]) -> List<Int> {
 
   var free = List<Int>()
   for i, job in jobs {
-    invariant are_the_free(free, jobs[..i])
-
     if job.pin is none { free.push(i) }
   }
 
@@ -121,7 +119,6 @@ fn gaps(arrivals: [Int], hours: Hours) -> List<Step> {
   length = hours * hour / slot_length
   var steps = List<Step>(), from = 0
   while from < slot_count {
-    invariant from >= 0
     invariant every slot: Slot {
       level(steps, slot)
         == Int(slot < from and not arrivals.any(time => Period { slot, hours }.holds(time)))
@@ -151,14 +148,8 @@ fn quarters_until(arrivals: [Int], from: Slot) -> Int {
   }
 
   var least = 2 * slot_count
-  for done, time in arrivals {
+  for time in arrivals {
     invariant 0 <= least <= 2 * slot_count
-    invariant every slot: Slot, hours: Hours {
-      if from <= slot <= from + least {
-        arrivals[..done].any(it => Period { slot, hours }.holds(it))
-          == (from + least < slot + hours * 4)
-      }
-    }
 
     least = min(least, clock.time_of_day(time - from * slot_length) / slot_length)
   }

@@ -229,3 +229,11 @@ test "the fullest plan fits a phone, and so does its dialog" {
     tab.press("escape")
   }
 }
+
+test "clicking at random on a plan breaks nothing" {
+  set_time_limit(5m)
+  tab = open_tab("/?show=plan&jobs=ih-1-2-night-23:45,hj-1-3-night,km-1-3-night,ab-2-4-any_time")
+  expect try_loading(tab, four_trips) is none
+  tab.set_frame_rate(4)
+  tab.run_random_steps(60)
+}

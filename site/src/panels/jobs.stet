@@ -68,7 +68,7 @@ view JobCard(position: Int, job: Job) {
 
   number = position + 1
   pin_verb = if job.pin is none { "Pin" } else { "Unpin" }
-  first_met = plan.figures.first_met.get(position) else return
+  first_met = plan.figures.first_met[position]
 
   <li id="job-{number}" class="job">
     <h3>

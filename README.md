@@ -6,13 +6,15 @@ A toll road's booths know where vehicles enter and leave, but repairs are planne
 - **What do they pay?** Their tolls are shared by distance among all the stretches that they drove. Every trip has a receipt.
 - **When to close it?** Say how long the work takes and when the crew works, and it finds the hours that disturb the fewest trips. Drag on the chart to try others.
 
-*Watch the day* replays the traffic with a dot for each vehicle. *Copy link* shares the question, with any start that you're trying, and *Trip data* downloads the trips as CSV or loads your own, which never leave the tab.
+*Add to plan* keeps that closure as a job for one of four crews. *The plan* arranges up to eight jobs together, so that they disturb the fewest trips, and downloads as CSV to hand on.
+
+*Watch the day* replays the traffic with a dot for each vehicle. *Copy link* shares the question, with any start that you're trying and the plan, and *Trip data* downloads the trips as CSV or loads your own, which never leave the tab.
 
 It's written in Stet, whose pages are experimental, and has only been tried in Chromium. It has no server.
 
     stet run --watch    # serves it at http://127.0.0.1:8080 (needs Node 22.15 or later)
     stet prove          # proves the claims
-    stet test           # runs the tests, some of them in Chromium (--scripts adds 100 MB files)
+    stet test           # runs the tests, some of them in Chromium (--scripts adds 100 MB files and timings)
     stet release        # writes the site to site/dist
 
 ## The rules
@@ -28,7 +30,7 @@ Where the brief is silent, these rules hold.
 - Each trip's shares are rounded by themselves, so like trips have like receipts, and a stretch's total can be more than a cent from its exact part.
 - With several stretches picked, the hour chart goes by the first of them that a trip reaches. With none, it goes by the entry.
 - Picking keeps the trips that cross **all** the stretches, but a closure disturbs a trip at **any** of them, whatever class, hour or journey is picked.
-- Every pick shows above the diagram under all three questions, and can be taken back there. Class, hour and journey picks narrow the first two answers, and the closure says that they don't narrow it. When there's no room, their chips wrap. The stretches' chips scroll instead, and the diagram marks each picked stretch in yellow.
+- Every pick shows above the diagram under all three questions and the plan, and can be taken back there. Class, hour and journey picks narrow the first two answers, and the closure says that they don't narrow it. When there's no room, their chips wrap. The stretches' chips scroll instead, and the diagram marks each picked stretch in yellow.
 - A trip is disturbed if it would reach the start of a closed stretch from the closure's first second until just before its end. One that's already on the stretch isn't disturbed, and drives out. Nobody is rerouted, so the replay shows disturbed trips where they would have been.
 - A closure lasts 1 to 10 hours, starts on a quarter hour, and fits within the shift.
 - Among equally good starts, the earliest in the shift wins, since that leaves the crew time to overrun. The night runs from 20:00 through midnight, so 23:45 beats 00:00. "Any time" counts from 00:00, and the day from 07:00. The start that entry times would suggest breaks its ties the same way.
@@ -45,13 +47,13 @@ Where the brief is silent, these rules hold.
 6. Each disturbed trip meets exactly one job first, so those trips and their tolls add up to the plan's, to the cent.
 
 - **Jobs.** "Add to plan" keeps the closure on show as a job: its closed stretches, with both directions if that's on, its length and its shift. It gets a crew from 1 to 4. Jobs are numbered in the order added, and removing one renumbers the rest. A job's crew, length, shift and start can be changed later, together or one at a time.
-- **Pinned and free.** A pinned job keeps its start, and the page chooses a free job's. A job is added free, unless a start is being tried, which pins it there. The box "Pin it at" shows which it'll be, and can also pin it at the best start. A job can be pinned where it stands or at any other quarter hour, and freed again. A plan has at most eight jobs, and at most three are free.
+- **Pinned and free.** A pinned job keeps its start, and the page chooses a free job's. A job is added free, unless a start is being tried, which pins it there. The box "Pin it at" shows which it'll be, and can also pin it at the best start. A job can be pinned where it stands or at any other quarter hour, and freed again with "Unpin". A plan has at most eight jobs, and at most three are free.
 - **What's allowed.** Every job fits its shift. Two jobs never overlap in time if they share a crew or a closed stretch, also across midnight, but one may start just as the other ends. A stretch's two directions are different stretches. A change that would break a limit, or leave no allowed starts, is refused with its reason and changes nothing.
 - **The best starts.** After each change, the free jobs together get the allowed starts that disturb the fewest trips over the whole plan, pinned jobs included. Each stretch is closed in its own job's hours, and a trip counts once however many jobs it meets. Among equals, job 1 starts earliest in its shift, then job 2, and so on. A change takes under two seconds on the made-up day, and under ten on that day 50 times over.
 - **Its view** shows the trips disturbed, their classes and their whole tolls. Each job shows its hours, the trips that would find it closed, and the trips that would meet it first along their route, with those trips' whole tolls. In that view, the diagram marks each job's stretches with its number, and the replay closes each in its own hours.
-- **The timeline** has a row for each crew. Its day begins at 07:00, so a night reads unbroken, and it runs on until the last job ends.
+- **The timeline** has a row for each crew. It runs from the first job, or 20:00 if that's earlier, until the last job ends. It counts a day from 07:00, so that a night reads unbroken, and no job is cut in two.
 - **"Download plan"** gives a CSV with a row for each job, under `job,crew,stretches,start,end,trips,first_met,tolls`. A job's stretches are in alphabetical order, and its tolls are those of the trips that meet it first.
-- **The link** and a reload keep the plan, with its pins. A link's jobs are taken in order, and any that can't be read or would be refused is left out, with a notice. One unknown stretch makes its whole job unreadable.
+- **The link** and a reload keep the plan, with its pins. A link's jobs are taken in order, and any that can't be read or would be refused is left out, with a notice that counts them and gives the first one's reason. One unknown stretch makes its whole job unreadable.
 - Picks and "Clear all" never change the plan, and the three questions answer the same whatever it holds. Loading a file, or going back to the made-up day, keeps the jobs and pins, and arranges the free jobs anew.
 
 ## What's proved
@@ -81,6 +83,14 @@ These are claims in site/src/rules, but for one in app.stet about reading files.
 - The figures under "Who's disturbed", and the arrows of a closure, are of just the disturbed trips. The classes add up to the count on the sign, and their tolls to what "They pay".
 - Under "Each trip counts once", each stretch has the trips that find it closed, and "Already counted" has one for each closed stretch that a trip meets after its first. What's left is the count on the sign.
 
+**The plan (rules 4 to 6)**
+
+- In every plan, each job fits its shift, a pinned job starts at its pin, and at no second is a crew on two jobs or a stretch closed by two. It has at most eight jobs, and at most three are free.
+- Jobs are refused just when they break one of those limits, or have no allowed starts. That a refusal gives the true reason, and that the page then keeps the plan that it had, are only tested.
+- No allowed starts disturb fewer trips than the plan's, with each trip counted once. Among equals, job 1 starts earliest in its shift, then job 2, and so on. Arranging the jobs changes none of them, and removing one leaves the others in order.
+- The plan's count, classes, tolls and arrows are of just the trips that meet some job in its own hours. Each job has just the trips that would find it closed.
+- Each disturbed trip meets exactly one job first along its route. Each job has just those trips and their whole tolls, and together they add up to the plan's, to the cent.
+
 **Files**
 
 - A file's size is refused just when it's over 100,000,000 bytes, and the page never reads such a file.
@@ -88,13 +98,15 @@ These are claims in site/src/rules, but for one in app.stet about reading files.
 
 ## What's only tested
 
-- **What the page asks the rules, and all that it draws.** No proof covers state.stet, planner.stet or the views. sessions.tests loads random trips, clicks at random, and compares the figures after each step with those of model.tests, a plain model that shares no code with the rules and has its own map. Other page tests read back six trips that were worked out by hand. After every event in a test, a `tested claim` checks that the sign and the figures under it have the same count.
+- **What the page asks the rules, and all that it draws.** No proof covers state.stet, planner.stet, plan.stet or the views. sessions.tests loads random trips, clicks at random, and compares the figures after each step with those of model.tests, a plain model that shares no code with the rules and has its own map. It does the same for random changes to a plan, whose best starts the model finds by trying them all. Other page tests read back six trips that were worked out by hand. After every event in a test, a `tested claim` checks that the sign and the figures under it have the same count.
 - The table of stretches: their lengths, and that the motorway has no loops, so that a direct route is the only one.
 - That the picked stretches are listed in driving order, which is tried for every set that a route takes in, and when no journey crosses them all.
 - The average length of a trip, the price per kilometer, the picked stretches' part of the tolls, the percentages, and writing times and money as text.
 - The made-up traffic, reading and writing a file's cells, and where a vehicle is in the replay. test/large_files.mjs gives the built page files at and over the limits.
 - That every pick shows under each question, and that counts fit their cells in windows from 320 pixels wide.
 - That a link shows someone else the same answers. It leaves out the replay, and a table's order and page.
+- The plan's timeline, its marks on the diagram, its replay, its download and its link, and that it fits a phone and works by keyboard.
+- How long a change to the plan takes. test/plan_speed.mjs holds three plans to the two limits, in the built page. The slowest case that was tried by hand, a million 12-hour trips against three short jobs on every stretch, took about ten seconds.
 - That a click on an arrow picks its own stretch, that no tooltip takes a click, and that the row of questions doesn't hide the keyboard's focus.
 
 ## What's checked as it runs
@@ -103,10 +115,13 @@ An index or a sum that the compiler couldn't prove safe keeps a guard, which sto
 
 ## The code
 
-site/src/rules has the rules, with no vars or views. Their claims are stated by spec functions, such as `finds_closed`, `Filter.asks_for` and `Ticket.time_after`, which are kept apart from the code on purpose. state.stet and planner.stet hold what's been asked. map/ draws the diagram and the replay, and panels/ draws the rest.
+site/src/rules has the rules, with no vars or views. Their claims are stated by spec functions, such as `finds_closed`, `Filter.asks_for` and `Ticket.time_after`, which are kept apart from the code on purpose. state.stet and planner.stet hold what's been asked, and plan.stet holds the jobs. map/ draws the diagram and the replay, and panels/ draws the rest.
 
-It uses Stet's look, data tables, tabs, dialogs, toasts, tooltips, uploads and icons. It leaves three parts that might have fitted.
+The plan is a `Schedule` in the rules, where `closure.Plan` is the answer for one closure. spared.stet and cube.stet count the trips for all the starts of the free jobs in one pass, and search.stet tries those that are allowed.
 
-- extra/data_table isn't used for the grid, which is a heat map with a fixed order on both axes and nothing to sort or page, or for a receipt, which is a route in driving order.
+It uses Stet's look, data tables, tabs, dialogs, toasts, tooltips, uploads and icons. It leaves four parts that might have fitted.
+
+- extra/data_table isn't used for the grid, which is a heat map with a fixed order on both axes and nothing to sort or page, for a receipt, which is a route in driving order, or for the plan's jobs, which are a numbered list of at most eight, each with its own buttons and refusals.
+- extra/sortable isn't used for the jobs, since they're numbered in the order added.
 - extra/zoomable isn't needed, since the whole diagram fits, and turns on its side on a phone.
 - widgets/range_slider can't give a shift that runs past midnight, so the shifts are three buttons.

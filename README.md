@@ -4,7 +4,7 @@ A toll road's booths know where vehicles enter and leave, but repairs are planne
 
 - **Who uses it?** Only the trips that crossed them all are kept, on the diagram, in the grid of entries and exits, and in the charts of hour and class. Click a cell, an hour or a class to narrow them further.
 - **What do they pay?** Their tolls are shared by distance among all the stretches that they drove. Every trip has a receipt.
-- **When to close it?** Say how long the work takes and when the crew works, and it finds the hours that disturb the fewest trips. Drag on the chart to try others.
+- **When to close it?** Say how long the work takes and when the crew works, and it finds the hours that disturb the fewest trips, and the tolls that they'd lose. Drag on the chart to try others.
 
 *Add to plan* keeps that closure as a job for one of four crews. *The plan* arranges up to eight jobs together, so that they disturb the fewest trips, and downloads as CSV to hand on.
 
@@ -31,7 +31,7 @@ Where the brief is silent, these rules hold.
 - With several stretches picked, the hour chart goes by the first of them that a trip reaches. With none, it goes by the entry.
 - Picking keeps the trips that cross **all** the stretches, but a closure disturbs a trip at **any** of them, whatever class, hour or journey is picked.
 - Every pick shows above the diagram under all three questions and the plan, and can be taken back there. Class, hour and journey picks narrow the first two answers, and the closure says that they don't narrow it. When there's no room, their chips wrap. The stretches' chips scroll instead, and the diagram marks each picked stretch in yellow.
-- A trip is disturbed if it would reach the start of a closed stretch from the closure's first second until just before its end. One that's already on the stretch isn't disturbed, and drives out. Nobody is rerouted, so the replay shows disturbed trips where they would have been.
+- A trip is disturbed if it would reach the start of a closed stretch from the closure's first second until just before its end. One that's already on the stretch isn't disturbed, and drives out. Nobody is rerouted, so the arrows and the replay show disturbed trips where they would have been.
 - A closure lasts 1 to 10 hours, starts on a quarter hour, and fits within the shift.
 - Among equally good starts, the earliest in the shift wins, since that leaves the crew time to overrun. The night runs from 20:00 through midnight, so 23:45 beats 00:00. "Any time" counts from 00:00, and the day from 07:00. The start that entry times would suggest breaks its ties the same way.
 - A count in the grid is exact up to 9,999. A larger one is rounded, as in "57k" or "1M", and its tooltip and spoken label give it exactly.
@@ -50,11 +50,20 @@ Where the brief is silent, these rules hold.
 - **Pinned and free.** A pinned job keeps its start, and the page chooses a free job's. A job is added free, unless a start is being tried, which pins it there. The box "Pin it at" shows which it'll be, and can also pin it at the best start. A job can be pinned where it stands or at any other quarter hour, and freed again with "Unpin". A plan has at most eight jobs, and at most three are free.
 - **What's allowed.** Every job fits its shift. Two jobs never overlap in time if they share a crew or a closed stretch, also across midnight, but one may start just as the other ends. A stretch's two directions are different stretches. A change that would break a limit, or leave no allowed starts, is refused with its reason and changes nothing.
 - **The best starts.** After each change, the free jobs together get the allowed starts that disturb the fewest trips over the whole plan, pinned jobs included. Each stretch is closed in its own job's hours, and a trip counts once however many jobs it meets. Among equals, job 1 starts earliest in its shift, then job 2, and so on. A change takes under two seconds on the made-up day, and under ten on that day 50 times over.
-- **Its view** shows the trips disturbed, their classes and their whole tolls. Each job shows its hours, the trips that would find it closed, and the trips that would meet it first along their route, with those trips' whole tolls. In that view, the diagram marks each job's stretches with its number, and the replay closes each in its own hours.
+- **Its view** shows the trips disturbed, their classes, their whole tolls and the tolls lost. Each job shows its hours, the trips that would find it closed, and the trips that would meet it first along their route, with those trips' whole tolls and the tolls lost on them. In that view, the arrows count the disturbed trips along their whole routes, the diagram marks each job's stretches with its number, and the replay closes each in its own hours.
 - **The timeline** has a row for each crew. It runs from the first job, or 20:00 if that's earlier, until the last job ends. It counts a day from 07:00, so that a night reads unbroken, and no job is cut in two.
-- **"Download plan"** gives a CSV with a row for each job, under `job,crew,stretches,start,end,trips,first_met,tolls`. A job's stretches are in alphabetical order, and its tolls are those of the trips that meet it first.
+- **"Download plan"** gives a CSV with a row for each job, under `job,crew,stretches,start,end,trips,first_met,tolls,lost`. A job's stretches are in alphabetical order, and its tolls and lost tolls are those of the trips that meet it first.
 - **The link** and a reload keep the plan, with its pins. A link's jobs are taken in order, and any that can't be read or would be refused is left out, with a notice that counts them and gives the first one's reason. One unknown stretch makes its whole job unreadable.
 - Picks and "Clear all" never change the plan, and the three questions answer the same whatever it holds. Loading a file, or going back to the made-up day, keeps the jobs and pins, and arranges the free jobs anew.
+
+### Tolls lost
+
+7. Lost tolls are made of the shares on the trips' receipts, to the cent.
+
+- A driver who finds a stretch closed leaves the motorway at the junction where it begins. The shares on that trip's receipt for that stretch and the rest of its route are lost. A trip that isn't disturbed loses nothing.
+- "Tolls lost" is their sum, and stands beside what the disturbed trips pay, under "When to close it?" and in the plan. It follows a start that's being tried, and class, hour and journey picks don't narrow it. With nobody disturbed, it's €0.00.
+- A driver leaves only once, at the first stretch that they find closed. So a trip's loss belongs to the job that it meets first, and the jobs' losses add up to the plan's.
+- It's only one more figure. The best starts go by trips, and "Found closed by" still counts a trip that would have left at an earlier job.
 
 ## What's proved
 

@@ -1,6 +1,7 @@
 // Whom one closure disturbs: the figures under the sign, and on the diagram.
 import ./closure { Period, Shift, disturbed_count, finds_closed, is_disturbed, plan }
 import ./filter { Filter }
+import ./loss
 import ./network { Stretch }
 import ./tally { Tally }
 import ./trip { Ticket, Trip, Vehicle }
@@ -8,13 +9,15 @@ import ./trip { Ticket, Trip, Vehicle }
 part proofs/disturbance
 
 // `meetings` has the trips that find each closed stretch closed, and `repeats` is how many of those
-// meetings are of a trip that has been counted at another.
+// meetings are of a trip that has been counted at another. `lost` is the part of the tolls
+// that the closure loses, in cents.
 pub type Disturbance {
   pub readonly total: Tally,
   pub readonly by_vehicle: List<Tally>,
   pub readonly by_stretch: List<Tally>,
   pub readonly meetings: List<Int>,
   pub readonly repeats: Int,
+  pub readonly lost: Int,
 }
   // However the trips are broken down, they add up to the same total.
   claim @by_vehicle.sum(part => part.trips) == @total.trips
@@ -61,6 +64,7 @@ pub fn Disturbance.new(trips: [Trip], closed: [Stretch], period: Period) -> Dist
     by_stretch: tally.by_stretch(disturbed, Filter {}),
     repeats: meetings.sum() - total.trips,
     meetings,
+    lost: disturbed.sum(trip => loss.of_trip(trip, closed, period)),
   }
 }
 

@@ -9,6 +9,9 @@ test "a truck that meets three closed stretches is one trip, one toll and two re
   expect found.meetings == [1, 2, 2] and found.repeats == 2
   expect found.total == Tally { trips: 3, cents: 669 + 142 + 379 }
   expect found.by_vehicle.map(part => part.trips) == [2, 0, 1, 0, 0]
+
+  // Only the truck has driven a stretch before it leaves.
+  expect found.lost == (669 - 184) + 142 + 379
 }
 
 test "a closed stretch that a trip passed before it closed isn't a meeting, but is on its route" {

@@ -2,6 +2,7 @@
 import ./closure { disturbed_count, is_closed_at, is_disturbed }
 import ./filter { Filter }
 import ./job { meets_any }
+import ./loss
 import ./network { Stretch }
 import ./schedule { Schedule }
 import ./tally { Tally }
@@ -10,13 +11,16 @@ import ./trip { Ticket, Trip, Vehicle }
 part proofs/impact
 
 // For each job, `meetings` has the trips that would find it closed, and `first_met` has those that
-// would meet it before any other job.
+// would meet it before any other job. Those leave the motorway there, and `lost_by_job` has the
+// cents that are lost on them.
 pub type Impact {
   pub readonly total: Tally,
   pub readonly by_vehicle: List<Tally>,
   pub readonly by_stretch: List<Tally>,
   pub readonly meetings: List<Int>,
   pub readonly first_met: List<Tally>,
+  pub readonly lost: Int,
+  pub readonly lost_by_job: List<Int>,
 }
   // By class or by job, the trips and their tolls add up to the plan's.
   claim @by_vehicle.sum(part => part.trips) == @total.trips
@@ -57,6 +61,7 @@ pub fn Impact.new(trips: [Trip], plan: Schedule) -> Impact {
     plan.jobs.size,
     trip => first_job(trip, plan) else panic("a disturbed trip meets a job"),
   )
+  lost_by_job = losses(disturbed, plan)
 
   proof classes_of_the_day(by_vehicle, trips, plan)
   proof jobs_of_the_day(first_met, trips, plan)
@@ -76,7 +81,19 @@ pub fn Impact.new(trips: [Trip], plan: Schedule) -> Impact {
       i => disturbed.count(trip => is_disturbed(trip, plan.jobs[i].stretches, plan.period(i))),
     ),
     first_met,
+    lost: lost_by_job.sum(),
+    lost_by_job,
   }
+}
+
+fn losses(trips: [Trip], plan: Schedule) -> List<Int> {
+  var lost = List.filled(plan.jobs.size, 0)
+  for trip in trips {
+    job = first_job(trip, plan) else continue
+    lost[job] += loss.of_trip(trip, plan.jobs[job].stretches, plan.period(job))
+  }
+
+  lost
 }
 
 // The job has that leg of the ticket's route closed, at the time that it would get there.

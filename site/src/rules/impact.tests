@@ -16,9 +16,13 @@ test "a trip that meets two jobs counts for the first on its route, and not the 
     == [Tally { trips: 1, cents: 142 }, Tally { trips: 2, cents: 669 + 142 }, Tally {}]
   expect impact.by_vehicle.map(part => part.trips) == [2, 0, 1, 0, 0]
   expect [Stretch.ab, :cd, :dc, :ef].map(it => impact.by_stretch[Int(it)].trips) == [1, 2, 1, 0]
+
+  // The truck leaves at cd, so its share of de is the second job's loss too.
+  expect impact.lost_by_job == [142, (142 + 116) + 142, 0] and impact.lost == 542
 }
 
 test "an empty plan disturbs nobody" {
   impact = Impact(five_trips(), Schedule.empty())
   expect impact.total == Tally {} and impact.first_met == []
+  expect impact.lost == 0 and impact.lost_by_job == []
 }

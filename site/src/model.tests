@@ -152,6 +152,22 @@ pub fn stopped(drives: [Drive], closed: [Text], start: Int, hours: Int) -> List<
   )
 }
 
+// The driver pays for each stretch until one is closed, and the rest of the toll is lost.
+fn Drive.lost(self, is_closed: fn(Crossing) -> Bool) -> Int {
+  var unpaid = @toll
+  for crossing in @crossings {
+    if is_closed(crossing) { break }
+    unpaid -= crossing.cents
+  }
+
+  unpaid
+}
+
+pub fn lost(drives: [Drive], closed: [Text], start: Int, hours: Int) -> Int {
+  quarters = List.filled_by(hours * 4, i => (start + i) % 96)
+  drives.sum(drive => drive.lost(it => closed.has(it.stretch) and quarters.has(it.time / 900)))
+}
+
 // The starts that fit a shift, with those that win a tie first.
 pub fn starts(shift: Str, hours: Int) -> List<Int> {
   (from, to) = match shift {
@@ -191,6 +207,12 @@ pub fn Drive.first_job(self, jobs: [Job], starts: [Int]) -> Int? {
   }
 
   none
+}
+
+pub fn lost_to_plan(drives: [Drive], jobs: [Job], starts: [Int]) -> Int {
+  drives.sum(drive => drive.lost(crossing => {
+    List.filled_by(jobs.size, i => jobs[i].closes(starts[i], crossing)).has(true)
+  }))
 }
 
 // All the allowed starts, with those that win a tie first.

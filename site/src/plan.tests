@@ -1,7 +1,7 @@
 import test_tabs { BrowserTab, css, open_tab }
 import ./rules/network { Stretch }
 import ./steps {
-  fifty_made_up_days, open_topic, plan_summary, try_adding, try_changing, try_loading,
+  fifty_made_up_days, four_trips, open_topic, plan_summary, try_adding, try_changing, try_loading,
 }
 
 with test_tabs
@@ -50,14 +50,6 @@ fn open_three_jobs() -> BrowserTab {
   expect plan_summary(tab) == "21:15–23:15, 00:00–03:00, 03:00–06:00, 85 trips"
   tab
 }
-
-const four_trips = """
-  vehicle,entry,exit,entered,left,toll
-  car,Anchor Bay,Dunmere,23:30:00,00:25:18,6.90
-  van,Crowfoot,Dunmere,00:30,00:45,2.50
-  truck,Dunmere,Crowfoot,00:30,00:45,5.00
-  coach,Anchor Bay,Brindle,00:00,00:15,4.00
-  """
 
 test "the free jobs move round a pin, and a change that leaves no room changes nothing" {
   set_time_limit(2m)

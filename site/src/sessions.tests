@@ -195,6 +195,7 @@ fn Session.check_closure(self, tab: BrowserTab, start: Int) {
   expect diagram_figures(tab) == arrows(found)
   expect tab.texts(css(".classes b")) == class_counts(found)
   expect tab.is_visible("They pay {tolls(found)} in tolls")
+  expect tab.is_visible("Tolls lost {words.euros(model.lost(@drives, closed, start, @hours))}")
   if closed.size == 1 { return }
 
   var rows = List<Text>(), meetings = 0
@@ -259,6 +260,7 @@ fn Session.check_plan(self, tab: BrowserTab, jobs: [Job], starts: [Int]) {
   expect tab.texts(css(".sign b")) == [words.trip_count(found.size)]
   expect tab.texts(css(".classes b")) == class_counts(found)
   expect tab.is_visible("They pay {tolls(found)} in tolls")
+  expect tab.is_visible("Tolls lost {words.euros(model.lost_to_plan(@drives, jobs, starts))}")
   expect diagram_figures(tab) == arrows(found)
 
   for i, job in jobs {

@@ -24,6 +24,15 @@ const six_trips = """
   car,Crowfoot,Dunmere,16:20:00,16:34:12,1.42
   """
 
+// The car reaches bc at 23:48 and cd at 00:11. Its receipt has €2.30, €2.83 and €1.77.
+pub const four_trips = """
+  vehicle,entry,exit,entered,left,toll
+  car,Anchor Bay,Dunmere,23:30:00,00:25:18,6.90
+  van,Crowfoot,Dunmere,00:30,00:45,2.50
+  truck,Dunmere,Crowfoot,00:30,00:45,5.00
+  coach,Anchor Bay,Brindle,00:00,00:15,4.00
+  """
+
 pub fn load(tab: BrowserTab, text: Str) {
   tab.add_file("trips.csv", "text/csv", text.bytes)
   tab.drop_files(css(".drop-zone"), ["trips.csv"])
@@ -76,6 +85,9 @@ pub fn percent_in(tab: BrowserTab, selector: Str) -> Int {
 
 pub fn open_topic(tab: BrowserTab, name: Str) { tab.click(css("#answer-{name}")) }
 
+// What the disturbed trips pay, and how much of that is lost.
+pub fn money(tab: BrowserTab) -> Text { tab.texts(css(".money > *")).join(", ") }
+
 pub fn table_rows(tab: BrowserTab, table: Str) -> List<Text> {
   columns = tab.count(css("{table} thead th"))
   tab.texts(css("{table} tbody tr[aria-rowindex] > *"))
@@ -121,7 +133,7 @@ pub fn try_changing(tab: BrowserTab, number: Int, choices: [(Str, Str)]) -> Text
   problem
 }
 
-fn quarters(time: Str) -> Int { (clock.read(time) else panic("it's a time")) / 900 }
+pub fn quarters(time: Str) -> Int { (clock.read(time) else panic("it's a time")) / 900 }
 
 // Each job's hours, and then the plan's count.
 pub fn plan_summary(tab: BrowserTab) -> Text {

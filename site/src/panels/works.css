@@ -24,8 +24,10 @@
 .segmented { display: flex; width: 100% }
 .segmented button { flex: auto; padding-inline: 0.4rem; font-size: 0.8rem }
 
-h3 { display: flex; justify-content: space-between; margin: 1rem 0 0.5rem; padding-top: 0.8rem; border-top: 1px solid var(--border); font-size: 0.9rem }
-h3 small { color: var(--muted-foreground); font-size: inherit; font-weight: 400 }
+h3 { margin: 1rem 0 0.5rem; padding-top: 0.8rem; border-top: 1px solid var(--border); font-size: 0.9rem }
+
+.money { display: flex; flex-wrap: wrap; justify-content: space-between; gap: 0 1rem; margin: -0.3rem 0 0.5rem; font-size: 0.9rem }
+.money span { color: var(--muted-foreground) }
 
 .classes { display: flex; flex-wrap: wrap; gap: 0.3rem; margin: 0; padding: 0 }
 .classes li { display: grid; flex: 1; justify-items: center; margin: 0; padding: 0.5rem 0 0.3rem; border-radius: 0.5rem; background: var(--muted) }

@@ -24,10 +24,17 @@ pub view WorksPanel() {
     }
     <Choices/>
     <AddToPlan/>
-    <Disturbed total={planner.disturbance.total} by_vehicle={planner.disturbance.by_vehicle}/>
+    <Disturbed
+      total={planner.disturbance.total}
+      by_vehicle={planner.disturbance.by_vehicle}
+      lost={planner.disturbance.lost}
+    />
     if planner.closed.size > 1 { <Meetings/> }
     <EntryTimesWarning/>
-    <p class="note">"A trip is disturbed if it would reach any closed stretch in these hours."</p>
+    <p class="note">
+      "A trip is disturbed if it would reach any closed stretch in these hours. "
+      "It leaves the motorway there, and the tolls for the rest of its route are lost."
+    </p>
   }
 }
 
@@ -91,10 +98,12 @@ view Choices() {
   </div>
 }
 
-pub view Disturbed(total: Tally, by_vehicle: [Tally]) {
-  <h3>
-    "Who's disturbed" <small>"They pay {words.euros(total.cents)} in tolls"</small>
-  </h3>
+pub view Disturbed(total: Tally, by_vehicle: [Tally], lost: Int) {
+  <h3>"Who's disturbed"</h3>
+  <p class="money">
+    <span>"They pay {words.euros(total.cents)} in tolls"</span>
+    <b>"Tolls lost {words.euros(lost)}"</b>
+  </p>
   <ul class="classes">
     for vehicle in Vehicle.all {
       <li>

@@ -1,5 +1,7 @@
 import test_tabs { BrowserTab, css, open_tab }
-import ../steps { diagram_figures, open_six_trips, open_topic, try_loading }
+import ../steps {
+  diagram_figures, four_trips, money, open_six_trips, open_topic, quarters, try_loading,
+}
 
 with test_tabs
 
@@ -125,4 +127,52 @@ test "on a phone, the switch is clear of its label" {
     expect not tab.overflows_horizontally(label) and not tab.overflows_horizontally(css(".side"))
     expect not tab.bounding_box(label).overlaps(tab.bounding_box(switch))
   }
+}
+
+fn try_start(tab: BrowserTab, time: Str) { tab.type("Start of the closure", "{quarters(time)}") }
+
+test "the lost tolls follow the start that's being tried, and no pick narrows them" {
+  tab = open_tab("/?stretches=cd&show=closure&shift=night")
+  at_best = "They pay €6,013.40 in tolls, Tolls lost €3,756.10"
+  expect sign(tab) == "Closed 02:00–06:00, 309 trips disturbed" and money(tab) == at_best
+  for pick in ["#class-truck", "#hour-8", "#cell-A-G"] {
+    open_topic(tab, "journeys")
+    tab.click(css(pick))
+    open_topic(tab, "closure")
+    expect sign(tab) == "Closed 02:00–06:00, 309 trips disturbed" and money(tab) == at_best
+  }
+
+  try_start(tab, "20:00")
+  expect sign(tab) == "Closed 20:00–00:00, 413 trips disturbed"
+  expect money(tab) == "They pay €3,150.50 in tolls, Tolls lost €1,767.28"
+}
+
+test "a route's first stretch loses whole tolls, and its last only its own shares" {
+  tab = open_tab("/?stretches=ab&show=closure&shift=night")
+  expect sign(tab) == "Closed 20:30–00:30, 47 trips disturbed"
+  expect money(tab) == "They pay €394.35 in tolls, Tolls lost €394.35"
+
+  tab.click("Clear all")
+  tab.click("Foxhollow → Greypass")
+  expect sign(tab) == "Closed 21:45–01:45, 156 trips disturbed"
+  expect money(tab) == "They pay €1,819.75 in tolls, Tolls lost €663.69"
+}
+
+test "a trip loses the shares on its receipt, unless it's already on the stretch" {
+  tab = open_tab("/?stretches=bc&show=closure&length=1&shift=night")
+  expect try_loading(tab, four_trips) is none
+  try_start(tab, "23:00")
+  expect money(tab) == "They pay €6.90 in tolls, Tolls lost €4.60"
+  try_start(tab, "00:00")
+  expect money(tab) == "They pay €0.00 in tolls, Tolls lost €0.00"
+}
+
+test "closing both directions loses the tolls of both" {
+  tab = open_tab("/?stretches=cd&show=closure&length=1&shift=night")
+  expect try_loading(tab, four_trips) is none
+  try_start(tab, "00:00")
+  expect money(tab) == "They pay €9.40 in tolls, Tolls lost €4.27"
+  tab.click("Close both directions")
+  try_start(tab, "00:00")
+  expect money(tab) == "They pay €14.40 in tolls, Tolls lost €9.27"
 }

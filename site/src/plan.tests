@@ -1,7 +1,8 @@
 import test_tabs { BrowserTab, css, open_tab }
 import ./rules/network { Stretch }
 import ./steps {
-  fifty_made_up_days, four_trips, open_topic, plan_summary, try_adding, try_changing, try_loading,
+  fifty_made_up_days, four_trips, money, open_topic, plan_summary, try_adding, try_changing,
+  try_loading,
 }
 
 with test_tabs
@@ -185,13 +186,43 @@ test "the download has a row for each job, with the trips that meet it first and
   expect try_adding(tab, "cd", 1, crew: 1, at: "00:00", is_both_ways: true) is none
   expect try_adding(tab, "ab", 1, crew: 1, at: "23:00") is none
   expect plan_summary(tab) == "00:00–01:00, 23:00–00:00, 3 trips"
-  expect tab.is_visible("They pay €14.40 in tolls")
-  expect tab.texts(css(".job dd")) == ["3 trips", "2 trips", "€7.50", "1 trip", "1 trip", "€6.90"]
+  expect money(tab) == "They pay €14.40 in tolls, Tolls lost €14.40"
+
+  // The car would find both jobs closed, but it leaves at job 2, so job 1 loses nothing on it.
+  expect tab.texts(css("#job-1 dd")) == ["3 trips", "2 trips", "€7.50", "€7.50"]
+  expect tab.texts(css("#job-2 dd")) == ["1 trip", "1 trip", "€6.90", "€6.90"]
   expect download(tab) == [
-    "job,crew,stretches,start,end,trips,first_met,tolls",
-    "1,1,Crowfoot to Dunmere / Dunmere to Crowfoot,00:00,01:00,3,2,7.50",
-    "2,1,Anchor Bay to Brindle,23:00,00:00,1,1,6.90",
+    "job,crew,stretches,start,end,trips,first_met,tolls,lost",
+    "1,1,Crowfoot to Dunmere / Dunmere to Crowfoot,00:00,01:00,3,2,7.50,7.50",
+    "2,1,Anchor Bay to Brindle,23:00,00:00,1,1,6.90,6.90",
   ]
+}
+
+test "each job shows its lost tolls, and they add up to the plan's" {
+  tab = open_tab("/")
+  expect try_adding(tab, "cd", 4, crew: 1) is none and try_adding(tab, "ke", 3, crew: 1) is none
+  expect plan_summary(tab) == "20:00–00:00, 00:00–03:00, 460 trips"
+  expect money(tab) == "They pay €3,540.45 in tolls, Tolls lost €2,083.18"
+  expect tab.texts(css(".job dl div:last-child > *"))
+    == ["Tolls lost", "€1,767.28", "Tolls lost", "€315.90"]
+}
+
+test "the download's last column has each job's lost tolls" {
+  tab = open_tab("/")
+  expect try_loading(tab, four_trips) is none
+  expect try_adding(tab, "bc", 1, crew: 1, at: "23:00") is none
+  expect try_adding(tab, "dc", 1, crew: 1, at: "00:00") is none
+  expect money(tab) == "They pay €11.90 in tolls, Tolls lost €9.60"
+  expect download(tab) == [
+    "job,crew,stretches,start,end,trips,first_met,tolls,lost",
+    "1,1,Brindle to Crowfoot,23:00,00:00,1,1,6.90,4.60",
+    "2,1,Dunmere to Crowfoot,00:00,01:00,1,1,5.00,5.00",
+  ]
+
+  expect try_changing(tab, 1, [("Start", "01:00, pinned")]) is none
+  tab.click("Remove job 2")
+  expect money(tab) == "They pay €0.00 in tolls, Tolls lost €0.00"
+  expect download(tab)[1..] == ["1,1,Brindle to Crowfoot,01:00,02:00,0,0,0.00,0.00"]
 }
 
 test "a downloaded job's stretches are in alphabetical order, and its figures have no commas" {
@@ -199,8 +230,8 @@ test "a downloaded job's stretches are in alphabetical order, and its figures ha
   cells = download(tab)[1].split(',').list().map(cell => Text(cell))
   expect cells[2]
     == "Crowfoot to Brindle / Crowfoot to Dunmere / Crowfoot to Hawley / Hawley to Crowfoot"
-  expect cells.size == 8 and cells[5].size == 4
-  expect ["{cells[5]} trips", "{cells[6]} trips", "€{cells[7]}"]
+  expect cells.size == 9 and cells[5].size == 4
+  expect ["{cells[5]} trips", "{cells[6]} trips", "€{cells[7]}", "€{cells[8]}"]
     == tab.texts(css(".job dd")).map(text => text.replace(",", ""))
 }
 
@@ -212,7 +243,7 @@ test "the fullest plan fits a phone, and so does its dialog" {
   for width in [320, 360, 390, 550, 1400] {
     tab.resize(width, 800)
     spilling = [
-      "html", ".topics [role=tab]", ".sign", ".classes", ".job", ".job dl", ".timeline",
+      "html", ".topics [role=tab]", ".sign", ".money", ".classes", ".job", ".job dl", ".timeline",
     ].filter(selector => tab.overflows_horizontally(css(selector)))
     expect spilling == []
 

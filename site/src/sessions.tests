@@ -271,6 +271,7 @@ fn Session.check_plan(self, tab: BrowserTab, jobs: [Job], starts: [Int]) {
       words.trip_count(stopped(@drives, job.stretches, starts[i], job.hours).size),
       words.trip_count(first.size),
       tolls(first),
+      words.euros(model.lost_to_plan(first, jobs, starts)),
     ]
     expect tab.count(css("#crew-{job.crew} #hours-of-job-{i + 1}")) == 1
   }

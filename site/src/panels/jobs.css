@@ -9,7 +9,6 @@ header { display: flex; align-items: center; justify-content: space-between; mar
 .job p, dl { flex: 1 1 100%; margin: 0 }
 .terms { color: var(--muted-foreground) }
 
-dl { display: flex; flex-wrap: wrap; gap: 0.3rem 0.8rem }
-dl div { flex: 1; min-width: max-content }
+dl { display: grid; grid-template-columns: 1fr 1fr; align-items: end; gap: 0.3rem 0.8rem }
 dt { color: var(--muted-foreground); font-size: 0.75rem; font-weight: 400 }
 dd { margin: 0; font-weight: 600; font-variant-numeric: tabular-nums }

@@ -37,6 +37,7 @@ pub view PlanPanel() {
       </ol>
       <p class="note">
         "A trip counts once, for the first job that it would meet along its route. "
+        "It leaves the motorway there, and that job loses the tolls for the rest of the way. "
         "Picks don't narrow the plan, which counts every trip."
       </p>
     }
@@ -98,6 +99,7 @@ view JobCard(position: Int, job: Job) {
       </div>
       <div><dt>"Met first by"</dt><dd>{words.trip_count(first_met.trips)}</dd></div>
       <div><dt>"Who pay"</dt><dd>{words.euros(first_met.cents)}</dd></div>
+      <div><dt>"Tolls lost"</dt><dd>{words.euros(plan.figures.lost_by_job[position])}</dd></div>
     </dl>
     if @is_changing {
       <JobDialog position={position} job={job} on.close={@is_changing = false}/>

@@ -7,7 +7,7 @@ import ./ticket_file { Euros }
 
 pub fn write(plan: Schedule, impact: Impact) -> Text {
   var out = csv.Writer.for_programs(',', line_ending: :lf)
-  out.write_row(["job", "crew", "stretches", "start", "end", "trips", "first_met", "tolls"])
+  out.write_row(["job", "crew", "stretches", "start", "end", "trips", "first_met", "tolls", "lost"])
   for i, job in plan.jobs {
     out.write_row([
       "{i + 1}",
@@ -18,6 +18,7 @@ pub fn write(plan: Schedule, impact: Impact) -> Text {
       "{impact.meetings[i]}",
       "{impact.first_met[i].trips}",
       "{Euros.units(impact.first_met[i].cents)}",
+      "{Euros.units(impact.lost_by_job[i])}",
     ])
   }
 

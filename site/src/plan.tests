@@ -207,6 +207,15 @@ test "each job shows its lost tolls, and they add up to the plan's" {
     == ["Tolls lost", "€1,767.28", "Tolls lost", "€315.90"]
 }
 
+test "the plan's labels say whose tolls a job shows, and what the arrows count" {
+  tab = open_tab("/?show=plan&jobs=cd-1-4-night")
+  expect tab.texts(css(".job dt"))
+    == ["Found closed by", "Met first by", "Trips meeting it first pay", "Tolls lost"]
+  expect tab.texts(css(".legend")) == [
+    "Arrows count the disturbed trips along their whole routes. Stripes are closed, by the jobs in blue.",
+  ]
+}
+
 test "the download's last column has each job's lost tolls" {
   tab = open_tab("/")
   expect try_loading(tab, four_trips) is none

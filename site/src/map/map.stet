@@ -25,7 +25,7 @@ pub view MapCard() {
 
 fn legend() -> Str {
   if plan.is_showing {
-    return "Arrows count the disturbed trips. Stripes are closed, by the jobs in blue."
+    return "Arrows count the disturbed trips along their whole routes. Stripes are closed, by the jobs in blue."
   }
 
   if planner.is_showing {

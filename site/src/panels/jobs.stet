@@ -98,7 +98,7 @@ view JobCard(position: Int, job: Job) {
         <dt>"Found closed by"</dt><dd>{words.trip_count(plan.figures.meetings[position])}</dd>
       </div>
       <div><dt>"Met first by"</dt><dd>{words.trip_count(first_met.trips)}</dd></div>
-      <div><dt>"Who pay"</dt><dd>{words.euros(first_met.cents)}</dd></div>
+      <div><dt>"Trips meeting it first pay"</dt><dd>{words.euros(first_met.cents)}</dd></div>
       <div><dt>"Tolls lost"</dt><dd>{words.euros(plan.figures.lost_by_job[position])}</dd></div>
     </dl>
     if @is_changing {

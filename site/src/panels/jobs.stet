@@ -31,7 +31,11 @@ pub view PlanPanel() {
         headline={words.trip_count(plan.figures.total.trips)}
         detail="disturbed by {words.job_count(plan.jobs.size)}"
       />
-      <Disturbed total={plan.figures.total} by_vehicle={plan.figures.by_vehicle} lost={plan.figures.lost}/>
+      <Disturbed
+        total={plan.figures.total}
+        by_vehicle={plan.figures.by_vehicle}
+        lost={plan.figures.lost}
+      />
       <ol class="jobs" aria-label="Jobs">
         for i, job in plan.jobs key i { <JobCard position={i} job={job}/> }
       </ol>

@@ -1,7 +1,7 @@
 // Whom one closure disturbs: the figures under the sign, and on the diagram.
 import ./closure { Period, Shift, disturbed_count, finds_closed, is_disturbed, plan }
 import ./filter { Filter }
-import ./loss
+import ./loss { lost_to_closure }
 import ./network { Stretch }
 import ./tally { Tally }
 import ./trip { Ticket, Trip, Vehicle }
@@ -24,6 +24,8 @@ pub type Disturbance {
   claim @by_vehicle.sum(part => part.cents) == @total.cents
   claim @by_stretch.sum(part => part.cents) == @total.cents
   claim @meetings.sum() - @repeats == @total.trips and @repeats >= 0
+  // No more is lost than the disturbed trips pay.
+  claim 0 <= @lost <= @total.cents
 
 pub fn Disturbance.new(trips: [Trip], closed: [Stretch], period: Period) -> Disturbance {
   claim result.total.is_of(trips, trip => finds_closed(trip.ticket, closed, period))
@@ -49,6 +51,8 @@ pub fn Disturbance.new(trips: [Trip], closed: [Stretch], period: Period) -> Dist
   // Each closed stretch that a trip meets after its first is one repeat.
   claim result.repeats == trips.sum(trip => max(closures_met(trip.ticket, closed, period) - 1, 0))
 
+  claim result.lost == trips.sum(trip => lost_to_closure(trip, closed, period))
+
   disturbed = trips.filter(trip => is_disturbed(trip, closed, period))
   total = tally.total(disturbed, Filter {})
   by_vehicle = tally.by_vehicle(disturbed, Filter {})
@@ -57,6 +61,7 @@ pub fn Disturbance.new(trips: [Trip], closed: [Stretch], period: Period) -> Dist
   proof classes_of_the_day(by_vehicle, trips, closed, period)
   proof meetings_are_disturbed(trips, closed, period)
   proof repeats_add_up(trips, closed, period)
+  proof losses_are_disturbed(trips, closed, period)
 
   Disturbance {
     total,

@@ -2,7 +2,7 @@
 import ./closure { disturbed_count, is_closed_at, is_disturbed }
 import ./filter { Filter }
 import ./job { meets_any }
-import ./loss
+import ./loss { has_left_by, lost_to_closure }
 import ./network { Stretch }
 import ./schedule { Schedule }
 import ./tally { Tally }
@@ -27,6 +27,10 @@ pub type Impact {
   claim @by_vehicle.sum(part => part.cents) == @total.cents
   claim @first_met.sum(part => part.trips) == @total.trips
   claim @first_met.sum(part => part.cents) == @total.cents
+  // The jobs' losses add up to the plan's, and none is more than its trips pay.
+  claim @lost_by_job.sum() == @lost and 0 <= @lost <= @total.cents
+  claim @lost_by_job.size == @first_met.size
+  claim every i, lost in @lost_by_job { 0 <= lost <= @first_met[i].cents }
 
 pub fn Impact.new(trips: [Trip], plan: Schedule) -> Impact {
   claim result.total.is_of(trips, trip => meets_any(trip.ticket, plan.jobs, plan.starts))
@@ -53,8 +57,13 @@ pub fn Impact.new(trips: [Trip], plan: Schedule) -> Impact {
     result.first_met[i].is_of(trips, trip => meets_first(trip.ticket, plan, i))
   }
 
+  claim result.lost == trips.sum(trip => lost_to_plan(trip, plan))
+  claim every i in 0..plan.jobs.size { result.lost_by_job[i] == lost_to_job(trips, plan, i) }
+
   disturbed = trips.filter(trip => first_job(trip, plan) is not none)
+  total = tally.total(disturbed, Filter {})
   by_vehicle = tally.by_vehicle(disturbed, Filter {})
+  by_stretch = tally.by_stretch(disturbed, Filter {})
   first_met = tally.grouped(
     disturbed,
     Filter {},
@@ -64,7 +73,16 @@ pub fn Impact.new(trips: [Trip], plan: Schedule) -> Impact {
   lost_by_job = losses(disturbed, plan)
 
   proof classes_of_the_day(by_vehicle, trips, plan)
+  proof arrows_of_the_day(by_stretch, trips, plan)
   proof jobs_of_the_day(first_met, trips, plan)
+  proof losses_of_the_day(trips, plan)
+  prove 0 <= lost_by_job.sum() <= total.cents
+  prove every i in 0..plan.jobs.size {
+    lost_by_job[i] == lost_to_job(trips, plan, i) and 0 <= lost_by_job[i] <= first_met[i].cents
+  } by {
+    losses_of_a_job(trips, plan, i)
+  }
+
   prove every i, job in plan.jobs {
     disturbed.count(trip => is_disturbed(trip, job.stretches, plan.period(i)))
       == disturbed_count(trips, job.stretches, job.at(plan.starts[i]))
@@ -73,9 +91,9 @@ pub fn Impact.new(trips: [Trip], plan: Schedule) -> Impact {
   }
 
   Impact {
-    total: tally.total(disturbed, Filter {}),
+    total,
     by_vehicle,
-    by_stretch: tally.by_stretch(disturbed, Filter {}),
+    by_stretch,
     meetings: List.filled_by(
       plan.jobs.size,
       i => disturbed.count(trip => is_disturbed(trip, plan.jobs[i].stretches, plan.period(i))),
@@ -87,8 +105,16 @@ pub fn Impact.new(trips: [Trip], plan: Schedule) -> Impact {
 }
 
 fn losses(trips: [Trip], plan: Schedule) -> List<Int> {
+  claim result.size == plan.jobs.size
+  claim every job in 0..plan.jobs.size { result[job] == lost_to_job(trips, plan, job) }
+  claim result.sum() == trips.sum(trip => lost_to_plan(trip, plan))
+
   var lost = List.filled(plan.jobs.size, 0)
-  for trip in trips {
+  for done, trip in trips {
+    invariant every job in 0..plan.jobs.size { lost[job] == lost_to_job(trips[..done], plan, job) }
+    invariant lost.sum() == trips[..done].sum(earlier => lost_to_plan(earlier, plan))
+
+    proof leaves_at_first_job(trip, plan)
     job = first_job(trip, plan) else continue
     lost[job] += loss.of_trip(trip, plan.jobs[job].stretches, plan.period(job))
   }
@@ -115,6 +141,26 @@ pub spec fn meets_first(ticket: Ticket, plan: Schedule, job: Int) -> Bool {
       every other in 0..plan.jobs.size { not blocks(ticket, earlier, plan, other) }
     }
   }
+}
+
+// The driver has met some job on that leg of the route, or on an earlier one.
+spec fn has_left_for_a_job(ticket: Ticket, leg: Int, plan: Schedule) -> Bool {
+  any i, job in plan.jobs {
+    has_left_by(ticket, leg, job.stretches, job.at(plan.starts[i]))
+  }
+}
+
+spec fn lost_to_plan(trip: Trip, plan: Schedule) -> Int {
+  opaque
+
+  range_list(0, trip.legs.size)
+    .sum(leg => if has_left_for_a_job(trip.ticket, leg, plan) { trip.legs[leg].share } else { 0 })
+}
+
+spec fn lost_to_job(trips: [Trip], plan: Schedule, job: Int) -> Int {
+  require 0 <= job < plan.jobs.size
+
+  trips.sum(trip => if meets_first(trip.ticket, plan, job) { lost_to_plan(trip, plan) } else { 0 })
 }
 
 // The position of the job that the trip meets first, or none if it isn't disturbed.

@@ -35,6 +35,23 @@ proof fn jobs_of_the_day(parts: [Tally], trips: [Trip], plan: Schedule) {
   }
 }
 
+// And so is an arrow's count.
+proof fn arrows_of_the_day(parts: [Tally], trips: [Trip], plan: Schedule) {
+  spec disturbed = trips.filter(trip => first_job(trip, plan) is not none)
+
+  require parts.size == Stretch.all.size
+  require every stretch: Stretch {
+    parts[Int(stretch)].trips
+      == disturbed.count(trip => Filter {}.keeps(trip) and trip.ticket.way().has(stretch))
+  }
+
+  claim every stretch: Stretch {
+    parts[Int(stretch)].trips == trips.count(
+      trip => meets_any(trip.ticket, plan.jobs, plan.starts) and trip.ticket.way().has(stretch)
+    )
+  }
+}
+
 // It's enough to look for a job's meetings among the disturbed trips.
 proof fn meetings_are_disturbed(trips: [Trip], plan: Schedule, job: Int) {
   require 0 <= job < plan.jobs.size
@@ -48,5 +65,74 @@ proof fn meetings_are_disturbed(trips: [Trip], plan: Schedule, job: Int) {
     if is_disturbed(trip, closed, plan.period(job)) {
       meets_any(trip.ticket, plan.jobs, plan.starts)
     }
+  }
+}
+
+// A trip loses to the whole plan just what it would if its first job were the only one.
+proof fn leaves_at_first_job(trip: Trip, plan: Schedule) {
+  claim lost_to_plan(trip, plan) == match first_job(trip, plan) {
+    some(job) => loss.of_trip(trip, plan.jobs[job].stretches, plan.period(job))
+    none => 0
+  }
+
+  claim 0 <= lost_to_plan(trip, plan) <= trip.ticket.toll
+
+  if first_job(trip, plan) is some(job) {
+    same_first_leg(trip, plan, job)
+  } else {
+    nothing_blocks(trip, plan)
+  }
+}
+
+proof fn same_first_leg(trip: Trip, plan: Schedule, job: Int) {
+  require 0 <= job < plan.jobs.size and meets_first(trip.ticket, plan, job)
+  claim lost_to_plan(trip, plan)
+    == lost_to_closure(trip, plan.jobs[job].stretches, plan.period(job))
+
+  prove every leg in 0..trip.legs.size {
+    has_left_for_a_job(trip.ticket, leg, plan)
+      == has_left_by(trip.ticket, leg, plan.jobs[job].stretches, plan.period(job))
+  }
+}
+
+proof fn nothing_blocks(trip: Trip, plan: Schedule) {
+  require not meets_any(trip.ticket, plan.jobs, plan.starts)
+  claim lost_to_plan(trip, plan) == 0
+
+  prove every leg in 0..trip.legs.size { not has_left_for_a_job(trip.ticket, leg, plan) }
+}
+
+// It's enough to look for losses among the disturbed trips, and none is more than its toll.
+proof fn losses_of_the_day(trips: [Trip], plan: Schedule) {
+  spec disturbed = trips.filter(trip => first_job(trip, plan) is not none)
+  spec lost = disturbed.sum(trip => lost_to_plan(trip, plan))
+  claim lost == trips.sum(trip => lost_to_plan(trip, plan))
+  claim 0 <= lost <= tally.total(disturbed, Filter {}).cents
+
+  prove every trip in trips {
+    0
+      <= lost_to_plan(trip, plan)
+      <= if first_job(trip, plan) is none { 0 } else { trip.ticket.toll }
+  } by {
+    leaves_at_first_job(trip, plan)
+  }
+}
+
+// The same goes for each job's.
+proof fn losses_of_a_job(trips: [Trip], plan: Schedule, job: Int) {
+  require 0 <= job < plan.jobs.size
+
+  spec disturbed = trips.filter(trip => first_job(trip, plan) is not none)
+  claim lost_to_job(disturbed, plan, job) == lost_to_job(trips, plan, job)
+  claim 0
+    <= lost_to_job(trips, plan, job)
+    <= trips.sum(trip => if meets_first(trip.ticket, plan, job) { trip.ticket.toll } else { 0 })
+
+  prove every trip in trips { 0 <= lost_to_plan(trip, plan) <= trip.ticket.toll } by {
+    leaves_at_first_job(trip, plan)
+  }
+
+  prove every trip in trips {
+    if meets_first(trip.ticket, plan, job) { first_job(trip, plan) is not none }
   }
 }

@@ -172,6 +172,7 @@ pub fn first_job(trip: Trip, plan: Schedule) -> Int? {
   claim every job in 0..plan.jobs.size { meets_first(trip.ticket, plan, job) == (result == job) }
 
   for driven, leg in trip.legs {
+    // Nothing has stopped it so far, so a job that blocks this leg is its first.
     invariant every earlier in 0..driven {
       every other in 0..plan.jobs.size { not blocks(trip.ticket, earlier, plan, other) }
     }

@@ -68,9 +68,4 @@ proof fn losses_are_disturbed(trips: [Trip], closed: [Stretch], period: Period) 
   spec lost = disturbed.sum(trip => loss.of_trip(trip, closed, period))
   claim lost == trips.sum(trip => lost_to_closure(trip, closed, period))
   claim 0 <= lost <= disturbed.sum(trip => trip.ticket.toll)
-
-  prove every trip in trips {
-    lost_to_closure(trip, closed, period)
-      == if is_disturbed(trip, closed, period) { loss.of_trip(trip, closed, period) } else { 0 }
-  }
 }

@@ -128,11 +128,5 @@ proof fn losses_of_a_job(trips: [Trip], plan: Schedule, job: Int) {
     <= lost_to_job(trips, plan, job)
     <= trips.sum(trip => if meets_first(trip.ticket, plan, job) { trip.ticket.toll } else { 0 })
 
-  prove every trip in trips { 0 <= lost_to_plan(trip, plan) <= trip.ticket.toll } by {
-    leaves_at_first_job(trip, plan)
-  }
-
-  prove every trip in trips {
-    if meets_first(trip.ticket, plan, job) { first_job(trip, plan) is not none }
-  }
+  prove every trip in trips { 0 <= lost_to_plan(trip, plan) <= trip.ticket.toll }
 }

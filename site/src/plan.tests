@@ -262,6 +262,24 @@ test "the fullest plan fits a phone, and so does its dialog" {
   }
 }
 
+test "the largest sums that a file can give are exact, and fit a phone" {
+  set_time_limit(5m)
+  tab = open_tab("/?stretches=bc&show=plan&jobs=bc-1-1-night-23:00")
+  row = "car,A,D,23:30,00:25:18,10000\n"
+  expect try_loading(tab, "vehicle,entry,exit,entered,left,toll\n{row.repeat(1_000_000)}") is none
+  tab.resize(320, 800)
+
+  // Each pays €3,327.31 for the first 18.4 of its 55.3 km.
+  sums = "They pay €10,000,000,000.00 in tolls, Tolls lost €6,672,690,000.00"
+  expect money(tab) == sums
+  expect tab.texts(css(".job dd"))[2..] == ["€10,000,000,000.00", "€6,672,690,000.00"]
+  expect not [".money", ".job dl"].any(selector => tab.overflows_horizontally(css(selector)))
+
+  open_topic(tab, "closure")
+  tab.type("Start of the closure", "92")
+  expect money(tab) == sums and not tab.overflows_horizontally(css(".money"))
+}
+
 test "clicking at random on a plan breaks nothing" {
   set_time_limit(5m)
   tab = open_tab("/?show=plan&jobs=ih-1-2-night-23:45,hj-1-3-night,km-1-3-night,ab-2-4-any_time")

@@ -61,7 +61,7 @@ Where the brief is silent, these rules hold.
 7. Lost tolls are made of the shares on the trips' receipts, to the cent.
 
 - A driver who finds a stretch closed leaves the motorway at the junction where it begins. The shares on that trip's receipt for that stretch and the rest of its route are lost. A trip that isn't disturbed loses nothing.
-- "Tolls lost" is their sum, and stands beside what the disturbed trips pay, under "When to close it?" and in the plan. It follows a start that's being tried, and class, hour and journey picks don't narrow it. With nobody disturbed, it's €0.00.
+- "Tolls lost" is their sum, and stands beside what the disturbed trips pay, under "When to close it?" and in the plan. It follows a start that's being tried, and class, hour and journey picks don't narrow it. With nobody disturbed, it's €0.00. Until there's a closed stretch or a job, neither sum shows.
 - A driver leaves only once, at the first stretch that they find closed. So a trip's loss belongs to the job that it meets first, and the jobs' losses add up to the plan's.
 - It's only one more figure. The best starts go by trips, and "Found closed by" still counts a trip that would have left at an earlier job.
 
@@ -100,6 +100,13 @@ These are claims in site/src/rules, but for one in app.stet about reading files.
 - The plan's count, classes, tolls and arrows are of just the trips that meet some job in its own hours. Each job has just the trips that would find it closed.
 - Each disturbed trip meets exactly one job first along its route. Each job has just those trips and their whole tolls, and together they add up to the plan's, to the cent.
 
+**Tolls lost (rule 7)**
+
+- A closure loses exactly the shares on each trip's receipt, from the first stretch that the trip finds closed to the end of its route. A plan does the same, with each stretch closed in its own job's hours.
+- A trip that isn't disturbed loses nothing, and one that finds its first stretch closed loses its whole toll. No loss is negative, or more than the disturbed trips pay.
+- Each job loses just what the plan loses on the trips that meet it first, and the jobs' losses add up to the plan's, to the cent.
+- That the page shows and downloads these sums, for the start that's being tried and whatever is picked, is only tested.
+
 **Files**
 
 - A file's size is refused just when it's over 100,000,000 bytes, and the page never reads such a file.
@@ -115,7 +122,7 @@ These are claims in site/src/rules, but for one in app.stet about reading files.
 - That every pick shows under each question, and that counts fit their cells in windows from 320 pixels wide.
 - That a link shows someone else the same answers. It leaves out the replay, and a table's order and page.
 - The plan's timeline, its marks on the diagram, its replay, its download and its link, and that it fits a phone and works by keyboard.
-- How long a change to the plan takes. test/plan_speed.mjs holds three plans to the two limits, in the built page. The slowest case that was tried by hand, a million 12-hour trips against three short jobs on every stretch, took about ten seconds.
+- How long a change to the plan takes. test/plan_speed.mjs holds three plans to the two limits, in the built page. The slowest case that was tried by hand, a million 12-hour trips against three short jobs on every stretch, took from 7 to 11 seconds, so it can miss the limit.
 - That a click on an arrow picks its own stretch, that no tooltip takes a click, and that the row of questions doesn't hide the keyboard's focus.
 
 ## What's checked as it runs
@@ -124,7 +131,7 @@ An index or a sum that the compiler couldn't prove safe keeps a guard, which sto
 
 ## The code
 
-site/src/rules has the rules, with no vars or views. Their claims are stated by spec functions, such as `finds_closed`, `Filter.asks_for` and `Ticket.time_after`, which are kept apart from the code on purpose. state.stet and planner.stet hold what's been asked, and plan.stet holds the jobs. map/ draws the diagram and the replay, and panels/ draws the rest.
+site/src/rules has the rules, with no vars or views. Their claims are stated by spec functions, such as `finds_closed`, `lost_to_closure`, `Filter.asks_for` and `Ticket.time_after`, which are kept apart from the code on purpose. state.stet and planner.stet hold what's been asked, and plan.stet holds the jobs. map/ draws the diagram and the replay, and panels/ draws the rest.
 
 The plan is a `Schedule` in the rules, where `closure.Plan` is the answer for one closure. spared.stet and cube.stet count the trips for all the starts of the free jobs in one pass, and search.stet tries those that are allowed.
 

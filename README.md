@@ -67,36 +67,44 @@ Where the brief is silent, these rules hold.
 
 ## What's proved
 
-These are claims in site/src/rules, but for one in app.stet about reading files. They hold for any trips, made up or loaded, in every call that returns. They start from the tickets and the table of stretches, and stop at the numbers that the rules hand to the page.
+These hold for any trips, made up or loaded, whenever the page works out an answer. They cover the calculations, and share two gaps.
+
+- **What goes in is only tested:** that a file's rows become the right trips, that the stretches have the right lengths, and that a click or a link asks for the right picks, start or jobs.
+- **What comes out is only tested:** that the page shows and downloads the figures that were worked out, and in the right places.
+
+The claims are in site/src/rules, and those about when a file is read are in app.stet.
 
 **Tolls (rule 1)**
 
 - Each trip's shares add up to its toll. None is negative, and each is less than a cent from its exact part by distance.
-- Each stretch's money is the kept trips' shares on it, and together the stretches get exactly what those trips paid.
+- Each stretch gets the kept trips' shares on it, and together the stretches get exactly what those trips paid. The kept trips are those that fit the picks.
 
 **Routes, times and counts (rule 2)**
 
-- Each of the 169 routes leads from its entry to its exit without passing a junction twice.
-- A trip's legs are exactly the stretches of its route, in order. It reaches each when a steady speed would take it there, to the nearest second, and never before its entry or after its exit.
-- A trip is kept just when it crosses every picked stretch, and fits the picked journey, one of the picked classes and one of the picked hours, where any are picked. Its hour is the one in which it reaches the first picked stretch, or enters if none is picked.
+- Every route leads from its entry to its exit without passing a junction twice.
+- A trip drives exactly the stretches of its route, in order. It reaches each when a steady speed would take it there, to the nearest second, and never before its entry or after its exit.
+- A trip is kept just when it fits the picks: all the picked stretches, the picked journey, one of the picked classes and one of the picked hours. Where none of a kind is picked, every trip fits.
+- A trip's hour is the one in which it reaches the first picked stretch, or enters if none is picked.
 - Each stretch counts each kept trip that crosses it in that direction once, and no other.
-- The total, each cell of the grid, each class and each hour have just the trips that belong there, and those trips' whole tolls. Each chart leaves out its own kind of pick. The most common journeys are just those with the most trips.
-- Toggling a stretch, class or hour adds or takes back just that one. That a click toggles the right one is only tested. Putting the picked stretches in driving order neither drops nor adds one.
+- The total, each cell of the grid, each class and each hour have just the trips that belong there, and those trips' whole tolls. Each chart ignores its own kind of pick, so picking an hour doesn't change the hour chart. The most common journeys are just those with the most trips.
+- Picking a stretch, class or hour adds just that one, and picking it again takes just that one back. Putting the picked stretches in driving order neither drops nor adds one.
 
 **Closures (rules 2 and 3)**
 
-- A trip is disturbed just when its ticket's route has a closed stretch, in its own direction, that it would reach while it's closed. So it's never disturbed by a stretch that it doesn't drive, or by hours in which it isn't on the motorway.
+- A trip is disturbed just when its route has a closed stretch, in its own direction, that it would reach while it's closed. So it's never disturbed by a stretch that it doesn't drive, or by hours in which it isn't on the motorway.
 - Closing both directions adds the other side of each picked stretch, and nothing else, with none listed twice.
 - For every start, the closure's figure is the number of disturbed trips, each counted once.
-- The best start fits the shift, no other quarter hour of the day that fits disturbs fewer, and none earlier in the shift disturbs as few. The start that entry times would suggest fits the shift too, no other that fits has fewer of those stretches' trips entering, and none earlier has as few.
+- Of all the quarter hours that fit the shift, the best start disturbs the fewest trips. Among equals, it's the earliest in the shift.
+- The start under "Travel time matters here" is chosen in the same way, but counts each of those stretches' trips at the time it enters the motorway.
 - The figures under "Who's disturbed", and the arrows of a closure, are of just the disturbed trips. The classes add up to the count on the sign, and their tolls to what "They pay".
 - Under "Each trip counts once", each stretch has the trips that find it closed, and "Already counted" has one for each closed stretch that a trip meets after its first. What's left is the count on the sign.
 
 **The plan (rules 4 to 6)**
 
 - In every plan, each job fits its shift, a pinned job starts at its pin, and at no second is a crew on two jobs or a stretch closed by two. It has at most eight jobs, and at most three are free.
-- Jobs are refused just when they break one of those limits, or have no allowed starts. That a refusal gives the true reason, and that the page then keeps the plan that it had, are only tested.
-- No allowed starts disturb fewer trips than the plan's, with each trip counted once. Among equals, job 1 starts earliest in its shift, then job 2, and so on. Arranging the jobs changes none of them, and removing one leaves the others in order.
+- Jobs are refused just when they break one of those limits, or have no allowed starts. That a refusal gives the true reason, and leaves the plan as it was, is only tested.
+- No allowed starts disturb fewer trips than the plan's, with each trip counted once. Among equals, job 1 starts earliest in its shift, then job 2, and so on.
+- Choosing the starts changes nothing else about a job. Removing a job leaves the others in order, though the free ones may then get new starts.
 - The plan's count, classes, tolls and arrows are of just the trips that meet some job in its own hours. Each job has just the trips that would find it closed.
 - Each disturbed trip meets exactly one job first along its route. Each job has just those trips and their whole tolls, and together they add up to the plan's, to the cent.
 
@@ -104,12 +112,11 @@ These are claims in site/src/rules, but for one in app.stet about reading files.
 
 - A closure loses exactly the shares on each trip's receipt, from the first stretch that the trip finds closed to the end of its route. A plan does the same, with each stretch closed in its own job's hours.
 - A trip that isn't disturbed loses nothing, and one that finds its first stretch closed loses its whole toll. No loss is negative, or more than the disturbed trips pay.
-- Each job loses just what the plan loses on the trips that meet it first, and the jobs' losses add up to the plan's, to the cent.
-- That the page shows and downloads these sums, for the start that's being tried and whatever is picked, is only tested.
+- A job's loss is that of the trips that meet it first, and the jobs' losses add up to the plan's, to the cent.
 
 **Files**
 
-- A file's size is refused just when it's over 100,000,000 bytes, and the page never reads such a file.
+- A file is refused for its size just when it's over 100,000,000 bytes, and the page never reads such a file.
 - A file that's accepted gives from 1 to 1,000,000 trips, and none takes more than 12 hours or averages more than 300 km/h. That a good file is accepted, with all its rows, and that a bad one gets its true reason, are only tested.
 
 ## What's only tested

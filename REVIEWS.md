@@ -35,3 +35,36 @@ All of it was in the built page, in Chromium.
 - Some 45 odd or broken files, dropped files, a mended file chosen again, closing the dialog during a load, and going back to the made-up day, which gave the same plan as before.
 - Two files of a million trips, through every view. Nothing crashed. Most steps took under 3 seconds, and the slowest, downloading the trips, took 9. With trips of up to 12 hours and three free jobs on every stretch, a change to the plan took 4.5 seconds.
 - Mangled links, a reload just after a change, a receipt after sorting, narrowing from the table's last page, the replay across midnight, and a 320-pixel window.
+
+## 2027-01-09, a second look, of 8870632
+
+One small bug was found, in the reason that a file is refused for. No count, start or sum was wrong. The code hasn't changed since the review above, so its two bugs are still open.
+
+### Bugs
+
+**3. A byte that isn't UTF-8, however late in a file, hides the first bad row.**
+
+- Input: under the usual first row, put `car,Q,C,07:00,07:25,4.30`, then 1,000 good rows, and then `car,A,C,07:00,07:25,€4.30`. Save it as Windows-1252, in which € is the byte 0x80, and load it.
+- Right answer: "Trip 1: “Q” isn't a junction on this motorway", which the same text gets in UTF-8. README.md says that only a file's size comes first, that it's then read from the top and refused for the first fault that's met, and that the first bad row is named.
+- What it did: it said "It isn't UTF-8 text", and named no row. The file is rightly refused, and nothing is lost.
+
+### For the owner to decide
+
+- **A double click on "Unpin" moves the job, and leaves it pinned.** Open `/?show=plan&jobs=cd-1-4-night-22:00`, and double-click "Unpin". The job is now pinned at 02:00, with no notice, and 22:00 is gone from the link. Each click did what its button said at that moment.
+- **In a high-contrast theme, the charts have no bars.** This was seen with Chromium's emulation of forced colors. At `/?stretches=cd`, the hour chart keeps only the marks for "when they entered", under the heading "When they reach Crowfoot → Dunmere". The chart of starts is empty. In a light theme, the junctions' names and the closed stretches' counts are also white on white.
+- **A printed plan loses the junctions' names and the closed stretches' counts** from its diagram in the same way, unless backgrounds are printed. The jobs' own figures can be read.
+- **At 320 pixels wide, the table of shares hides its cents** until it's scrolled sideways. At `/?stretches=cd&show=tolls`, €8,046.18 reads "€8,046", so the rows don't seem to add up to the total under them. At 360 pixels it fits.
+- **An empty-looking last row refuses a good file.** `,,,,,`, which spreadsheets can leave, gives "“” isn't a junction", and a line of one space gives "it needs six cells". Wholly empty lines are skipped. An exit at `24:00` is refused too.
+- **A dropped folder is refused with "It isn't UTF-8 text",** which doesn't say what's wrong.
+
+### What was tried
+
+All of it was in the built page, in Chromium, served from a subfolder.
+
+- 120 random questions and pinned plans against a new model, for figures that the first review doesn't list: the hour chart and its marks, the classes, the grid, the average and most common journey, the shares and their price per kilometer, all 96 bars of the chart of starts, "Travel time matters here", "Each trip counts once", where the timeline draws each job, and the replay's counts and stripes around midnight and a closure's ends. Half were on the made-up day, and half on a file with midnight crossings, 12-hour trips and tolls from €0 to €10,000. All agreed.
+- A click or tap on each of the 96 starts at three widths, sorting both tables by every column, and changing a pinned job's shift by keyboard in its dialog.
+- Double clicks on chips, suggestions and buttons that open dialogs, and double taps on "Save" and "Cancel" where they lie over a remove button. None removed a job.
+- The link after a 12-second drag, during a replay, and after leaving the page and coming back.
+- Six files of a million trips loaded in a row in one tab, with sorting, and then the replay, a drag and a held key. Nothing crashed, and no step took over 3 seconds, but the heap reached 2.1 GB. That wasn't tried on a phone.
+- Some 50 more odd files, with other separators, line ends, encodings, and ways of writing a toll or a time.
+- Overlapping or spilling text from 320 to 2,560 pixels wide, with 20,000 trips and with a million, and dark mode.

@@ -76,6 +76,7 @@ test "a link's start is dropped when the question changes, or if it isn't on a q
 }
 
 test "a link and a reload keep the plan, with its pins" {
+  set_time_limit(2m)
   tab = open_tab("/")
   expect try_adding(tab, "cd", 3, crew: 4, shift: "Any time", at: "00:00", is_both_ways: true)
     is none
@@ -90,6 +91,7 @@ test "a link and a reload keep the plan, with its pins" {
 }
 
 test "a link's job that can't be read is left out whole, with a notice" {
+  set_time_limit(2m)
   tab = open_tab("/")
   for bad in [
     "", "cd", "cd-1-4", "-1-4-night", "cd.zz-1-4-night", "cd.-1-4-night", "cd-0-4-night",

@@ -15,7 +15,8 @@ async function serve(request, response) {
   response.writeHead(body ? 200 : 404, { "content-type": types[extname(path)] ?? "" }).end(body);
 }
 
-// `use` gets a function that runs JavaScript in the page, and returns its result.
+// `use` gets a function that runs JavaScript in the page, and returns its result. It also gets the
+// tab, to `visit` another query or `send` a command of the DevTools protocol.
 export async function withPage(use, query = "") {
   const server = createServer(serve).listen(0, "127.0.0.1");
   await once(server, "listening");
@@ -50,13 +51,24 @@ export async function withPage(use, query = "") {
   try {
     const { targetId } = await send("Target.createTarget", { url: "about:blank" });
     const { sessionId } = await send("Target.attachToTarget", { targetId, flatten: true });
-    await send("Page.navigate", { url: `http://127.0.0.1:${server.address().port}/${query}` }, sessionId);
-    await use(async (expression) => {
+    const run = async (expression) => {
       const options = { expression, awaitPromise: true, returnByValue: true };
-      const { result, exceptionDetails } = await send("Runtime.evaluate", options, sessionId);
+      const { result, exceptionDetails } = await tab.send("Runtime.evaluate", options);
       if (exceptionDetails) throw new Error(result.description);
       return result.value;
-    });
+    };
+    const tab = {
+      send: (method, params) => send(method, params, sessionId),
+      drawn: () => run("new Promise((resolve) => requestAnimationFrame(() => requestAnimationFrame(resolve)))"),
+      async visit(query) {
+        await tab.send("Page.navigate", { url: `http://127.0.0.1:${server.address().port}/${query}` });
+        while (!(await run(`document.readyState === "complete" && !!document.querySelector(".app")`))) await tab.drawn();
+        await tab.drawn();
+      },
+    };
+
+    await tab.visit(query);
+    await use(run, tab);
   } finally {
     browser.kill();
     await closed;

@@ -49,6 +49,7 @@ Where the brief is silent, these rules hold.
 - **Jobs.** "Add to plan" keeps the closure on show as a job: its closed stretches, with both directions if that's on, its length and its shift. It gets a crew from 1 to 4. Jobs are numbered in the order added, and removing one renumbers the rest. A job's crew, length, shift and start can be changed later, together or one at a time.
 - **Pinned and free.** A pinned job keeps its start, and the page chooses a free job's. A job is added free, unless a start is being tried, which pins it there. The box "Pin it at" shows which it'll be, and can also pin it at the best start. A job can be pinned where it stands or at any other quarter hour, and freed again with "Unpin". A plan has at most eight jobs, and at most three are free.
 - **What's allowed.** Every job fits its shift. Two jobs never overlap in time if they share a crew or a closed stretch, also across midnight, but one may start just as the other ends. A stretch's two directions are different stretches. A change that would break a limit, or leave no allowed starts, is refused with its reason and changes nothing.
+- **A double click** or double tap on a button that changes the plan does just what one click does, whatever has come under the pointer meanwhile. Those are "Add to plan", "Pin", "Unpin", "Save", a job's remove button and "Use the made-up day". Separate clicks, and presses of a key, all count. The device decides what's a double click, and taps also make one if they're within half a second and 24 pixels.
 - **The best starts.** After each change, the free jobs together get the allowed starts that disturb the fewest trips over the whole plan, pinned jobs included. Each stretch is closed in its own job's hours, and a trip counts once however many jobs it meets. Among equals, job 1 starts earliest in its shift, then job 2, and so on. A change takes under two seconds on the made-up day, and under ten on that day 50 times over.
 - **Its view** shows the trips disturbed, their classes, their whole tolls and the tolls lost. Each job shows its hours, the trips that would find it closed, and the trips that would meet it first along their route, with those trips' whole tolls and the tolls lost on them. In that view, the arrows count the disturbed trips along their whole routes, the diagram marks each job's stretches with its number, and the replay closes each in its own hours.
 - **The timeline** has a row for each crew. It runs from the first job, or 20:00 if that's earlier, until the last job ends. It counts a day from 07:00, so that a night reads unbroken, and no job is cut in two.

@@ -1,6 +1,6 @@
 #!/usr/bin/env node
 // Presses each button that changes the plan, once and then twice or more, and compares all that the
-// page shows. A page test can't choose the time between two clicks, or tap the same spot again.
+// page shows. A page test can't choose the time between two clicks, or tap twice quickly.
 import assert from "node:assert/strict";
 import { withPage } from "./support/page.mjs";
 
@@ -71,28 +71,38 @@ await Promise.all([[1440, click], [390, tap]].map(([width, press]) => withPage(a
   await tab.send("Emulation.setTouchEmulationEnabled", { enabled: press === tap });
   await tab.send("Emulation.setEmulatedMedia", { features: [{ name: "prefers-reduced-motion", value: "reduce" }] });
 
-  for (const [query, steps, name] of cases) {
-    const after = async (times) => {
-      await tab.visit(query);
-      const point = await run(`(${reach})(${JSON.stringify(steps)}, "${name}")`);
+  // Presses a case's button at these milliseconds, and gives what's shown before and after.
+  let lastPress = 0;
+  async function pressAt(times, [query, steps, name]) {
+    await tab.visit(query);
+    const point = await run(`(${reach})(${JSON.stringify(steps)}, "${name}")`);
 
-      // A toast goes when its time is up, whatever is pressed.
-      await run(`document.querySelectorAll(".toast").forEach((it) => (it.style.display = "none"))`);
-      const [before, start] = [await run(shown), Date.now()];
-      for (const [i, time] of times.entries()) {
-        while (Date.now() < start + time) await tab.drawn();
-        await press(tab, point, (start + time) / 1000, i + 1);
-        await tab.drawn();
-      }
-      return [before, await run(shown)];
-    };
+    // A toast goes when its time is up, whatever is pressed.
+    await run(`document.querySelectorAll(".toast").forEach((it) => (it.style.display = "none"))`);
 
-    const [before, once] = await after([0]);
-    assert.notEqual(once, before, `One ${press.name} on ${name} did nothing`);
+    // Chromium goes on counting taps from one page to the next.
+    while (press === tap && Date.now() < lastPress + 500) await tab.drawn();
+    const [before, start] = [await run(shown), Date.now()];
+    for (const [i, time] of times.entries()) {
+      while (Date.now() < start + time) await tab.drawn();
+      await press(tab, point, (start + time) / 1000, time < 500 ? i + 1 : 1);
+      lastPress = Date.now();
+      await tab.drawn();
+    }
+    return { before, after: await run(shown) };
+  }
+
+  for (const button of cases) {
+    const once = await pressAt([0], button);
+    assert.ok(once.after !== once.before, `One ${press.name} did nothing: ${button}`);
     for (const times of [[0, 120], [0, 300], [0, 120, 240]]) {
-      if ((await after(times))[1] !== once) faults.push(`${name}, ${press.name} at ${times.join(", ")} ms, ${query}`);
+      if ((await pressAt(times, button)).after !== once.after) faults.push(`${press.name} at ${times} ms: ${button}`);
     }
   }
+
+  // Chromium doesn't count taps that are this slow, so it's the page that does.
+  assert.match((await pressAt([0, 450], cases[0])).after, /Added as job 1/);
+  assert.match((await pressAt([0, 120, 1120], cases[0])).after, /Added as job 2/);
 })));
 
 assert.deepEqual(faults, []);

@@ -1,5 +1,5 @@
 import test_tabs { BrowserTab, css, open_tab, wait }
-import ./steps { plan_summary }
+import ./steps { open_topic, plan_summary }
 
 with test_tabs
 
@@ -25,7 +25,7 @@ test "a double click adds one job, and a separate click adds another like it" {
   tab.click("See the plan")
   expect plan_and_loss(tab) == "02:00–06:00, 309 trips, Tolls lost €3,756.10"
 
-  steps.open_topic(tab, "closure")
+  open_topic(tab, "closure")
   tab.click("Add to plan")
   tab.click("See the plan")
   expect plan_and_loss(tab) == "20:00–00:00, 02:00–06:00, 722 trips, Tolls lost €5,523.38"
@@ -37,4 +37,20 @@ test "a double click on Unpin leaves the job free" {
   tab.double_click("Unpin job 1")
   expect tab.texts(css("#job-1 :is(.period, .badge)")) == ["02:00–06:00", "Free"]
   expect tab.address() == "/?show=plan&jobs=cd-1-4-night"
+}
+
+test "every press of a key counts, even just after a double click" {
+  set_time_limit(2m)
+  tab = open_tab("/?stretches=cd&show=closure")
+  tab.double_click("Add to plan")
+  for _ in 0..2 { tab.press_in("Add to plan", "enter") }
+  expect tab.texts(css("#answer-plan")) == ["3 jobs"]
+}
+
+test "both clicks count on a control that doesn't change the plan" {
+  set_time_limit(2m)
+  tab = open_tab("/?stretches=cd&show=closure")
+  tab.click("Add to plan")
+  tab.double_click("Close both directions")
+  expect not tab.is_checked("Close both directions")
 }

@@ -1,4 +1,5 @@
 // The plan of several jobs. It counts every trip of the day, and no pick changes it.
+import ./double_clicks
 import ./rules/clock { hour }
 import ./rules/closure { Period }
 import ./rules/impact { Impact }
@@ -38,9 +39,13 @@ pub fn change(position: Int, job: Job) fails Refused {
   accept(changed)
 }
 
-pub fn remove(position: Int) { @accepted.remove(position) }
+pub fn remove(position: Int) {
+  double_clicks.ignore_rest()
+  @accepted.remove(position)
+}
 
 fn accept(jobs: List<Job>) fails Refused {
+  double_clicks.ignore_rest()
   @accepted = Schedule(jobs) catch refusal { fail Refused { reason: explain(refusal, jobs) } }
 }
 

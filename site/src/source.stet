@@ -4,6 +4,7 @@ import icons { Icon }
 import uploads
 import widgets/dialog
 import widgets/toasts
+import ./double_clicks
 import ./rules/ticket_file { Unreadable }
 import ./rules/trip { Ticket }
 import ./state
@@ -70,6 +71,7 @@ view SourceDialog(on.close) {
       if not state.is_made_up {
         <button
           on.click={
+            double_clicks.ignore_rest()
             state.use_made_up_trips()
             on.close()
           }

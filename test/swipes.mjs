@@ -84,6 +84,22 @@ await withPage(async (run, tab) => {
       }
     }
   }
+
+  // A finger that lands on the chart to stop the page gliding isn't a tap. The chart is stretched over
+  // the page, so that it's under the finger however far that has gone.
+  await tab.visit("?stretches=cd&show=closure");
+  await run(`document.querySelector(".starts input").style.height = "50000px"; scrollTo(0, 40000)`);
+  await tab.drawn();
+  const [before, start] = [await run(`(${shown})()`), Date.now() / 1000];
+  for (const [i, type] of ["touchStart", "touchMove", "touchMove", "touchMove", "touchEnd"].entries()) {
+    const touchPoints = type === "touchEnd" ? [] : [{ x: 200, y: 100 + 150 * i }];
+    await tab.send("Input.dispatchTouchEvent", { type, touchPoints, timestamp: start + 0.016 * i });
+  }
+  await tab.drawn();
+  await touch("touchStart", { x: 200, y: 400 });
+  await touch("touchEnd");
+  await tab.drawn();
+  if ((await run(`(${shown})()`)) !== before) faults.push("stopping a glide");
 });
 
 assert.deepEqual(faults, []);

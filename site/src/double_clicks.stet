@@ -16,6 +16,9 @@ var last_tap: Tap? = none
 var is_tap_repeated = false
 var is_ignoring = false
 
+// A tap on a slider makes no click to drop, so a slider has to ask.
+pub live is_tap_ignored = @is_ignoring and @is_tap_repeated
+
 // If the click that's being handled turns out to begin a double click, the rest does nothing.
 pub fn ignore_rest() { @is_ignoring = true }
 
@@ -34,6 +37,7 @@ fn note_tap(event: browser.PointerEvent) {
   tap = Tap { x: event.client_x, y: event.client_y, ms: event.time_stamp }
   @is_tap_repeated = @last_tap is some(last) and tap.repeats(last)
   @last_tap = tap
+  if not @is_tap_repeated { @is_ignoring = false }
 }
 
 fn drop_if_ignored(event: MouseEvent) {

@@ -25,6 +25,8 @@ fn touch(tab: BrowserTab, target: Str, across: F64, offsets: [(F64, F64)]) {
 
 // The finger goes 150 pixels, or to the foot of the screen.
 fn swipe_down(tab: BrowserTab, target: Str) {
+  // This brings the length up from the foot of the screen.
+  tab.hover(css(".classes"))
   box = tab.bounding_box(target)
   (x, y) = (box.width / 2.0, box.height / 2.0)
   tab.finger_down(target, x, y)
@@ -63,4 +65,30 @@ test "a tap or a sideways drag sets the start and the length" {
   expect tab.texts(css(".length b")) == ["10 hours"]
   touch(tab, length, 0.5, [(-tab.bounding_box(length).width / 2.0, 10.0)])
   expect tab.texts(css(".length b")) == ["1 hour"]
+}
+
+test "a drag is followed as it goes, and the keys work after a swipe" {
+  set_time_limit(2m)
+  tab = open_phone("/?stretches=cd&show=closure")
+  swipe_down(tab, starts)
+  tab.press_in(starts, "right")
+  expect tab.texts(css(".sign b")) == ["Closed 02:45–06:45"]
+
+  tab.finger_down(starts, 20.0, 20.0)
+  tab.finger_move(starts, tab.bounding_box(starts).width * 48.5 / 96.0, 20.0)
+  expect tab.texts(css(".sign b")) == ["Closed 12:00–16:00"]
+  tab.finger_up()
+}
+
+test "a click, a tap or a sideways drag pauses the replay at that time" {
+  set_time_limit(2m)
+  tab = open_phone("/")
+  tab.click("Watch the day")
+  match each("click", "tap", "drag") {
+    "click" => tab.click("Time of day")
+    "tap" => touch(tab, "Time of day", 0.5, [])
+    else => touch(tab, "Time of day", 0.1, [(tab.bounding_box("Time of day").width * 0.4, 0.0)])
+  }
+
+  expect tab.is_visible("Play") and "11:45" < tab.texts(css(".map time"))[0] < "12:15"
 }

@@ -7,6 +7,6 @@ button:hover { background: #ffffff2e }
 .stop { padding: 0.4rem }
 
 time { font-size: 1.15rem; font-weight: 700; font-variant-numeric: tabular-nums }
-input { flex: 1 1 8rem; width: auto; min-height: 0; accent-color: var(--flow) }
+.slider { flex: 1 1 8rem; width: auto; min-height: 0; accent-color: var(--flow) }
 .on-road { margin-left: auto; min-width: 9.5rem; color: var(--on-land-muted); font-variant-numeric: tabular-nums; text-align: end }
 .on-road b { color: var(--flow) }

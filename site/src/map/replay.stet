@@ -6,6 +6,7 @@ import ../rules/clock
 import ../rules/closure { is_disturbed }
 import ../rules/impact { first_job }
 import ../rules/trip { Place, Trip }
+import ../slider { Slider }
 import ../state
 import ./layout { Layout }
 
@@ -101,15 +102,15 @@ pub view ReplayControls() {
   </button>
   if @time is some(now) {
     <time>{clock.text(whole_seconds(now))}</time>
-    <input
-      type="range"
+    <Slider
+      class="slider"
       aria-label="Time of day"
       aria-valuetext={clock.text(whole_seconds(now))}
       min="0"
       max={clock.day / clock.minute - 1}
-      value={whole_seconds(now) / clock.minute}
-      on.pointerdown={@is_playing = false}
-      on.input={@time = F64(value * clock.minute)}
+      position={whole_seconds(now) / clock.minute}
+      on.grab={@is_playing = false}
+      on.slide={@time = F64(value * clock.minute)}
     />
     <span class="on-road">
       <b>"{@dots.count(dot => dot.is_lit)}"</b> " of {@dots.size} on the road"

@@ -23,10 +23,10 @@
 
 .band { position: absolute; inset-block: 0; background: repeating-linear-gradient(125deg, #f0392b24 0 7px, #f0392b0a 7px 14px) }
 
-input { position: absolute; inset: 0; width: 100%; height: 100%; margin: 0; opacity: 0; cursor: ew-resize; appearance: none; touch-action: pan-y }
+.slider { position: absolute; inset: 0; width: 100%; height: 100%; margin: 0; opacity: 0; cursor: ew-resize; appearance: none; touch-action: pan-y }
 
 /* A thumb that's as wide as a bar puts each of the slider's values over its own bar. */
-input::-webkit-slider-thumb { width: calc(100% / 96); appearance: none }
-input::-moz-range-thumb { width: calc(100% / 96); border: 0 }
+.slider::-webkit-slider-thumb { width: calc(100% / 96); appearance: none }
+.slider::-moz-range-thumb { width: calc(100% / 96); border: 0 }
 
 @media (max-width: 34rem) { .bars { gap: 0 } }

@@ -2,6 +2,7 @@
 import ../planner
 import ../rules/clock
 import ../rules/closure { Period, Slot, slot_count }
+import ../slider { Slider }
 import ../words
 import ./axes { HourAxis, Scale, round_top }
 
@@ -23,14 +24,14 @@ pub view StartChart() {
       </div>
 
       // This lies unseen over the bars, and gives them the pointer, touch and keys of a slider.
-      <input
-        type="range"
+      <Slider
+        class="slider"
         aria-label="Start of the closure"
         aria-valuetext="{period.text()}, {words.trip_count(planner.plan.disturbed[period.slot])} disturbed"
         min="0"
         max={slot_count - 1}
-        value={period.slot}
-        on.input={planner.try_start(value)}
+        position={period.slot}
+        on.slide={planner.try_start(value)}
       />
     </div>
     <HourAxis/>

@@ -19,7 +19,7 @@
 .choices { display: grid; grid-template-columns: max-content minmax(0, 1fr); align-items: center; gap: 0.6rem 1rem; margin-top: 1rem }
 .choices > :is(label, span) { white-space: nowrap; margin: 0; font-size: 0.875rem; font-weight: 400 }
 .length { display: flex; align-items: center; gap: 0.6rem }
-.length input { flex: 1; min-width: 0 }
+.slider { flex: 1; min-width: 0 }
 .length b { width: 4.2rem; text-align: end }
 .segmented { display: flex; width: 100% }
 .segmented button { flex: auto; padding-inline: 0.4rem; font-size: 0.8rem }

@@ -4,6 +4,7 @@ import ../rules/closure { Period, Shift, most_hours }
 import ../rules/filter { Filter }
 import ../rules/tally { Tally }
 import ../rules/trip { Vehicle }
+import ../slider { Slider }
 import ../state
 import ../words
 import ./adding { AddToPlan }
@@ -66,13 +67,13 @@ view Choices() {
   <div class="choices">
     <label for="hours">"The work takes"</label>
     <div class="length">
-      <input
+      <Slider
+        class="slider"
         id="hours"
-        type="range"
         min="1"
         max={most_hours}
-        value={works.hours}
-        on.input={planner.set_works(Works { ..works, hours: value })}
+        position={works.hours}
+        on.slide={planner.set_works(Works { ..works, hours: value })}
       />
       <b>{words.hour_count(works.hours)}</b>
     </div>

@@ -35,6 +35,7 @@ Where the brief is silent, these rules hold.
 - A closure lasts 1 to 10 hours, starts on a quarter hour, and fits within the shift.
 - Among equally good starts, the earliest in the shift wins, since that leaves the crew time to overrun. The night runs from 20:00 through midnight, so 23:45 beats 00:00. "Any time" counts from 00:00, and the day from 07:00. The start that entry times would suggest breaks its ties the same way.
 - A touch that scrolls the page, or stops it gliding, leaves everything as it was, wherever the finger lands. That includes a start that's being tried, and the replay. A tap or a sideways drag sets the start, the work's length or the replay's time.
+- In light and dark high contrast (forced colors), and in print, every name, count and bar can be read, and so can what's picked, what's closed and which start is on show. A frame marks the picked hours and the closure's hours there. The diagram stays dark, and prints so even without backgrounds.
 - A count in the grid is exact up to 9,999. A larger one is rounded, as in "57k" or "1M", and its tooltip and spoken label give it exactly.
 - A file loads whole, or is refused with its reason and changes nothing. One bad row refuses it, and the first is named. Several files dropped together are refused too.
 - A file has at most 100 MB (100,000,000 bytes) and at most 1,000,000 trips. Its size in bytes comes first, whatever it holds. After that it's read from the top, and refused for the first fault that's met.

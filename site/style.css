@@ -75,3 +75,14 @@ dialog pre { margin-top: 0.75rem }
   .app { padding-inline: 0.6rem }
   .box { padding-inline: 0.7rem }
 }
+
+/* Paper and high contrast both drop backgrounds, which is what the bars and the diagram's land are.
+   On paper they're kept. In high contrast, each part's own sheet says what it keeps. */
+@media print {
+  :root { --bar: #0b7a5c; --bar-muted: #7f8a85 }
+  .app { print-color-adjust: exact }
+}
+
+@media (forced-colors: active) {
+  :root { --bar: Highlight; --bar-muted: color-mix(in srgb, CanvasText 50%, Canvas) }
+}

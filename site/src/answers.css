@@ -44,3 +44,6 @@
   /* What gets the focus scrolls clear of them. */
   :global(.map *) { scroll-margin-bottom: 6rem }
 }
+
+/* On paper they'd cover the foot of a tall diagram. */
+@media print { .topics { position: static; background: none } }

@@ -6,3 +6,6 @@ footer { position: relative; display: flex; flex-wrap: wrap; align-items: center
 
 .no-trips { display: flex; flex-wrap: wrap; align-items: center; gap: 0.3rem 0.6rem; margin-left: auto }
 .no-trips p { margin: 0; color: var(--picked); font-weight: 600 }
+
+/* Its colors say what's picked and closed, and are all chosen to stand out on the land. */
+@media (forced-colors: active) { .map { --asphalt: #6f8780; forced-color-adjust: none } }

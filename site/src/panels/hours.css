@@ -7,3 +7,14 @@
 
 .entries { position: absolute; inset-inline: 15%; border-top: 2px solid var(--foreground); transition: bottom var(--glide) }
 .key::before { content: ""; width: 0.9rem; border-top: 2px solid var(--foreground) }
+
+/* A frame marks just the picked hours, since one round every column would look like a bar. */
+@media (forced-colors: active) {
+  .column { border: 0; background: none }
+  .column[aria-pressed="true"] { box-shadow: 0 0 0 1px CanvasText }
+  .column, .bar, .entries { forced-color-adjust: none }
+  .column:focus-visible { outline-color: CanvasText }
+  .entries { border-color: CanvasText; outline: 1px solid Canvas }
+}
+
+@media print { .column[aria-pressed="true"] { box-shadow: 0 0 0 1px var(--foreground) } }

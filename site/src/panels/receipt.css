@@ -11,3 +11,5 @@ b { text-align: end }
 
 .sum { padding-top: 0.7rem; border-top: 1px dashed var(--input); color: var(--foreground) }
 .sum span { grid-column: span 2; font-weight: 700 }
+
+@media (forced-colors: active) { .picked .stop { border-color: Highlight } }

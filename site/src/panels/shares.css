@@ -14,3 +14,8 @@
 
 /* A phone has no room for the share per kilometer. */
 @media (max-width: 34rem) { .shares :global(tr > :nth-child(3)) { display: none } }
+
+@media (forced-colors: active) {
+  .picked, .amount { forced-color-adjust: none }
+  .amount { color: CanvasText }
+}

@@ -30,3 +30,16 @@
 .slider::-moz-range-thumb { width: calc(100% / 96); border: 0 }
 
 @media (max-width: 34rem) { .bars { gap: 0 } }
+
+/* The start on show often has the shortest bar, so a frame marks its hours. */
+@media (forced-colors: active), print {
+  .band { border: 1px dashed CanvasText }
+  .band:first-child { border-left: 2px solid CanvasText }
+  .best::before { background: Canvas }
+}
+
+@media print { .bars { --disturbed: #b03a0c } }
+
+@media (forced-colors: active) {
+  .bars { --disturbed: Highlight; --foreground: CanvasText; --primary-text: CanvasText; forced-color-adjust: none }
+}

@@ -26,3 +26,8 @@
 /* Each label has no width, so that it's centered on its own hour. */
 .times { display: flex; grid-column: 2; justify-content: space-between; color: var(--muted-foreground); font-size: 0.72rem }
 .times span { display: flex; justify-content: center; width: 0 }
+
+/* The key speaks of a yellow edge, so the jobs keep their colors. */
+@media (forced-colors: active) {
+  .lane { --border: GrayText; --muted: Canvas; --card: CanvasText; forced-color-adjust: none }
+}

@@ -21,3 +21,9 @@
 .left-out { color: var(--muted-foreground) }
 .left-out .bar { background: var(--bar-muted) }
 .count { font-variant-numeric: tabular-nums; text-align: end }
+
+/* A picked row gets a frame, since a fill in the theme's highlight would hide its bar. */
+@media (forced-colors: active) {
+  .vehicle[aria-pressed="true"] { background: Canvas; box-shadow: inset 0 0 0 2px Highlight; color: CanvasText }
+  .bar { forced-color-adjust: none }
+}

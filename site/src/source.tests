@@ -127,3 +127,21 @@ test "a file with semicolons may have decimal commas, but nothing that could be 
   tab.click("Download these trips")
   expect tab.downloads()[0].text().lines()[1] == "car,Anchor Bay,Brindle,07:00:00,07:10:00,7.50"
 }
+
+test "blank rows are skipped, and take no number" {
+  set_time_limit(2m)
+  separator = each(",", ";")
+  header = "vehicle,entry,exit,entered,left,toll"
+  file = "{header}\ncar,A,C,07:00,07:25,4.30\n,,,,,\nvan,C,D,00:30,00:45,2.50\n,,\n \n"
+  tab = open_tab("/")
+  expect try_loading(tab, file.replace(",", separator)) is none
+  for (text, reason) in [
+    (file.replace("van,C", "van,Q"), "Trip 2: “Q” isn't a junction on this motorway."),
+    (file.replace(",,,,,", ",,,,,4.30"), "Trip 2: “” isn't a junction on this motorway."),
+    ("{header}\n,,,,,", "It has no trips."),
+  ] {
+    expect try_loading(tab, text.replace(",", separator)) == "That file wasn't loaded. {reason}"
+  }
+
+  expect tab.texts(css(".answer"))[..2] == ["2 trips", "€6.80"]
+}

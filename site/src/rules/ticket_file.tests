@@ -163,3 +163,57 @@ test "whatever separators the rows have, the first that differs from the header'
     none => "3 trips"
   }
 }
+
+// A file's trips, or else why it's refused.
+fn outcome(file: Str) -> (List<Ticket>, Text) {
+  tickets = read(file) catch e { return ([], e.reason) }
+  (tickets, "")
+}
+
+table Row          | text: Str                              | fault: Str? {
+  car              | "car,A,C,07:00,07:25,4.30"             | none
+  quoted           | "\"van\n\",C,D,00:30,00:45,\"\n2.50\"" | none
+  unknown_junction | "car,Q,C,07:00,07:25,4.30"             | "“Q” isn't a junction on this motorway."
+  only_a_toll      | ",,,,,4.30"                            | "“” isn't a junction on this motorway."
+  only_a_class     | "car,,"                                | "it needs six cells."
+  seven_blanks     | ",,,,,,"                               | "it needs six cells."
+}
+
+fn file_of(rows: [Text], separator: Str, line_end: Str) -> Text {
+  "{columns.join(",")}{line_end}{rows.join(line_end)}".replace(",", separator)
+}
+
+table BlankCell | text: Str {
+  empty         | ""
+  space         | " "
+  spaces        | "   "
+  quoted        | "\" \""
+}
+
+type CellCount = Int where 1 <= it <= 6
+data BlankRow { place: u8, cells: [BlankCell; 6], count: CellCount }
+
+test "blank rows below the first change neither a file's trips nor its reason" (
+  rows: List<Row>,
+  blanks: List<BlankRow>,
+) {
+  for chosen in [rows, rows.filter(row => row.fault is none)] {
+    plain = chosen.map(row => Text(row.text))
+    var padded = copy plain
+    for blank in blanks {
+      text = blank.cells[..blank.count].map(cell => cell.text).join(",")
+      padded.insert(Int(blank.place) % (padded.size + 1), text)
+    }
+
+    for separator in [",", ";", "\t", "|"] {
+      for line_end in ["\n", "\r\n"] {
+        expect outcome(file_of(padded, separator, line_end))
+          == outcome(file_of(plain, separator, line_end))
+      }
+    }
+  }
+}
+
+expect refusal(",,,,,,") == "Trip 1: it needs six cells."
+expect refusal("\u{a0}") == "Trip 1: it needs six cells."
+expect outcome(",,,,,\n{file_of([Row.car.text], ",", "\n")}").1.starts_with("Its first row")

@@ -38,6 +38,7 @@ Where the brief is silent, these rules hold.
 - In light and dark high contrast (forced colors), and in print, every name, count and bar can be read, and so can what's picked, what's closed and which start is on show. A frame marks the picked hours and the closure's hours there. The diagram stays dark, and prints so even without backgrounds.
 - A count in the grid is exact up to 9,999. A larger one is rounded, as in "57k" or "1M", and its tooltip and spoken label give it exactly.
 - A file loads whole, or is refused with its reason and changes nothing. One bad row refuses it, and the first is named. Several files dropped together are refused too.
+- Below a file's first row, a row of up to six cells that are all empty or only spaces is skipped, whichever separator the file has. Like an empty line, it isn't a trip and takes no number. Tabs and line breaks in a cell count as spaces, as they do round any cell's text. A row with anything else in any cell is judged as a trip.
 - A file has at most 100 MB (100,000,000 bytes) and at most 1,000,000 trips. Its size in bytes comes first, whatever it holds. After that it's read from the top, and refused for the first fault that's met.
 - In a file, a trip that leaves earlier on the clock than it entered has passed midnight. Its row is bad if it takes more than 12 hours, or averages more than 300 km/h over its route, which includes taking no time.
 - A toll in a file is at most €10,000. In a file with semicolons, it's digits, which may be followed by a comma or a point and one or two more digits, so `7,50` loads and `1.500` is a bad row. Other files have a decimal point, and so does the download.

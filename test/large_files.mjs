@@ -27,8 +27,8 @@ const cases = [
   [Array(5).fill(filled(118_000_000, header, row)).flat(), tooLarge],
 
   ...[",", ";", "x", "€", ",\n", "\n"].map((filler) => [filled(limit, "", filler), noHeader]),
-  ...[",", ";", "x", '"",', ",\n"].map((filler) => [filled(limit, header, filler), refused("Trip 1: it needs six cells.")]),
-  [filled(limit, header, "\n"), refused("It has no trips.")],
+  ...[",", ";", "x", '"",', ",,,,,,\n"].map((filler) => [filled(limit, header, filler), refused("Trip 1: it needs six cells.")]),
+  ...["\n", ",\n"].map((filler) => [filled(limit, header, filler), refused("It has no trips.")]),
   [filled(limit, header, row), tooMany],
 
   // This is at both limits, with the longest route and the highest toll.

@@ -108,7 +108,7 @@ test "a million trips load, and one more is refused" {
   expect try_loading(tab, "{million}car,A,B,07:00,07:10,1")
     == "That file wasn't loaded. It has more than 1,000,000 trips."
   expect tab.texts(css(".answer"))[..2] == ["6 trips", "€39.22"]
-  expect try_loading(tab, million) is none
+  expect try_loading(tab, "{million},,,,,") is none
   expect tab.texts(css(".answer"))[..2] == ["1,000,000 trips", "€7,448,992.50"]
 }
 

@@ -73,6 +73,7 @@ pub fn read(text: Str) -> List<Ticket> fails Unreadable {
 
   var tickets = List<Ticket>()
   while next_row(edit rows) is some(cells) {
+    if is_blank(cells) { continue }
     if tickets.size >= most_trips {
       fail Unreadable { reason: "It has more than {most_trips.with_commas()} trips." }
     }
@@ -96,6 +97,8 @@ fn next_row(edit rows: csv.Reader) -> List<Text>? {
 
   if has_row { rows.row.map(cell => Text(cell.trim())) } else { none }
 }
+
+fn is_blank(cells: [Text]) -> Bool { not cells.is_empty() and cells.all(cell => cell.is_empty()) }
 
 fn read_ticket(number: Int, cells: [Text], separator: csv.Separator) -> Ticket {
   claim if succeeds { is_possible(result) }

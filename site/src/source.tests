@@ -145,3 +145,24 @@ test "blank rows are skipped, and take no number" {
 
   expect tab.texts(css(".answer"))[..2] == ["2 trips", "€6.80"]
 }
+
+// In Windows-1252, € is the byte 0x80.
+fn in_windows_1252(text: Str) -> List<u8> { text.bytes.replace("€", [0x80]) }
+
+test "a byte that isn't UTF-8 makes its own row bad, and hides no earlier one" {
+  set_time_limit(2m)
+  (header, row) = ("vehicle,entry,exit,entered,left,toll\n", "car,A,C,07:00,07:25,4.30\n")
+  rest = "{row.repeat(1000)}car,A,C,07:00,07:25,€4.30"
+  tab = open_tab("/")
+  expect try_loading(tab, in_windows_1252("{header}car,Q,C,07:00,07:25,4.30\n{rest}"))
+    == "That file wasn't loaded. Trip 1: “Q” isn't a junction on this motorway."
+  expect try_loading(tab, in_windows_1252("{header}{rest}"))
+    == "That file wasn't loaded. Trip 1001: it isn't UTF-8 text."
+
+  var utf16: List<u8> = [0xff, 0xfe]
+  for byte in "{header}{row}".replace("\n", each("\n", "\r\n")).bytes { utf16.put_le16(byte) }
+  expect try_loading(tab, utf16) == "That file wasn't loaded. It isn't UTF-8 text."
+  expect tab.texts(css("#answer-journeys")) == ["20,000 trips"]
+  expect try_loading(tab, "\u{feff}{header}{row}") is none
+  expect try_loading(tab, "\u{feff}\n{header}{row}".replace(",", ";")) is none
+}

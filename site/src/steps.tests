@@ -33,16 +33,16 @@ pub const four_trips = """
   coach,Anchor Bay,Brindle,00:00,00:15,4.00
   """
 
-pub fn load(tab: BrowserTab, text: Str) {
-  tab.add_file("trips.csv", "text/csv", text.bytes)
+pub fn load(tab: BrowserTab, file: [u8]) {
+  tab.add_file("trips.csv", "text/csv", file)
   tab.drop_files(css(".drop-zone"), ["trips.csv"])
 }
 
 // Opens the dialog, and waits for as long as a large file takes. Returns why it was refused, if it
 // was.
-pub fn try_loading(tab: BrowserTab, text: Str) -> Text? {
+pub fn try_loading(tab: BrowserTab, file: [u8]) -> Text? {
   tab.click("Trip data")
-  load(tab, text)
+  load(tab, file)
   expect becomes_true(1m, () => tab.count(css("dialog")) == tab.count(css("dialog .alert")))
   problem = try tab.texts(css("dialog .alert")).first()
   tab.click("Close")

@@ -166,3 +166,35 @@ test "a byte that isn't UTF-8 makes its own row bad, and hides no earlier one" {
   expect try_loading(tab, "\u{feff}{header}{row}") is none
   expect try_loading(tab, "\u{feff}\n{header}{row}".replace(",", ";")) is none
 }
+
+// In a reason, # stands for the trip's number.
+table Line    | text: Str                        | reason: Str? {
+  good        | "car,A,C,07:00,07:25,\"\n4.30\"" | none
+  blank       | ",,"                             | none
+  bad         | "car,A,A,07:00,07:25,1"          | "Trip #: it leaves where it entered."
+  replaced    | "car,\u{fffd},C,07:00,07:25,1"   | "Trip #: “\u{fffd}” isn't a junction"
+  not_csv     | "c\"a\"r,A,C,07:00,07:25,1"      | "It isn't CSV"
+  stray       | "car,A,C,07:00,07:25,€1"         | "Trip #: it isn't UTF-8 text."
+  stray_below | "car,A,C,07:00,07:25,\"1\n€\""   | "Trip #: it isn't UTF-8 text."
+}
+
+test "whichever two kinds of row a file has, it's refused for the first fault from the top" {
+  set_time_limit(3m)
+  tab = open_six_trips()
+  before = diagram_figures(tab)
+  tab.click("Trip data")
+  for first in Line.all {
+    for second in Line.all {
+      lines: List<Line> = [first, second, :stray]
+      rows = lines.map(line => line.text).join("\n")
+      load(tab, in_windows_1252("vehicle,entry,exit,entered,left,toll\n{rows}"))
+
+      trips = lines.filter(line => line != :blank)
+      at = trips.find_where(line => line.reason is not none) else panic("the last is bad")
+      reason = (trips[at].reason else "").replace("#", "{at + 1}")
+      expect tab.has_text(css("dialog .alert"), reason)
+    }
+  }
+
+  expect diagram_figures(tab) == before
+}

@@ -40,6 +40,7 @@ Where the brief is silent, these rules hold.
 - A file loads whole, or is refused with its reason and changes nothing. One bad row refuses it, and the first is named. Several files dropped together are refused too.
 - Below a file's first row, a row of up to six cells that are all empty or only spaces is skipped, whichever separator the file has. Like an empty line, it isn't a trip and takes no number. Tabs and line breaks in a cell count as spaces, as they do round any cell's text. A row with anything else in any cell is judged as a trip.
 - A file has at most 100 MB (100,000,000 bytes) and at most 1,000,000 trips. Its size in bytes comes first, whatever it holds. After that it's read from the top, and refused for the first fault that's met.
+- A byte that isn't UTF-8 makes its own row bad. If that's the first fault, the reason gives the trip's number and says that it isn't UTF-8 text, even if the row has another bad cell. In the first row, the reason is just "It isn't UTF-8 text". A UTF-8 file may begin with a byte-order mark.
 - In a file, a trip that leaves earlier on the clock than it entered has passed midnight. Its row is bad if it takes more than 12 hours, or averages more than 300 km/h over its route, which includes taking no time.
 - A toll in a file is at most €10,000. In a file with semicolons, it's digits, which may be followed by a comma or a point and one or two more digits, so `7,50` loads and `1.500` is a bad row. Other files have a decimal point, and so does the download.
 

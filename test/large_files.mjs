@@ -28,8 +28,14 @@ const cases = [
 
   ...[",", ";", "x", "€", ",\n", "\n"].map((filler) => [filled(limit, "", filler), noHeader]),
   ...[",", ";", "x", '"",', ",,,,,,\n"].map((filler) => [filled(limit, header, filler), refused("Trip 1: it needs six cells.")]),
-  ...["\n", ",\n"].map((filler) => [filled(limit, header, filler), refused("It has no trips.")]),
+  ...["\n", ",,,,,\r\n"].map((filler) => [filled(limit, header, filler), refused("It has no trips.")]),
   [filled(limit, header, row), tooMany],
+
+  // A number stands for a byte, and this one isn't UTF-8.
+  [[[0x80, limit + 1]], tooLarge],
+  [[[0x80, limit]], refused("It isn't UTF-8 text.")],
+  [[[header, 1], [0x80, limit - header.length]], refused("Trip 1: it isn't UTF-8 text.")],
+  [[[header, 1], [row.padStart(100), 999_999], [0x80, 1]], refused("Trip 1000000: it isn't UTF-8 text.")],
 
   // This is at both limits, with the longest route and the highest toll.
   [[[header, 1], [row.padStart(100), 999_999], [row.padStart(100 - header.length), 1]], ["loaded", "1,000,000 trips"]],
@@ -50,7 +56,8 @@ async function load(parts) {
   (await until(() => button("Trip data"))).click();
   const input = await until(() => find("dialog input[type=file]"));
   const chosen = new DataTransfer();
-  chosen.items.add(new File(parts.map(([text, times]) => text.repeat(times)), "trips.csv"));
+  const repeat = ([part, times]) => (typeof part === "string" ? part.repeat(times) : new Uint8Array(times).fill(part));
+  chosen.items.add(new File(parts.map(repeat), "trips.csv"));
   input.files = chosen.files;
   input.dispatchEvent(new Event("change", { bubbles: true }));
 

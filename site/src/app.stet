@@ -19,11 +19,11 @@ import ./words
 const config = site.Config { base: "./" }
 
 // A larger file could crash the tab just by being read.
-claim before Files.read_text(file) {
+claim before Files.read_bytes(file) {
   any Files.size(measured) returned bytes { measured == file and bytes <= 100_000_000 }
 }
 
-claim never uses Files.read_bytes
+claim never uses Files.read_text
 
 view Page() {
   <div class="app">

@@ -25,8 +25,8 @@ fn download() {
 
 fn read(file: File) -> List<Ticket> {
   ticket_file.check_size(Files.size(file))
-  text = await Files.read_text(file) else fail Unreadable { reason: "It isn't UTF-8 text." }
-  ticket_file.read(text)
+  bytes = await Files.read_bytes(file) else fail ticket_file.not_utf8
+  ticket_file.read(bytes)
 }
 
 view SourceDialog(on.close) {

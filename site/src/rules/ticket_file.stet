@@ -6,6 +6,8 @@ import ./trip { Ticket, Vehicle }
 
 pub data Unreadable { reason: Text }
 
+pub const not_utf8 = Unreadable { reason: "It isn't UTF-8 text." }
+
 pub type Euros = Decimal(2)
 
 const columns: List<Text> = ["vehicle", "entry", "exit", "entered", "left", "toll"]
@@ -52,12 +54,14 @@ spec fn is_possible(ticket: Ticket) -> Bool {
 }
 
 // One bad row refuses the whole file, since figures from part of a day would mislead.
-pub fn read(text: Str) -> List<Ticket> fails Unreadable {
+pub fn read(file: [u8]) -> List<Ticket> fails Unreadable {
   claim if succeeds {
     every ticket in result { is_possible(ticket) }
   }
 
   claim if succeeds { 1 <= result.size <= 1_000_000 }
+
+  (text, stray) = decode(file.strip_prefix("\u{feff}") else file)
 
   // Only the header counts, since a bad row and some decimal commas could outvote it.
   separator = csv.guess_separator(text.trim().cut('\n').0.trim())
@@ -66,20 +70,20 @@ pub fn read(text: Str) -> List<Ticket> fails Unreadable {
   var rows = csv.reader(text, separator)
   rows.max_cells = columns.size
 
-  header = (next_row(edit rows) else []).map(name => name.lower_ascii())
-  if header != columns {
+  :cells(header) = (next_row(edit rows, stray) else Row.cells([])) else fail not_utf8
+  if header.map(name => name.lower_ascii()) != columns {
     fail Unreadable { reason: "Its first row has to be {columns.join(",")}." }
   }
 
   var tickets = List<Ticket>()
-  while next_row(edit rows) is some(cells) {
-    if is_blank(cells) { continue }
+  while next_row(edit rows, stray) is some(row) {
+    if row.is_blank() { continue }
     if tickets.size >= most_trips {
       fail Unreadable { reason: "It has more than {most_trips.with_commas()} trips." }
     }
 
     number = tickets.size + 1
-    tickets.push(read_ticket(number, cells, separator) catch e {
+    tickets.push(read_ticket(number, row, separator) catch e {
       fail Unreadable { reason: "Trip {number}: {e.reason}" }
     })
   }
@@ -88,21 +92,64 @@ pub fn read(text: Str) -> List<Ticket> fails Unreadable {
   tickets
 }
 
+// A byte that isn't UTF-8. Lines count from 1 and end in LF, as the CSV reader's do.
+data StrayByte { line: Int, follows_cr: Bool }
+
+// Gives the text, and its first stray byte. The rest is still needed, to tell whether a quote is
+// closed. It has "?" for all that isn't ASCII, since utf8_lossy takes seconds on a binary file.
+fn decode(bytes: [u8]) -> (Text, StrayByte?) {
+  if bytes.utf8() is some(text) { return (text, none) }
+
+  at = bytes.find_invalid_utf8() else panic("it isn't UTF-8")
+  var mended: List<u8> = copy bytes
+  for i in at..mended.size {
+    if mended[i] > 127 { mended[i] = '?' }
+  }
+
+  before = bytes[..at]
+  stray = StrayByte {
+    line: 1 + line_breaks(before),
+    follows_cr: before[(before.find_last('\n') else 0)..].has('\r'),
+  }
+
+  (mended.utf8() else panic("the rest is ASCII"), stray)
+}
+
+fn line_breaks(bytes: [u8]) -> Int { bytes.count(byte => byte == '\n') }
+
+type Row = cells(List<Text>) | not_utf8
+
+fn Row.is_blank(self) -> Bool {
+  self is :cells(cells) and not cells.is_empty() and cells.all(cell => cell.is_empty())
+}
+
 // A row with too many cells isn't read, so it comes back with none, and is refused for that.
-fn next_row(edit rows: csv.Reader) -> List<Text>? {
+fn next_row(edit rows: csv.Reader, stray: StrayByte?) -> Row? {
   has_row = rows.next() catch e {
-    if e.kind == :too_many_cells { return [] }
+    // A file whose lines end in CR is all one line, and its first CR comes before the byte.
+    if stray is some(byte)
+        and (byte.line < e.line or (byte.line == e.line and not byte.follows_cr)) {
+      return :not_utf8
+    }
+
+    if e.kind == :too_many_cells { return :cells([]) }
     fail Unreadable { reason: "It isn't CSV: {e}." }
   }
 
-  if has_row { rows.row.map(cell => Text(cell.trim())) } else { none }
+  if not has_row { return none }
+
+  // A quoted cell may run over several lines.
+  if stray is some(byte) and byte.line <= rows.line + rows.row.sum(cell => line_breaks(cell)) {
+    return :not_utf8
+  }
+
+  :cells(rows.row.map(cell => Text(cell.trim())))
 }
 
-fn is_blank(cells: [Text]) -> Bool { not cells.is_empty() and cells.all(cell => cell.is_empty()) }
-
-fn read_ticket(number: Int, cells: [Text], separator: csv.Separator) -> Ticket {
+fn read_ticket(number: Int, row: Row, separator: csv.Separator) -> Ticket {
   claim if succeeds { is_possible(result) }
 
+  :cells(cells) = row else fail Unreadable { reason: "it isn't UTF-8 text." }
   [vehicle, from, to, start, end, toll] = cells
     else fail Unreadable { reason: "it needs six cells." }
   (entry, exit) = (read_junction(from), read_junction(to))

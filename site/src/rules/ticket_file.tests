@@ -165,12 +165,12 @@ test "whatever separators the rows have, the first that differs from the header'
 }
 
 // A file's trips, or else why it's refused.
-fn outcome(file: Str) -> (List<Ticket>, Text) {
+fn outcome(file: [u8]) -> (List<Ticket>, Text) {
   tickets = read(file) catch e { return ([], e.reason) }
   (tickets, "")
 }
 
-table Row          | text: Str                              | fault: Str? {
+table Sample       | text: Str                              | fault: Str? {
   car              | "car,A,C,07:00,07:25,4.30"             | none
   quoted           | "\"van\n\",C,D,00:30,00:45,\"\n2.50\"" | none
   unknown_junction | "car,Q,C,07:00,07:25,4.30"             | "“Q” isn't a junction on this motorway."
@@ -194,7 +194,7 @@ type CellCount = Int where 1 <= it <= 6
 data BlankRow { place: u8, cells: [BlankCell; 6], count: CellCount }
 
 test "blank rows below the first change neither a file's trips nor its reason" (
-  rows: List<Row>,
+  rows: List<Sample>,
   blanks: List<BlankRow>,
 ) {
   for chosen in [rows, rows.filter(row => row.fault is none)] {
@@ -216,4 +216,44 @@ test "blank rows below the first change neither a file's trips nor its reason" (
 
 expect refusal(",,,,,,") == "Trip 1: it needs six cells."
 expect refusal("\u{a0}") == "Trip 1: it needs six cells."
-expect outcome(",,,,,\n{file_of([Row.car.text], ",", "\n")}").1.starts_with("Its first row")
+expect outcome(",,,,,\n{file_of([Sample.car.text], ",", "\n")}").1.starts_with("Its first row")
+
+test "wherever in a row a stray byte is, that row is blamed" {
+  stray: List<u8> =
+    each([0x80], [0xff], [0xc3], [0xef, 0xbf], [0xf0, 0x90, 0x80], [0xed, 0xa0, 0x80])
+  line_end = each("\n", "\r\n", "\r\r\n\n")
+  rows: List<Text> = [columns.join(","), Sample.quoted.text, ",,", Sample.car.text]
+  reasons = ["It", "Trip 1: it", "Trip 2: it", "Trip 2: it"]
+  file = rows.join(line_end)
+
+  var start = 0
+  for i, row in rows {
+    for at in start..=start + row.size {
+      expect outcome(concat([file.bytes[..at], stray, file.bytes[at..]])).1
+        == "{reasons[i]} isn't UTF-8 text."
+    }
+
+    start += row.size + line_end.size
+  }
+}
+
+test "a stray byte below a fault doesn't change the reason" {
+  good = Text(Sample.car.text)
+  files = [
+    "vehicle,entry\n{good}",
+    file_of([good, good], ",", "\r"),
+    file_of(["\"{good}"], ",", "\n"),
+  ]
+    + Sample.all
+      .filter(row => row.fault is not none)
+      .map(row => file_of([good, row.text], ",", "\n"))
+  for file in files {
+    line_end = if file.has('\r') { "\r" } else { "\n" }
+    expect outcome(file).1 != "" and outcome(concat([file, line_end, [0x80]])) == outcome(file)
+  }
+}
+
+test "no bytes make the reader panic, and only UTF-8 loads" (rest: List<u8>) {
+  (tickets, _) = outcome(concat([file_of([Sample.car.text], ",", "\n"), "\n", rest]))
+  expect tickets.is_empty() or rest.utf8() is not none
+}

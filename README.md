@@ -14,7 +14,7 @@ It's written in Stet, whose pages are experimental, and has only been tried in C
 
     stet run --watch    # serves it at http://127.0.0.1:8080 (needs Node 22.15 or later)
     stet prove          # proves the claims
-    stet test           # runs the tests, some of them in Chromium (--scripts adds 100 MB files and timings)
+    stet test           # runs the tests, some of them in Chromium (--scripts adds 100 MB files, timings, gestures and colors)
     stet release        # writes the site to site/dist
 
 ## The rules
@@ -130,12 +130,14 @@ The claims are in site/src/rules, and those about when a file is read are in app
 - The table of stretches: their lengths, and that the motorway has no loops, so that a direct route is the only one.
 - That the picked stretches are listed in driving order, which is tried for every set that a route takes in, and when no journey crosses them all.
 - The average length of a trip, the price per kilometer, the picked stretches' part of the tolls, the percentages, and writing times and money as text.
-- The made-up traffic, reading and writing a file's cells, and where a vehicle is in the replay. test/large_files.mjs gives the built page files at and over the limits.
+- The made-up traffic, reading and writing a file's cells, skipping its blank rows, finding its first fault, and where a vehicle is in the replay. test/large_files.mjs gives the built page files at and over the limits.
 - That every pick shows under each question, and that counts fit their cells in windows from 320 pixels wide.
 - That a link shows someone else the same answers. It leaves out the replay, and a table's order and page.
 - The plan's timeline, its marks on the diagram, its replay, its download and its link, and that it fits a phone and works by keyboard.
 - How long a change to the plan takes. test/plan_speed.mjs holds three plans to the two limits, in the built page. The slowest case that was tried by hand, a million 12-hour trips against three short jobs on every stretch, took from 7 to 11 seconds, so it can miss the limit.
 - That a click on an arrow picks its own stretch, that no tooltip takes a click, and that the row of questions doesn't hide the keyboard's focus.
+- That a double click or tap changes the plan once, and that scrolling changes nothing. test/double_clicks.mjs compares one press with several on each such button, and test/swipes.mjs scrolls from every kind of control. Touch is only emulated, and hasn't been tried on a real phone.
+- That the page can be read in high contrast and in print. test/colors.mjs takes away the text, the charts' bars and each mark of a state in turn, and compares the pixels. Both modes are only emulated, and it leaves out the dialogs.
 
 ## What's checked as it runs
 
@@ -143,7 +145,7 @@ An index or a sum that the compiler couldn't prove safe keeps a guard, which sto
 
 ## The code
 
-site/src/rules has the rules, with no vars or views. Their claims are stated by spec functions, such as `finds_closed`, `lost_to_closure`, `Filter.asks_for` and `Ticket.time_after`, which are kept apart from the code on purpose. state.stet and planner.stet hold what's been asked, and plan.stet holds the jobs. map/ draws the diagram and the replay, and panels/ draws the rest.
+site/src/rules has the rules, with no vars or views. Their claims are stated by spec functions, such as `finds_closed`, `lost_to_closure`, `Filter.asks_for` and `Ticket.time_after`, which are kept apart from the code on purpose. state.stet and planner.stet hold what's been asked, and plan.stet holds the jobs. map/ draws the diagram and the replay, and panels/ draws the rest. Every slider is slider.stet's, which a finger can scroll from, and double_clicks.stet drops the rest of a double click when the plan asks it to.
 
 The plan is a `Schedule` in the rules, where `closure.Plan` is the answer for one closure. spared.stet and cube.stet count the trips for all the starts of the free jobs in one pass, and search.stet tries those that are allowed.
 

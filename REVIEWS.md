@@ -1,5 +1,7 @@
 # Reviews
 
+Bugs 1 to 3 below are fixed, and so are the questions about double clicks, high contrast, print and blank rows. The owner has settled the other questions as the page behaves today.
+
 ## 2027-01-09, of 1f756f7
 
 Two bugs were found, both in how the page takes a click or a touch. No count, start or sum was wrong for the question on show.

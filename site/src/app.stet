@@ -23,7 +23,9 @@ claim before Files.read_bytes(file) {
   any Files.size(measured) returned bytes { measured == file and bytes <= 100_000_000 }
 }
 
-claim never uses Files.read_text
+claim before Files.read_text(file) {
+  any Files.size(measured) returned bytes { measured == file and bytes <= 100_000_000 }
+}
 
 view Page() {
   <div class="app">

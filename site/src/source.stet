@@ -25,8 +25,10 @@ fn download() {
 
 fn read(file: File) -> List<Ticket> {
   ticket_file.check_size(Files.size(file))
-  bytes = await Files.read_bytes(file) else fail ticket_file.not_utf8
-  ticket_file.read(bytes)
+
+  // The browser decodes text much faster, but doesn't say where it stops being UTF-8.
+  if await Files.read_text(file) is some(text) { return ticket_file.read(text) }
+  ticket_file.read_bytes(await Files.read_bytes(file) else fail ticket_file.not_utf8)
 }
 
 view SourceDialog(on.close) {

@@ -54,14 +54,12 @@ spec fn is_possible(ticket: Ticket) -> Bool {
 }
 
 // One bad row refuses the whole file, since figures from part of a day would mislead.
-pub fn read(file: [u8]) -> List<Ticket> fails Unreadable {
+pub fn read(text: Str, stray: StrayByte? = none) -> List<Ticket> fails Unreadable {
   claim if succeeds {
     every ticket in result { is_possible(ticket) }
   }
 
   claim if succeeds { 1 <= result.size <= 1_000_000 }
-
-  (text, stray) = decode(file.strip_prefix("\u{feff}") else file)
 
   // Only the header counts, since a bad row and some decimal commas could outvote it.
   separator = csv.guess_separator(text.trim().cut('\n').0.trim())
@@ -93,12 +91,17 @@ pub fn read(file: [u8]) -> List<Ticket> fails Unreadable {
 }
 
 // A byte that isn't UTF-8. Lines count from 1 and end in LF, as the CSV reader's do.
-data StrayByte { line: Int, follows_cr: Bool }
+pub data StrayByte { line: Int, follows_cr: Bool }
 
-// Gives the text, and its first stray byte. The rest is still needed, to tell whether a quote is
-// closed. It has "?" for all that isn't ASCII, since utf8_lossy takes seconds on a binary file.
-fn decode(bytes: [u8]) -> (Text, StrayByte?) {
-  if bytes.utf8() is some(text) { return (text, none) }
+// Reads a file that may not be UTF-8. What follows a stray byte is still needed, to tell whether a
+// quote is closed. There "?" replaces all but ASCII, since utf8_lossy is slow on a binary file.
+pub fn read_bytes(file: [u8]) -> List<Ticket> fails Unreadable {
+  claim if succeeds {
+    1 <= result.size <= 1_000_000 and every ticket in result { is_possible(ticket) }
+  }
+
+  bytes = file.strip_prefix("\u{feff}") else file
+  if bytes.utf8() is some(text) { return read(text) }
 
   at = bytes.find_invalid_utf8() else panic("it isn't UTF-8")
   var mended: List<u8> = copy bytes
@@ -112,7 +115,7 @@ fn decode(bytes: [u8]) -> (Text, StrayByte?) {
     follows_cr: before[(before.find_last('\n') else 0)..].has('\r'),
   }
 
-  (mended.utf8() else panic("the rest is ASCII"), stray)
+  read(mended.utf8() else panic("the rest is ASCII"), stray: stray)
 }
 
 fn line_breaks(bytes: [u8]) -> Int { bytes.count(byte => byte == '\n') }

@@ -166,7 +166,7 @@ test "whatever separators the rows have, the first that differs from the header'
 
 // A file's trips, or else why it's refused.
 fn outcome(file: [u8]) -> (List<Ticket>, Text) {
-  tickets = read(file) catch e { return ([], e.reason) }
+  tickets = read_bytes(file) catch e { return ([], e.reason) }
   (tickets, "")
 }
 

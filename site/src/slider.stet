@@ -51,6 +51,7 @@ pub view Slider(position: Int, on.slide: Int, on.grab, ...input) {
     @finger = :away
   }
 
+  // A browser with no touch events never says that a scroll has ended, so a key ends it too.
   <input
     ...
     type="range"
@@ -62,6 +63,7 @@ pub view Slider(position: Int, on.slide: Int, on.grab, ...input) {
     on.touchstart={notice_scrolling(browser.event_of(event.handle) else return)}
     on.touchend={@finger = :away}
     on.touchcancel={@finger = :away}
+    on.keydown={@finger = :away}
     on.input={slide(value)}
   />
 }

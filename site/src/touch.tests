@@ -71,6 +71,9 @@ test "a drag is followed as it goes, and the keys work after a swipe" {
   set_time_limit(2m)
   tab = open_phone("/?stretches=cd&show=closure")
   swipe_down(tab, starts)
+
+  // This is all that a browser with no touch events says of a swipe.
+  tab.fire_event(starts, "pointercancel")
   tab.press_in(starts, "right")
   expect tab.texts(css(".sign b")) == ["Closed 02:45–06:45"]
 

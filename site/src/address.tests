@@ -1,6 +1,6 @@
 import random { Rng }
 import test_tabs { BrowserTab, css, open_tab }
-import ./steps { open_topic, try_adding }
+import ./steps { open_topic, sign, try_adding, try_start }
 
 with test_tabs
 
@@ -51,12 +51,12 @@ test "the link that's copied has the question" {
 
 test "a link and a reload keep the start that's being tried" {
   tab = open_tab("/?stretches=cd&show=closure")
-  tab.type("Start of the closure", "48")
-  sign: List<Text> = ["Closed 12:00–16:00", "892 trips disturbed"]
-  expect tab.texts(css(".sign > *")) == sign
-  expect open_tab(tab.address(), browser: "colleague").texts(css(".sign > *")) == sign
+  try_start(tab, "12:00")
+  at_noon = "Closed 12:00–16:00, 892 trips disturbed"
+  expect sign(tab) == at_noon
+  expect sign(open_tab(tab.address(), browser: "colleague")) == at_noon
   tab.reload()
-  expect tab.texts(css(".sign > *")) == sign
+  expect sign(tab) == at_noon
 }
 
 test "a link's start is dropped when the question changes, or if it isn't on a quarter hour" {

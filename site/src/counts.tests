@@ -1,6 +1,7 @@
 // Counts of every length, up to the limit on trips, in each place that has a box for one.
 import test_tabs { BrowserTab, css, open_tab }
-import ./steps { try_loading }
+import ./rules/samples { trip_file }
+import ./steps { try_loading, try_start }
 
 with test_tabs
 
@@ -9,12 +10,12 @@ const exits = "BCDEFGHIJKLM"
 
 // The counts are the grid's first row, and take the classes in turn.
 fn file_of(counts: [Int]) -> Text {
-  var file = "vehicle,entry,exit,entered,left,toll\n"
+  var rows = ""
   for i, count in counts {
-    file.add("{classes[i % 5]},A,{exits[i..i + 1]},7:0,8:0,9\n".repeat(count))
+    rows.add("{classes[i % 5]},A,{exits[i..i + 1]},7:0,8:0,9\n".repeat(count))
   }
 
-  file
+  trip_file(rows)
 }
 
 fn spilling(tab: BrowserTab, boxes: [Text]) -> List<Text> {
@@ -42,7 +43,7 @@ fn expect_room_for(counts: [Int], shown: Str) {
   expect_no_spills(tab, [".cell"])
 
   tab.press_in(css("[role=tab]:has(#answer-closure)"), "enter")
-  tab.type("Start of the closure", "28")
+  try_start(tab, "07:00")
   expect_no_spills(tab, [".classes", ".classes li", ".sign", "html"])
 }
 

@@ -1,8 +1,9 @@
 import test_tabs { BrowserTab, css, open_tab }
 import ./rules/network { Stretch }
+import ./rules/samples { trip_file }
 import ./steps {
   fifty_made_up_days, four_trips, money, open_topic, plan_summary, try_adding, try_changing,
-  try_loading,
+  try_loading, try_start,
 }
 
 with test_tabs
@@ -123,7 +124,7 @@ test "adding says what will happen and what did, until the closure changes" {
   expect tab.texts(css("#answer-plan")) == ["1 job"]
 
   tab.click("Day, 07–19")
-  tab.type("Start of the closure", "30")
+  try_start(tab, "07:30")
   tab.click("Crew 3")
   expect tab.count(css(".alert")) == 0 and tab.is_checked("Pin it at 07:30")
   tab.click("Add to plan")
@@ -266,7 +267,7 @@ test "the largest sums that a file can give are exact, and fit a phone" {
   set_time_limit(5m)
   tab = open_tab("/?stretches=bc&show=plan&jobs=bc-1-1-night-23:00")
   row = "car,A,D,23:30,00:25:18,10000\n"
-  expect try_loading(tab, "vehicle,entry,exit,entered,left,toll\n{row.repeat(1_000_000)}") is none
+  expect try_loading(tab, trip_file(row.repeat(1_000_000))) is none
   tab.resize(320, 800)
 
   // Each pays €3,327.31 for the first 18.4 of its 55.3 km.
@@ -276,7 +277,7 @@ test "the largest sums that a file can give are exact, and fit a phone" {
   expect not [".money", ".job dl"].any(selector => tab.overflows_horizontally(css(selector)))
 
   open_topic(tab, "closure")
-  tab.type("Start of the closure", "92")
+  try_start(tab, "23:00")
   expect money(tab) == sums and not tab.overflows_horizontally(css(".money"))
 }
 

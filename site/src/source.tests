@@ -1,4 +1,5 @@
 import test_tabs { css, open_tab, role }
+import ./rules/samples { first_row, trip_file }
 import ./steps { diagram_figures, fifty_made_up_days, load, open_six_trips, try_loading }
 
 with test_tabs
@@ -18,10 +19,7 @@ test "a file with a mistake is refused whole, and says where" {
   tab = open_six_trips()
   before = diagram_figures(tab)
   tab.click("Trip data")
-  load(
-    tab,
-    "vehicle,entry,exit,entered,left,toll\ncar,A,B,07:00,07:10,1\ncar,A,Paris,07:00,09:10,1",
-  )
+  load(tab, trip_file("car,A,B,07:00,07:10,1\ncar,A,Paris,07:00,09:10,1"))
   expect tab.texts(css("dialog .alert"))
     == ["That file wasn't loaded. Trip 2: “Paris” isn't a junction on this motorway."]
   expect diagram_figures(tab) == before
@@ -38,9 +36,8 @@ test "the download has the trips that are loaded" {
 test "two files that are dropped together aren't passed off as one day" {
   tab = open_six_trips()
   before = diagram_figures(tab)
-  header = "vehicle,entry,exit,entered,left,toll"
-  tab.add_file("morning.csv", "text/csv", "{header}\ncar,A,B,07:00,07:10,1".bytes)
-  tab.add_file("evening.csv", "text/csv", "{header}\ncar,B,A,17:00,17:10,1".bytes)
+  tab.add_file("morning.csv", "text/csv", trip_file("car,A,B,07:00,07:10,1").bytes)
+  tab.add_file("evening.csv", "text/csv", trip_file("car,B,A,17:00,17:10,1").bytes)
   tab.click("Trip data")
   tab.drop_files(css(".drop-zone"), ["morning.csv", "evening.csv"])
   expect diagram_figures(tab) == before
@@ -67,10 +64,7 @@ test "a drop loads every trip that it has, or else changes nothing and says why"
     before = diagram_figures(tab)
     names = List.filled_by(samples.size, i => "{i}-{samples[i].name}.csv")
     for i, sample in samples {
-      tab.add_file(names[i], "text/csv", concat([
-        "vehicle,entry,exit,entered,left,toll\n",
-        sample.rows,
-      ]))
+      tab.add_file(names[i], "text/csv", concat([first_row, "\n", sample.rows]))
     }
 
     tab.click("Trip data")
@@ -86,7 +80,7 @@ test "a drop loads every trip that it has, or else changes nothing and says why"
 }
 
 test "a trip at over 300 km/h refuses its file, and the page keeps its trips and picks" {
-  file = "vehicle,entry,exit,entered,left,toll\ncar,Foxhollow,Greypass,07:00:00,07:06:18,3.45"
+  file = trip_file("car,Foxhollow,Greypass,07:00:00,07:06:18,3.45")
   tab = open_tab("/?stretches=fg&classes=car")
   tab.click("Trip data")
   load(tab, file)
@@ -114,7 +108,7 @@ test "a million trips load, and one more is refused" {
 
 test "a file with semicolons may have decimal commas, but nothing that could be thousands" {
   car = "car;Anchor Bay;Brindle;07:00;07:10"
-  start = "vehicle;entry;exit;entered;left;toll\n{car};7,50\n{car};2.3\n{car};"
+  start = "{first_row.replace(",", ";")}\n{car};7,50\n{car};2.3\n{car};"
   tab = open_tab("/")
   expect try_loading(tab, "{start}4") is none
   for toll in ["1.500", "1,500", "1.234,50"] {
@@ -131,14 +125,13 @@ test "a file with semicolons may have decimal commas, but nothing that could be 
 test "blank rows are skipped, and take no number" {
   set_time_limit(2m)
   separator = each(",", ";")
-  header = "vehicle,entry,exit,entered,left,toll"
-  file = "{header}\ncar,A,C,07:00,07:25,4.30\n,,,,,\nvan,C,D,00:30,00:45,2.50\n,,\n \n"
+  file = trip_file("car,A,C,07:00,07:25,4.30\n,,,,,\nvan,C,D,00:30,00:45,2.50\n,,\n \n")
   tab = open_tab("/")
   expect try_loading(tab, file.replace(",", separator)) is none
   for (text, reason) in [
     (file.replace("van,C", "van,Q"), "Trip 2: “Q” isn't a junction on this motorway."),
     (file.replace(",,,,,", ",,,,,4.30"), "Trip 2: “” isn't a junction on this motorway."),
-    ("{header}\n,,,,,", "It has no trips."),
+    (trip_file(",,,,,"), "It has no trips."),
   ] {
     expect try_loading(tab, text.replace(",", separator)) == "That file wasn't loaded. {reason}"
   }
@@ -151,20 +144,20 @@ fn in_windows_1252(text: Str) -> List<u8> { text.bytes.replace("€", [0x80]) }
 
 test "a byte that isn't UTF-8 makes its own row bad, and hides no earlier one" {
   set_time_limit(2m)
-  (header, row) = ("vehicle,entry,exit,entered,left,toll\n", "car,A,C,07:00,07:25,4.30\n")
+  row = "car,A,C,07:00,07:25,4.30\n"
   rest = "{row.repeat(1000)}car,A,C,07:00,07:25,€4.30"
   tab = open_tab("/")
-  expect try_loading(tab, in_windows_1252("{header}car,Q,C,07:00,07:25,4.30\n{rest}"))
+  expect try_loading(tab, in_windows_1252(trip_file("car,Q,C,07:00,07:25,4.30\n{rest}")))
     == "That file wasn't loaded. Trip 1: “Q” isn't a junction on this motorway."
-  expect try_loading(tab, in_windows_1252("{header}{rest}"))
+  expect try_loading(tab, in_windows_1252(trip_file(rest)))
     == "That file wasn't loaded. Trip 1001: it isn't UTF-8 text."
 
   var utf16: List<u8> = [0xff, 0xfe]
-  for byte in "{header}{row}".replace("\n", each("\n", "\r\n")).bytes { utf16.put_le16(byte) }
+  for byte in trip_file(row).replace("\n", each("\n", "\r\n")).bytes { utf16.put_le16(byte) }
   expect try_loading(tab, utf16) == "That file wasn't loaded. It isn't UTF-8 text."
   expect tab.texts(css("#answer-journeys")) == ["20,000 trips"]
-  expect try_loading(tab, "\u{feff}{header}{row}") is none
-  expect try_loading(tab, "\u{feff}\n{header}{row}".replace(",", ";")) is none
+  expect try_loading(tab, "\u{feff}{trip_file(row)}") is none
+  expect try_loading(tab, "\u{feff}\n{trip_file(row)}".replace(",", ";")) is none
 }
 
 // In a reason, # stands for the trip's number.
@@ -187,7 +180,7 @@ test "whichever two kinds of row a file has, it's refused for the first fault fr
     for second in Line.all {
       lines: List<Line> = [first, second, :stray]
       rows = lines.map(line => line.text).join("\n")
-      load(tab, in_windows_1252("vehicle,entry,exit,entered,left,toll\n{rows}"))
+      load(tab, in_windows_1252(trip_file(rows)))
 
       trips = lines.filter(line => line != :blank)
       at = trips.find_where(line => line.reason is not none) else panic("the last is bad")

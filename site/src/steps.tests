@@ -2,6 +2,7 @@
 import test_tabs { BrowserTab, becomes_true, css, open_tab }
 import ./rules/clock
 import ./rules/network
+import ./rules/samples { trip_file }
 import ./rules/ticket_file
 import ./rules/traffic
 
@@ -14,24 +15,22 @@ import ./rules/traffic
 //     coach  jh 23:45, hc 23:57, cd 00:14, de 00:28
 //     car    de 12:00, ef 12:11
 //     car    cd 16:20
-const six_trips = """
-  vehicle,entry,exit,entered,left,toll
+const six_trips = trip_file("""
   truck,Anchor Bay,Eastgate,07:30:00,08:36:54,20.07
   car,Crowfoot,Dunmere,07:50:00,08:04:12,1.42
   car,Dunmere,Crowfoot,08:00:00,08:14:12,1.42
   coach,Jetfield,Eastgate,23:45:00,00:40:30,11.10
   car,Dunmere,Foxhollow,12:00:00,12:37:54,3.79
   car,Crowfoot,Dunmere,16:20:00,16:34:12,1.42
-  """
+  """)
 
 // The car reaches bc at 23:48 and cd at 00:11. Its receipt has €2.30, €2.83 and €1.77.
-pub const four_trips = """
-  vehicle,entry,exit,entered,left,toll
+pub const four_trips = trip_file("""
   car,Anchor Bay,Dunmere,23:30:00,00:25:18,6.90
   van,Crowfoot,Dunmere,00:30,00:45,2.50
   truck,Dunmere,Crowfoot,00:30,00:45,5.00
   coach,Anchor Bay,Brindle,00:00,00:15,4.00
-  """
+  """)
 
 pub fn load(tab: BrowserTab, file: [u8]) {
   tab.add_file("trips.csv", "text/csv", file)
@@ -85,6 +84,9 @@ pub fn percent_in(tab: BrowserTab, selector: Str) -> Int {
 
 pub fn open_topic(tab: BrowserTab, name: Str) { tab.click(css("#answer-{name}")) }
 
+// Both lines of the road sign.
+pub fn sign(tab: BrowserTab) -> Text { tab.texts(css(".sign > *")).join(", ") }
+
 // What the disturbed trips pay, and how much of that is lost.
 pub fn money(tab: BrowserTab) -> Text { tab.texts(css(".money > *")).join(", ") }
 
@@ -93,6 +95,13 @@ pub fn table_rows(tab: BrowserTab, table: Str) -> List<Text> {
   tab.texts(css("{table} tbody tr[aria-rowindex] > *"))
     .chunks(columns)
     .map(cells => cells.join(" | "))
+}
+
+// The chart of starts counts quarter hours from midnight.
+pub fn quarters(time: Str) -> Int { (clock.read(time) else panic("it's a time")) / 900 }
+
+pub fn try_start(tab: BrowserTab, time: Str) {
+  tab.type("Start of the closure", "{quarters(time)}")
 }
 
 pub const night = "Night, 20–06"
@@ -113,7 +122,7 @@ pub fn try_adding(
   tab.type("The work takes", "{hours}")
   tab.click(shift)
   if tab.is_checked("Close both directions") != is_both_ways { tab.click("Close both directions") }
-  if at is some(time) { tab.type("Start of the closure", "{quarters(time)}") }
+  if at is some(time) { try_start(tab, time) }
   if tab.is_checked(css("#pin")) != (at is not none) { tab.click(css("#pin")) }
   tab.click("Crew {crew}")
   tab.click("Add to plan")
@@ -132,8 +141,6 @@ pub fn try_changing(tab: BrowserTab, number: Int, choices: [(Str, Str)]) -> Text
   tab.click("Cancel")
   problem
 }
-
-pub fn quarters(time: Str) -> Int { (clock.read(time) else panic("it's a time")) / 900 }
 
 // Each job's hours, and then the plan's count.
 pub fn plan_summary(tab: BrowserTab) -> Text {

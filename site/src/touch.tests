@@ -1,5 +1,5 @@
 import test_tabs { BrowserTab, css, open_blank_tab }
-import ./steps { money }
+import ./steps { money, quarters, sign, try_start }
 
 with test_tabs
 
@@ -36,8 +36,6 @@ fn swipe_down(tab: BrowserTab, target: Str) {
   expect tab.bounding_box(css("main")).y > top
 }
 
-fn sign(tab: BrowserTab) -> Text { tab.texts(css(".sign > *")).join(", ") }
-
 test "a swipe from the chart or the length scrolls the page, and leaves the closure" {
   set_time_limit(2m)
   target = each(starts, length)
@@ -46,9 +44,9 @@ test "a swipe from the chart or the length scrolls the page, and leaves the clos
   expect sign(tab) == "Closed 02:30–06:30, 191 trips disturbed"
   expect money(tab).ends_with("Tolls lost €815.79") and not tab.is_checked("Pin it at 02:30")
   expect tab.address() == "/?stretches=cd&show=closure"
-  expect tab.value(starts) == "10" and tab.value(length) == "4"
+  expect tab.value(starts) == "{quarters("02:30")}" and tab.value(length) == "4"
 
-  tab.type(starts, "80")
+  try_start(tab, "20:00")
   swipe_down(tab, target)
   expect tab.texts(css(".sign b")) == ["Closed 20:00–00:00"] and tab.is_checked("Pin it at 20:00")
 }

@@ -1,4 +1,5 @@
 import test_tabs { BrowserTab, css, open_tab }
+import ../rules/samples { trip_file }
 import ../steps { load }
 
 with test_tabs
@@ -34,7 +35,7 @@ test "every corner of every arrow belongs to its own stretch, in both layouts" {
   // With one trip on each stretch, every arrow is at its widest.
   rows = Stretch.all.map(it => "car,{it.from.letter},{it.to.letter},07:00,07:10,1")
   tab.click("Trip data")
-  load(tab, "vehicle,entry,exit,entered,left,toll\n{rows.join("\n")}")
+  load(tab, trip_file(rows.join("\n")))
 
   for stretch in Stretch.all {
     for (along, aside) in arrow_corners(tab, stretch) {

@@ -1,11 +1,10 @@
 import test_tabs { BrowserTab, css, open_tab }
+import ../rules/samples { trip_file }
 import ../steps {
-  diagram_figures, four_trips, money, open_six_trips, open_topic, quarters, try_loading,
+  diagram_figures, four_trips, money, open_six_trips, open_topic, sign, try_loading, try_start,
 }
 
 with test_tabs
-
-fn sign(tab: BrowserTab) -> Text { tab.texts(css(".sign > *")).join(", ") }
 
 fn open_closure() -> BrowserTab {
   tab = open_six_trips()
@@ -110,7 +109,7 @@ test "at night, 23:45 beats an equally good 00:00" {
 
 test "each shift breaks a tie from its own start" {
   tab = open_tab("/?stretches=ab&show=closure&length=1")
-  file = "vehicle,entry,exit,entered,left,toll\ncar,Anchor Bay,Brindle,20:45,20:55,2.30"
+  file = trip_file("car,Anchor Bay,Brindle,20:45,20:55,2.30")
   expect try_loading(tab, file) is none
   expect sign(tab) == "Closed 00:00–01:00, 0 trips disturbed"
   tab.click("Night, 20–06")
@@ -128,8 +127,6 @@ test "on a phone, the switch is clear of its label" {
     expect not tab.bounding_box(label).overlaps(tab.bounding_box(switch))
   }
 }
-
-fn try_start(tab: BrowserTab, time: Str) { tab.type("Start of the closure", "{quarters(time)}") }
 
 test "the lost tolls follow the start that's being tried, and no pick narrows them" {
   tab = open_tab("/?stretches=cd&show=closure&shift=night")

@@ -29,3 +29,8 @@ pub fn five_trips() -> List<Trip> {
     steady_trip(:car, :dunmere, :foxhollow, at: (12, 0)),
   ]
 }
+
+// This is spelled out, and not taken from the code, so that a slip in the code's columns shows.
+pub const first_row = "vehicle,entry,exit,entered,left,toll"
+
+pub fn trip_file(rows: Str) -> Text { "{first_row}\n{rows}" }

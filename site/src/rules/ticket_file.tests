@@ -1,7 +1,8 @@
+import ./samples { first_row, trip_file }
 import ./traffic
 
 fn refusal(rows: Str) -> Text {
-  _ = read("vehicle,entry,exit,entered,left,toll\n{rows}") catch e { return e.reason }
+  _ = read(trip_file(rows)) catch e { return e.reason }
   "none"
 }
 
@@ -69,9 +70,7 @@ expect refusal("car,A,B,07:00,07:10,7,50") == "Trip 1: it needs six cells."
 expect refusal("car,A,B,07:00,07:10,1\n\"car") == "It isn't CSV: a quote isn't closed, on line 3."
 expect refusal("car,A,A,07:00,07:10,1\n\"car") == "Trip 1: it leaves where it entered."
 
-expect read("") fails Unreadable {
-  reason: "Its first row has to be vehicle,entry,exit,entered,left,toll.",
-}
+expect read("") fails Unreadable { reason: "Its first row has to be {first_row}." }
 
 test "no text makes the reader panic" (rows: Text) { _ = refusal(rows) }
 
@@ -101,7 +100,7 @@ test "every journey loads from its fastest second to its slowest, and is refused
 }
 
 fn toll_between(separator: Str, toll: Str) -> Int? {
-  start = "vehicle,entry,exit,entered,left,toll\ncar,A,B,07:00,07:10,".replace(",", separator)
+  start = trip_file("car,A,B,07:00,07:10,").replace(",", separator)
   tickets = read("{start}{toll}") catch _ { return none }
   tickets[0].toll
 }
@@ -142,7 +141,7 @@ test "between other separators, a toll has a decimal point" {
 
 test "a row of commas in a file with semicolons is blamed, and not the first row" {
   file = """
-    vehicle;entry;exit;entered;left;toll
+    {first_row.replace(",", ";")}
     car,A,B,07:00,07:10,7
     car;A;B;07:00;07:10;7,50
     car;A;B;07:00;07:10;7,50
@@ -154,7 +153,7 @@ test "whatever separators the rows have, the first that differs from the header'
   separators = [",", ";", "\t", "|"]
   first = separators[each(0..4)]
   others = [separators[each(0..4)], separators[each(0..4)], separators[each(0..4)]]
-  header = each("vehicle", "\n\"Vehicle\"") + ",entry,exit,entered,left,toll".replace(",", first)
+  header = first_row.replace("vehicle", each("vehicle", "\n\"Vehicle\"")).replace(",", first)
   rows = others.map(separator => "car,A,B,07:00,07:10,1".replace(",", separator))
   file = "{header}\n{rows.join("\n")}"
   answer = "{read(file).size} trips" catch e { e.reason }
@@ -180,7 +179,7 @@ table Sample       | text: Str                              | fault: Str? {
 }
 
 fn file_of(rows: [Text], separator: Str, line_end: Str) -> Text {
-  "{columns.join(",")}{line_end}{rows.join(line_end)}".replace(",", separator)
+  "{first_row}{line_end}{rows.join(line_end)}".replace(",", separator)
 }
 
 table BlankCell | text: Str {
@@ -222,7 +221,7 @@ test "wherever in a row a stray byte is, that row is blamed" {
   stray: List<u8> =
     each([0x80], [0xff], [0xc3], [0xef, 0xbf], [0xf0, 0x90, 0x80], [0xed, 0xa0, 0x80])
   line_end = each("\n", "\r\n", "\r\r\n\n")
-  rows: List<Text> = [columns.join(","), Sample.quoted.text, ",,", Sample.car.text]
+  rows: List<Text> = [first_row, Sample.quoted.text, ",,", Sample.car.text]
   reasons = ["It", "Trip 1: it", "Trip 2: it", "Trip 2: it"]
   file = rows.join(line_end)
 

@@ -2,8 +2,8 @@ import test_tabs { BrowserTab, css, open_tab }
 import ./rules/network { Stretch }
 import ./rules/samples { trip_file }
 import ./steps {
-  fifty_made_up_days, four_trips, money, open_topic, plan_summary, try_adding, try_changing,
-  try_loading, try_start,
+  diagram_figures, fifty_made_up_days, four_trips, money, open_topic, plan_summary, sign,
+  try_adding, try_changing, try_loading, try_start,
 }
 
 with test_tabs
@@ -287,4 +287,30 @@ test "clicking at random on a plan breaks nothing" {
   expect try_loading(tab, four_trips) is none
   tab.set_frame_rate(4)
   tab.run_random_steps(60)
+}
+
+test "a plan of one job has the figures of that closure" {
+  set_time_limit(2m)
+  tab = open_tab("/?stretches=cd.de&show=closure&length=6&shift=night&sides=both")
+  classes: List<Text> = ["694", "292", "549", "77", "21"]
+  sums = "They pay €22,634.45 in tolls, Tolls lost €14,136.29"
+  expect sign(tab) == "Closed 23:45–05:45, 1,633 trips disturbed"
+  expect tab.texts(css(".classes b")) == classes and money(tab) == sums
+  arrows = diagram_figures(tab)
+
+  tab.click("Add to plan")
+  open_topic(tab, "plan")
+  expect plan_summary(tab) == "23:45–05:45, 1,633 trips"
+  expect tab.texts(css(".classes b")) == classes and money(tab) == sums
+  expect diagram_figures(tab) == arrows
+}
+
+test "a job with several faults is refused for its shift, then its crew, and then its stretch" {
+  set_time_limit(2m)
+  tab = open_tab("/?show=plan&jobs=cd-1-4-night-22:00")
+  expect try_adding(tab, "cd", 2, crew: 1, at: "23:00")
+    == "That job wasn't added. Crew 1 would be on jobs 1 and 2 at once."
+  expect try_adding(tab, "cd", 8, crew: 1, at: "00:00")
+    == "That job wasn't added. Job 2 would run outside its shift (Night, 20–06)."
+  expect tab.texts(css(".job .period")) == ["22:00–02:00"]
 }

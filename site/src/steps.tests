@@ -71,6 +71,14 @@ pub fn diagram_figures(tab: BrowserTab) -> Text {
     .join(", ")
 }
 
+// The names of the stretches that the diagram shows as closed.
+pub fn striped(tab: BrowserTab) -> Text {
+  network.Stretch.all
+    .map(stretch => stretch.name)
+    .filter(name => tab.count(css("#stretch-{name}.closed")) == 1)
+    .join(" ")
+}
+
 pub fn style_of(tab: BrowserTab, selector: Str) -> Text {
   (tab.attribute(css(selector), "style") else panic("it has no style")).replace(" ", "")
 }

@@ -1,5 +1,5 @@
 import test_tabs { BrowserTab, css, wait }
-import ../steps { diagram_figures, open_six_trips, open_topic, try_adding }
+import ../steps { diagram_figures, open_six_trips, open_topic, striped, try_adding }
 
 with test_tabs
 
@@ -52,10 +52,6 @@ test "a closure's stripes are up for just its hours, and its disturbed trips are
     and tab.texts(css(".on-road")) == ["1 of 1 on the road"]
 }
 
-fn closed(tab: BrowserTab) -> List<Str> {
-  ["cd", "dc", "de"].filter(name => tab.count(css("#stretch-{name}.closed")) == 1)
-}
-
 test "the plan marks each job's stretches, and its replay closes each in its own hours" {
   tab = open_six_trips()
   expect try_adding(tab, "cd de", 1, crew: 1, at: "00:15") is none
@@ -63,7 +59,7 @@ test "the plan marks each job's stretches, and its replay closes each in its own
   expect ["cd", "dc", "de", "ed"].map(name => tab.texts(css("#stretch-{name} .job-mark")).join(" "))
     == ["1 2", "2", "1", ""]
   expect (tab.attribute(css("#stretch-dc"), "data-tip") else "").ends_with(" · Job 2, 23:00–00:00")
-  expect closed(tab) == ["cd", "dc", "de"]
+  expect striped(tab) == "cd dc de"
 
   // The coach passes Crowfoot between the two jobs, and is stopped at Dunmere.
   expect diagram_figures(tab) == "cd 1, de 1, hc 1, jh 1"
@@ -72,7 +68,7 @@ test "the plan marks each job's stretches, and its replay closes each in its own
   expect tab.texts(css(".map time")) == ["22:40"]
   for (minute, stretches) in [(1379, ""), (1380, "cd dc"), (0, ""), (15, "cd de"), (75, "")] {
     tab.type("Time of day", "{minute}")
-    expect closed(tab).join(" ") == stretches
+    expect striped(tab) == stretches
   }
 
   tab.type("Time of day", "10")

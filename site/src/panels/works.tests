@@ -173,3 +173,13 @@ test "closing both directions loses the tolls of both" {
   try_start(tab, "00:00")
   expect money(tab) == "They pay €14.40 in tolls, Tolls lost €9.27"
 }
+
+test "rounding adds up over like trips, in the lost tolls too" {
+  tab = open_tab("/?stretches=bc&show=closure&length=1")
+  expect try_loading(tab, trip_file("car,A,C,07:00,07:25,4.30\n".repeat(100))) is none
+  try_start(tab, "07:00")
+  expect sign(tab) == "Closed 07:00–08:00, 100 trips disturbed"
+
+  // The exact part by distance is €237.49.
+  expect money(tab) == "They pay €430.00 in tolls, Tolls lost €237.00"
+}

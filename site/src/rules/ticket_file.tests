@@ -256,3 +256,24 @@ test "no bytes make the reader panic, and only UTF-8 loads" (rest: List<u8>) {
   (tickets, _) = outcome(concat([file_of([Sample.car.text], ",", "\n"), "\n", rest]))
   expect tickets.is_empty() or rest.utf8() is not none
 }
+
+test "a row is refused for a stray byte, then a junction, a time, its class and its toll" {
+  // In Windows-1252, € is the byte 0x80.
+  expect outcome(concat([trip_file("car,Q,C,07:00,07:25,"), [0x80], "4.30"])).1
+    == "Trip 1: it isn't UTF-8 text."
+  expect refusal("tank,Q,C,7,07:25,x").starts_with("Trip 1: “Q” isn't")
+  expect refusal("tank,A,C,7,07:25,x").starts_with("Trip 1: “7” isn't")
+  expect refusal("tank,A,C,07:00,07:25,x").starts_with("Trip 1: “tank” isn't")
+  expect refusal("car,A,C,07:00,07:25,x").starts_with("Trip 1: “x” isn't")
+}
+
+test "a row of commas isn't blank in a file with semicolons" {
+  file = "{first_row.replace(",", ";")}\ncar;A;C;07:00;07:25;4,30\n,,,,,"
+  expect read(file) fails Unreadable { reason: "Trip 2: it needs six cells." }
+}
+
+test "a file loads with repeated rows, and when it's cut short inside its last toll" {
+  row = "car,A,C,07:00,07:25,12.35\n"
+  tickets = read(trip_file("{row}{row}car,A,C,07:00,07:25,1"))
+  expect tickets.map(ticket => ticket.toll) == [1235, 1235, 100]
+}

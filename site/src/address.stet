@@ -4,7 +4,7 @@ import icons { Icon }
 import router
 import widgets/toasts
 import ./plan
-import ./planner { Works }
+import ./closure_state { Works }
 import ./rules/clock { Hour }
 import ./rules/closure { Hours, Shift, Slot, slot_length }
 import ./rules/filter { Filter, Journey }
@@ -14,7 +14,7 @@ import ./rules/trip { Vehicle }
 import ./state { Topic }
 import ./words
 
-live query = written(state.topic, state.picks, planner.works, planner.tried, plan.jobs)
+live query = written(state.topic, state.picks, closure_state.works, closure_state.tried, plan.jobs)
 
 // Only what differs from a fresh page is written.
 fn written(topic: Topic, picks: Filter, works: Works, tried: Slot?, jobs: [Job]) -> Text {
@@ -91,7 +91,7 @@ fn restore() {
   })
 
   usual = Works {}
-  planner.set_works(Works {
+  closure_state.set_works(Works {
     hours: Hours.of(one("length").to_int() else 0) else usual.hours,
     shift: Shift.from_name(one("shift")) else usual.shift,
     closes_both_sides: one("sides") == "both",
@@ -100,7 +100,7 @@ fn restore() {
   if one("jobs") != "" { restore_jobs(one("jobs").split(',').list()) }
 
   // This comes last, since a start is tried for the question that's being asked.
-  planner.try_start(read_start(one("start")))
+  closure_state.try_start(read_start(one("start")))
 }
 
 fn one(name: Str) -> Text { router.query(name) else "" }

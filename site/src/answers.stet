@@ -5,7 +5,7 @@ import ./panels/journeys { Journeys }
 import ./panels/shares { Shares }
 import ./panels/works { WorksPanel }
 import ./plan
-import ./planner
+import ./closure_state
 import ./state { Topic }
 import ./words
 
@@ -43,7 +43,11 @@ fn answer(topic: Topic) -> Text {
   match topic {
     :journeys => words.trip_count(state.kept.trips)
     :tolls => words.euros(state.kept.cents)
-    :closure => if planner.closed.is_empty() { "Pick a stretch" } else { planner.plan.best.text() }
+    :closure => if closure_state.closed.is_empty() {
+      "Pick a stretch"
+    } else {
+      closure_state.forecast.best.text()
+    }
     :plan => words.job_count(plan.jobs.size)
   }
 }

@@ -11,7 +11,7 @@ import ./panels/tickets { TicketList }
 import ./panels/timeline { Timeline }
 import ./panels/vehicles { VehicleChart }
 import ./plan
-import ./planner
+import ./closure_state
 import ./source { SourceButton }
 import ./state
 import ./words
@@ -36,7 +36,7 @@ view Page() {
       <div class="under">
         if plan.is_showing {
           <Timeline/>
-        } else if planner.is_showing {
+        } else if closure_state.is_showing {
           <StartChart/>
         } else {
           <HourChart/><VehicleChart/>

@@ -1,6 +1,6 @@
 // The road diagram. Each stretch is a button, drawn as an arrow that's as wide as its figure.
 import ../plan
-import ../planner
+import ../closure_state
 import ../rules/network { Junction, Stretch, route }
 import ../rules/tally { Tally }
 import ../state
@@ -21,11 +21,11 @@ live traced = state.pointed.map(journey => route(journey.entry, journey.exit)) e
 live is_replaying = replay.time is not none
 
 // In a replay, the road is closed for just the closure's hours.
-live is_closure_on = planner.is_showing
-  and (replay.time.map(now => planner.period.holds(replay.whole_seconds(now))) else true)
+live is_closure_on = closure_state.is_showing
+  and (replay.time.map(now => closure_state.period.holds(replay.whole_seconds(now))) else true)
 
 fn is_closed(stretch: Stretch) -> Bool {
-  if not plan.is_showing { return @is_closure_on and planner.closed.has(stretch) }
+  if not plan.is_showing { return @is_closure_on and closure_state.closed.has(stretch) }
   now = replay.time else return plan.jobs.any(job => job.stretches.has(stretch))
   plan.best.job_closing(stretch, replay.whole_seconds(now)) is not none
 }
@@ -49,7 +49,11 @@ task follow_window {
 
 fn tallies() -> List<Tally> {
   if plan.is_showing { return plan.figures.by_stretch }
-  if planner.is_showing { planner.disturbance.by_stretch } else { state.kept_by_stretch }
+  if closure_state.is_showing {
+    closure_state.disturbance.by_stretch
+  } else {
+    state.kept_by_stretch
+  }
 }
 
 pub view Diagram() {

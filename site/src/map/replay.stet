@@ -1,7 +1,7 @@
 // Plays the day on the diagram, with a dot for each vehicle.
 import icons { Icon }
 import ../plan
-import ../planner
+import ../closure_state
 import ../rules/clock
 import ../rules/closure { is_disturbed }
 import ../rules/impact { first_job }
@@ -31,8 +31,8 @@ fn dots_at(now: F64) -> List<Dot> {
 fn is_lit(trip: Trip) -> Bool {
   if plan.is_showing {
     first_job(trip, plan.best) is not none
-  } else if planner.is_showing {
-    is_disturbed(trip, planner.closed, planner.period)
+  } else if closure_state.is_showing {
+    is_disturbed(trip, closure_state.closed, closure_state.period)
   } else {
     state.picks.keeps(trip)
   }
@@ -43,8 +43,8 @@ pub fn whole_seconds(now: F64) -> Int { now.floor().to_int_clamped(0, clock.day 
 fn start() {
   from = if plan.is_showing {
     plan.first_start - 20 * clock.minute
-  } else if planner.is_showing {
-    planner.period.start() - 20 * clock.minute
+  } else if closure_state.is_showing {
+    closure_state.period.start() - 20 * clock.minute
   } else {
     7 * clock.hour
   }

@@ -1,7 +1,7 @@
 // Keeps the closure that's on show as a job of the plan.
 import icons { Icon }
 import ../plan
-import ../planner
+import ../closure_state
 import ../rules/clock
 import ../rules/job { Crew, Job, crew_count }
 import ../state
@@ -11,15 +11,15 @@ type Outcome = added(number: Int) | refused(reason: Text)
 var crew: Crew = 1
 
 // This is none while no stretch is picked.
-live job: Job? = if planner.closed.is_empty() {
+live job: Job? = if closure_state.closed.is_empty() {
   none
 } else {
   Job {
-    stretches: planner.closed,
+    stretches: closure_state.closed,
     crew: @crew,
-    hours: planner.works.hours,
-    shift: planner.works.shift,
-    pin: planner.tried,
+    hours: closure_state.works.hours,
+    shift: closure_state.works.shift,
+    pin: closure_state.tried,
   }
 }
 
@@ -63,16 +63,16 @@ pub view AddToPlan() {
       <input
         id="pin"
         type="checkbox"
-        checked={planner.tried is not none}
-        on.change={planner.try_start(if checked { planner.period.slot } else { none })}
+        checked={closure_state.tried is not none}
+        on.change={closure_state.try_start(if checked { closure_state.period.slot } else { none })}
       />
-      "Pin it at {clock.text(planner.period.start())}"
+      "Pin it at {clock.text(closure_state.period.start())}"
     </label>
     <p class="outcome" role="status">
       if @outcome is some(:added(number)) {
         "Added as job {number}. "
         <button class="link" on.click={show_plan()}>"See the plan"</button>
-      } else if planner.tried is none {
+      } else if closure_state.tried is none {
         "Or the plan chooses its start."
       }
     </p>

@@ -1,5 +1,5 @@
 // The chart of how many trips a closure would disturb, for each time that it could start.
-import ../planner
+import ../closure_state
 import ../rules/clock
 import ../rules/closure { Period, Slot, slot_count }
 import ../slider { Slider }
@@ -7,9 +7,9 @@ import ../words
 import ./axes { HourAxis, Scale, round_top }
 
 pub view StartChart() {
-  live top = round_top(planner.plan.disturbed.max() else 0)
+  live top = round_top(closure_state.forecast.disturbed.max() else 0)
 
-  period = planner.period
+  period = closure_state.period
 
   <section class="box starts" aria-label="Trips disturbed, by start">
     <header>
@@ -27,11 +27,11 @@ pub view StartChart() {
       <Slider
         class="slider"
         aria-label="Start of the closure"
-        aria-valuetext="{period.text()}, {words.trip_count(planner.plan.disturbed[period.slot])} disturbed"
+        aria-valuetext="{period.text()}, {words.trip_count(closure_state.forecast.disturbed[period.slot])} disturbed"
         min="0"
         max={slot_count - 1}
         position={period.slot}
-        on.slide={planner.try_start(value)}
+        on.slide={closure_state.try_start(value)}
       />
     </div>
     <HourAxis/>
@@ -39,15 +39,15 @@ pub view StartChart() {
 }
 
 view StartBar(slot: Slot, top: Int) {
-  period = Period { slot, hours: planner.works.hours }
+  period = Period { slot, hours: closure_state.works.hours }
 
   <span
     id="start-{slot}"
     class="bar"
-    class.outside={not planner.works.shift.allows(period)}
-    class.best={period == planner.plan.best}
-    class.current={period == planner.period}
-    style.height="{100.0 * words.fraction(planner.plan.disturbed[slot], top)}%"
+    class.outside={not closure_state.works.shift.allows(period)}
+    class.best={period == closure_state.forecast.best}
+    class.current={period == closure_state.period}
+    style.height="{100.0 * words.fraction(closure_state.forecast.disturbed[slot], top)}%"
   ></span>
 }
 

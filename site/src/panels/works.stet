@@ -1,5 +1,5 @@
 // When to close the picked stretches: the answer, the choices behind it, and whom it disturbs.
-import ../planner { Works }
+import ../closure_state { Works }
 import ../rules/closure { Period, Shift, most_hours }
 import ../rules/filter { Filter }
 import ../rules/tally { Tally }
@@ -12,7 +12,7 @@ import ./vehicles { VehicleIcon }
 
 pub view WorksPanel() {
   <header><h2>"When to close it"</h2></header>
-  if planner.closed.is_empty() {
+  if closure_state.closed.is_empty() {
     <RoadSign headline="Road open" detail="Click the stretches that need repairs" is_idle/>
     <Choices/>
   } else {
@@ -26,11 +26,11 @@ pub view WorksPanel() {
     <Choices/>
     <AddToPlan/>
     <Disturbed
-      total={planner.disturbance.total}
-      by_vehicle={planner.disturbance.by_vehicle}
-      lost={planner.disturbance.lost}
+      total={closure_state.disturbance.total}
+      by_vehicle={closure_state.disturbance.by_vehicle}
+      lost={closure_state.disturbance.lost}
     />
-    if planner.closed.size > 1 { <Meetings/> }
+    if closure_state.closed.size > 1 { <Meetings/> }
     <EntryTimesWarning/>
     <p class="note">
       "A trip is disturbed if it would reach any closed stretch in these hours. "
@@ -39,30 +39,33 @@ pub view WorksPanel() {
   }
 }
 
-fn count_for(period: Period) -> Int { planner.plan.disturbed[period.slot] }
+fn count_for(period: Period) -> Int { closure_state.forecast.disturbed[period.slot] }
 
 pub view RoadSign(headline: Str, detail: Str, is_idle: Bool = false) {
   <div class="sign" class.idle={is_idle} role="status"><b>{headline}</b><span>{detail}</span></div>
 }
 
 view Sign() {
-  best = planner.plan.best
-  count = count_for(planner.period)
+  best = closure_state.forecast.best
+  count = count_for(closure_state.period)
 
-  <RoadSign headline="Closed {planner.period.text()}" detail="{words.trip_count(count)} disturbed"/>
+  <RoadSign
+    headline="Closed {closure_state.period.text()}"
+    detail="{words.trip_count(count)} disturbed"
+  />
   <p class="verdict">
-    if planner.period == best {
-      "The quietest {words.hour_count(best.hours)}{planner.works.shift.phrase}, to the quarter hour."
+    if closure_state.period == best {
+      "The quietest {words.hour_count(best.hours)}{closure_state.works.shift.phrase}, to the quarter hour."
     } else {
-      if not planner.works.shift.allows(planner.period) { "That's outside the shift. " }
+      if not closure_state.works.shift.allows(closure_state.period) { "That's outside the shift. " }
       "The best is {best.text()}, with {words.trip_count(count_for(best))}. "
-      <button class="link" on.click={planner.try_start(none)}>"Use the best"</button>
+      <button class="link" on.click={closure_state.try_start(none)}>"Use the best"</button>
     }
   </p>
 }
 
 view Choices() {
-  works = planner.works
+  works = closure_state.works
 
   <div class="choices">
     <label for="hours">"The work takes"</label>
@@ -73,7 +76,7 @@ view Choices() {
         min="1"
         max={most_hours}
         position={works.hours}
-        on.slide={planner.set_works(Works { ..works, hours: value })}
+        on.slide={closure_state.set_works(Works { ..works, hours: value })}
       />
       <b>{words.hour_count(works.hours)}</b>
     </div>
@@ -82,7 +85,7 @@ view Choices() {
       for shift in Shift.all {
         <button
           aria-pressed={shift == works.shift}
-          on.click={planner.set_works(Works { ..works, shift })}
+          on.click={closure_state.set_works(Works { ..works, shift })}
         >
           {shift.title}
         </button>
@@ -94,7 +97,7 @@ view Choices() {
       type="checkbox"
       role="switch"
       checked={works.closes_both_sides}
-      on.change={planner.set_works(Works { ..works, closes_both_sides: checked })}
+      on.change={closure_state.set_works(Works { ..works, closes_both_sides: checked })}
     />
   </div>
 }
@@ -118,11 +121,11 @@ pub view Disturbed(total: Tally, by_vehicle: [Tally], lost: Int) {
 
 // Shows why the stretches' own counts add up to more than the number of trips that are disturbed.
 view Meetings() {
-  disturbance = planner.disturbance
+  disturbance = closure_state.disturbance
 
   <h3>"Each trip counts once"</h3>
   <dl class="meetings">
-    for i, stretch in planner.closed key stretch {
+    for i, stretch in closure_state.closed key stretch {
       <dt>"Trips that find {stretch.title()} closed"</dt>
       <dd>{disturbance.meetings[i].with_commas()}</dd>
     }
@@ -135,15 +138,15 @@ view Meetings() {
 
 view EntryTimesWarning() {
   live hasty = closure.best_by_entry_times(
-    state.trips, planner.closed, planner.works.hours, planner.works.shift,
+    state.trips, closure_state.closed, closure_state.works.hours, closure_state.works.shift,
   )
 
-  extra = count_for(@hasty) - count_for(planner.plan.best)
+  extra = count_for(@hasty) - count_for(closure_state.forecast.best)
 
   if extra > 0 {
     <p class="hasty">
       "Travel time matters here. Going by when trips enter, you'd close it "
-      <button class="link" on.click={planner.try_start(@hasty.slot)}>{@hasty.text()}</button>
+      <button class="link" on.click={closure_state.try_start(@hasty.slot)}>{@hasty.text()}</button>
       " and disturb {extra.with_commas()} more than the best hours do."
     </p>
   }

@@ -111,10 +111,10 @@ pub spec fn disturbed_count(trips: [Trip], closed: [Stretch], period: Period) ->
   trips.count(trip => finds_closed(trip.ticket, closed, period))
 }
 
-// `disturbed` has the number of trips for a closure that starts in each slot.
-pub data Plan { disturbed: List<Int>, best: Period }
+// For one closure, the number of trips that it would disturb from each slot, and its best hours.
+pub data Forecast { disturbed: List<Int>, best: Period }
 
-pub fn plan(trips: [Trip], closed: [Stretch], hours: Hours, shift: Shift) -> Plan {
+pub fn forecast(trips: [Trip], closed: [Stretch], hours: Hours, shift: Shift) -> Forecast {
   claim result.disturbed.size == slot_count
   claim every slot: Slot {
     result.disturbed[slot] == disturbed_count(trips, closed, Period { slot, hours })
@@ -150,7 +150,7 @@ pub fn plan(trips: [Trip], closed: [Stretch], hours: Hours, shift: Shift) -> Pla
     }
   }
 
-  Plan { best: quietest(disturbed, hours, shift), disturbed }
+  Forecast { best: quietest(disturbed, hours, shift), disturbed }
 }
 
 // The times at which the trip reaches any of the stretches.

@@ -3,7 +3,7 @@ import ./samples { five_trips, steady_trip }
 fn starting(at: (Int, Int), hours: Hours) -> Period { Period { slot: at.0 * 4 + at.1 / 15, hours } }
 
 fn disturbed(closed: [Stretch], period: Period) -> Int {
-  plan(five_trips(), closed, period.hours, :any_time).disturbed[period.slot]
+  forecast(five_trips(), closed, period.hours, :any_time).disturbed[period.slot]
 }
 
 test "a closure holds its first second and not its last, on both sides of midnight" {
@@ -48,7 +48,7 @@ test "a trip that meets two closed stretches is disturbed once, and one is enoug
 
 test "a trip can slip between two closed stretches" {
   // It reaches ab at 10:00 and fg at 11:33, so an hour from 10:15 or 10:30 misses it.
-  counts = plan(
+  counts = forecast(
     [steady_trip(:car, :anchor_bay, :greypass, at: (10, 0))],
     [:ab, :fg],
     1,
@@ -58,20 +58,20 @@ test "a trip can slip between two closed stretches" {
 }
 
 test "the best closure fits the shift" {
-  expect plan(five_trips(), [:cd], 4, :any_time).best.text() == "00:15–04:15"
-  expect plan(five_trips(), [:cd], 4, :night).best.text() == "20:00–00:00"
-  expect plan(five_trips(), [:cd], 4, :daylight).best.text() == "08:15–12:15"
-  expect plan(five_trips(), [:cd], 10, :night).best.text() == "20:00–06:00"
-  expect plan([], [:cd], 3, :daylight).best.text() == "07:00–10:00"
+  expect forecast(five_trips(), [:cd], 4, :any_time).best.text() == "00:15–04:15"
+  expect forecast(five_trips(), [:cd], 4, :night).best.text() == "20:00–00:00"
+  expect forecast(five_trips(), [:cd], 4, :daylight).best.text() == "08:15–12:15"
+  expect forecast(five_trips(), [:cd], 10, :night).best.text() == "20:00–06:00"
+  expect forecast([], [:cd], 3, :daylight).best.text() == "07:00–10:00"
 }
 
 test "a tie goes to the earliest start in the shift" {
   // With the first hour of the night taken, 21:00 comes next in the shift, and so beats 00:00.
   trips = [steady_trip(:car, :crowfoot, :dunmere, at: (20, 50))]
-  expect plan(trips, [:cd], 1, :night).best.text() == "21:00–22:00"
+  expect forecast(trips, [:cd], 1, :night).best.text() == "21:00–22:00"
   expect best_by_entry_times(trips, [:cd], 1, :night).text() == "21:00–22:00"
-  expect plan(trips, [:dc], 1, :night).best.text() == "20:00–21:00"
-  expect plan(trips, [:cd], 7, :night).best.text() == "21:00–04:00"
+  expect forecast(trips, [:dc], 1, :night).best.text() == "20:00–21:00"
+  expect forecast(trips, [:cd], 7, :night).best.text() == "21:00–04:00"
 }
 
 test "going by entry times would close the road in front of the coach" {

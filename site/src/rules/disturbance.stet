@@ -1,5 +1,5 @@
 // Whom one closure disturbs: the figures under the sign, and on the diagram.
-import ./closure { Period, Shift, disturbed_count, finds_closed, is_disturbed, plan }
+import ./closure { Period, Shift, disturbed_count, finds_closed, is_disturbed, forecast }
 import ./filter { Filter }
 import ./loss { lost_to_closure }
 import ./network { Stretch }
@@ -77,8 +77,8 @@ spec fn closures_met(ticket: Ticket, closed: [Stretch], period: Period) -> Int {
   closed.count(stretch => finds_closed(ticket, [stretch], period))
 }
 
-// The sign takes its count from the plan, and the figures under it come from here.
+// The sign takes its count from the forecast, and the figures under it come from here.
 pub proof fn agrees_with_sign(trips: [Trip], closed: [Stretch], period: Period, shift: Shift) {
   claim Disturbance(trips, closed, period).total.trips
-    == plan(trips, closed, period.hours, shift).disturbed[period.slot]
+    == forecast(trips, closed, period.hours, shift).disturbed[period.slot]
 }

@@ -1,5 +1,5 @@
-// The closure that's being planned. It's of the picked stretches, and counts every trip of the day.
-import ./rules/closure { Hours, Period, Plan, Shift, Slot }
+// The closure that the page is asked about. It's of the picked stretches, and counts every trip.
+import ./rules/closure { Hours, Period, Forecast, Shift, Slot }
 import ./rules/disturbance { Disturbance }
 import ./rules/network { Stretch, with_other_sides }
 import ./state
@@ -8,7 +8,7 @@ pub data Works { hours: Hours = 4, shift: Shift = :any_time, closes_both_sides: 
 
 pub var works = Works {}
 
-data Question { closed: List<Stretch>, works: Works, plan: Plan }
+data Question { closed: List<Stretch>, works: Works, forecast: Forecast }
 
 // A start that's being tried out in place of the best one, and the question that it's an answer to.
 pub var tried: Slot? = none
@@ -20,14 +20,14 @@ pub live closed = if @works.closes_both_sides {
   state.picked_stretches
 }
 
-pub live plan = closure.plan(state.trips, @closed, @works.hours, @works.shift)
-live question = Question { closed: @closed, works: @works, plan: @plan }
-pub live period = Period { slot: @tried else @plan.best.slot, hours: @works.hours }
+pub live forecast = closure.forecast(state.trips, @closed, @works.hours, @works.shift)
+live question = Question { closed: @closed, works: @works, forecast: @forecast }
+pub live period = Period { slot: @tried else @forecast.best.slot, hours: @works.hours }
 
 pub live disturbance = Disturbance(state.trips, @closed, @period)
 
 // The rules prove that these agree when they're asked the same question. This checks that they are.
-tested claim @disturbance.total.trips == @plan.disturbed[@period.slot]
+tested claim @disturbance.total.trips == @forecast.disturbed[@period.slot]
 
 // Whether the page is showing a closure, and not the kept trips.
 pub live is_showing = state.topic == :closure and not @closed.is_empty()

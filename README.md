@@ -126,7 +126,7 @@ The claims are in site/src/rules, and those about when a file is read are in app
 
 ## What's only tested
 
-- **What the page asks the rules, and all that it draws.** No proof covers state.stet, closure_state.stet, plan.stet or the views. sessions.tests loads random trips, clicks at random, and compares the figures after each step with those of model.tests, a plain model that shares no code with the rules and has its own map. It does the same for random changes to a plan, whose best starts the model finds by trying them all. Other page tests read back six trips that were worked out by hand. After every event in a test, a `tested claim` checks that the sign and the figures under it have the same count.
+- **What the page asks the rules, and all that it draws.** No proof covers state.stet, closure_state.stet, plan_state.stet or the views. sessions.tests loads random trips, clicks at random, and compares the figures after each step with those of model.tests, a plain model that shares no code with the rules and has its own map. It does the same for random changes to a plan, whose best starts the model finds by trying them all. Other page tests read back six trips that were worked out by hand. After every event in a test, a `tested claim` checks that the sign and the figures under it have the same count.
 - The table of stretches: their lengths, and that the motorway has no loops, so that a direct route is the only one.
 - That the picked stretches are listed in driving order, which is tried for every set that a route takes in, and when no journey crosses them all.
 - The average length of a trip, the price per kilometer, the picked stretches' part of the tolls, the percentages, and writing times and money as text.
@@ -145,9 +145,9 @@ An index or a sum that the compiler couldn't prove safe keeps a guard, which sto
 
 ## The code
 
-site/src/rules has the rules, with no vars or views. Their claims are stated by spec functions, such as `finds_closed`, `lost_to_closure`, `Filter.asks_for` and `Ticket.time_after`, which are kept apart from the code on purpose. state.stet and closure_state.stet hold what's been asked, and plan.stet holds the jobs. map/ draws the diagram and the replay, and panels/ draws the rest. Every slider is slider.stet's, which a finger can scroll from, and double_clicks.stet drops the rest of a double click when the plan asks it to.
+site/src/rules has the rules, with no vars or views. Their claims are stated by spec functions, such as `finds_closed`, `lost_to_closure`, `Filter.asks_for` and `Ticket.time_after`, which are kept apart from the code on purpose. state.stet and closure_state.stet hold what's been asked, and plan_state.stet holds the jobs. map/ draws the diagram and the replay, and panels/ draws the rest. Every slider is slider.stet's, which a finger can scroll from, and double_clicks.stet drops the rest of a double click when the plan asks it to.
 
-The plan is a `Schedule` in the rules. spared.stet and cube.stet count the trips for all the starts of the free jobs in one pass, and search.stet tries those that are allowed.
+spared.stet and cube.stet count the trips for all the starts of the free jobs in one pass, and search.stet tries those that are allowed.
 
 It uses Stet's look, data tables, tabs, dialogs, toasts, tooltips, uploads and icons. It leaves four parts that might have fitted.
 

@@ -3,8 +3,8 @@ import browser
 import icons { Icon }
 import router
 import widgets/toasts
-import ./plan
 import ./closure_state { Works }
+import ./plan_state
 import ./rules/clock { Hour }
 import ./rules/closure { Hours, Shift, Slot, slot_length }
 import ./rules/filter { Filter, Journey }
@@ -14,7 +14,8 @@ import ./rules/trip { Vehicle }
 import ./state { Topic }
 import ./words
 
-live query = written(state.topic, state.picks, closure_state.works, closure_state.tried, plan.jobs)
+live query =
+  written(state.topic, state.picks, closure_state.works, closure_state.tried, plan_state.jobs)
 
 // Only what differs from a fresh page is written.
 fn written(topic: Topic, picks: Filter, works: Works, tried: Slot?, jobs: [Job]) -> Text {
@@ -65,7 +66,7 @@ fn restore_jobs(texts: [Str]) {
   var problems = List<Text>()
   for i, text in texts {
     if read_job(text) is some(job) {
-      plan.add(job) catch e { problems.push("Its job {i + 1} was refused. {e.reason}") }
+      plan_state.add(job) catch e { problems.push("Its job {i + 1} was refused. {e.reason}") }
     } else {
       problems.push("Its job {i + 1} can't be read.")
     }

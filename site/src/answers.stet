@@ -1,11 +1,11 @@
 // The page's questions and the plan, as tabs that each show their answer.
 import widgets/tabs
+import ./closure_state
 import ./panels/jobs { PlanPanel }
 import ./panels/journeys { Journeys }
 import ./panels/shares { Shares }
 import ./panels/works { WorksPanel }
-import ./plan
-import ./closure_state
+import ./plan_state
 import ./state { Topic }
 import ./words
 
@@ -48,6 +48,6 @@ fn answer(topic: Topic) -> Text {
     } else {
       closure_state.forecast.best.text()
     }
-    :plan => words.job_count(plan.jobs.size)
+    :plan => words.job_count(plan_state.jobs.size)
   }
 }

@@ -4,14 +4,14 @@ import widgets/toasts
 import widgets/tooltips
 import ./address { CopyLinkButton }
 import ./answers { Answers }
+import ./closure_state
 import ./map/map { MapCard }
 import ./panels/hours { HourChart }
 import ./panels/starts { StartChart }
 import ./panels/tickets { TicketList }
 import ./panels/timeline { Timeline }
 import ./panels/vehicles { VehicleChart }
-import ./plan
-import ./closure_state
+import ./plan_state
 import ./source { SourceButton }
 import ./state
 import ./words
@@ -34,7 +34,7 @@ view Page() {
       <MapCard/>
       <Answers/>
       <div class="under">
-        if plan.is_showing {
+        if plan_state.is_showing {
           <Timeline/>
         } else if closure_state.is_showing {
           <StartChart/>

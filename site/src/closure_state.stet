@@ -1,6 +1,6 @@
 // The closure that the page is asked about. It's of the picked stretches, and counts every trip.
 import ./rules/closure { Hours, Period, Forecast, Shift, Slot }
-import ./rules/disturbance { Disturbance }
+import ./rules/closure_impact { ClosureImpact }
 import ./rules/network { Stretch, with_other_sides }
 import ./state
 
@@ -24,10 +24,10 @@ pub live forecast = closure.forecast(state.trips, @closed, @works.hours, @works.
 live question = Question { closed: @closed, works: @works, forecast: @forecast }
 pub live period = Period { slot: @tried else @forecast.best.slot, hours: @works.hours }
 
-pub live disturbance = Disturbance(state.trips, @closed, @period)
+pub live impact = ClosureImpact(state.trips, @closed, @period)
 
 // The rules prove that these agree when they're asked the same question. This checks that they are.
-tested claim @disturbance.total.trips == @forecast.disturbed[@period.slot]
+tested claim @impact.total.trips == @forecast.disturbed[@period.slot]
 
 // Whether the page is showing a closure, and not the kept trips.
 pub live is_showing = state.topic == :closure and not @closed.is_empty()

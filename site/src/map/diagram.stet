@@ -1,6 +1,6 @@
 // The road diagram. Each stretch is a button, drawn as an arrow that's as wide as its figure.
-import ../plan
 import ../closure_state
+import ../plan_state
 import ../rules/network { Junction, Stretch, route }
 import ../rules/tally { Tally }
 import ../state
@@ -25,15 +25,17 @@ live is_closure_on = closure_state.is_showing
   and (replay.time.map(now => closure_state.period.holds(replay.whole_seconds(now))) else true)
 
 fn is_closed(stretch: Stretch) -> Bool {
-  if not plan.is_showing { return @is_closure_on and closure_state.closed.has(stretch) }
-  now = replay.time else return plan.jobs.any(job => job.stretches.has(stretch))
-  plan.best.job_closing(stretch, replay.whole_seconds(now)) is not none
+  if not plan_state.is_showing { return @is_closure_on and closure_state.closed.has(stretch) }
+  now = replay.time else return plan_state.jobs.any(job => job.stretches.has(stretch))
+  plan_state.best.job_closing(stretch, replay.whole_seconds(now)) is not none
 }
 
 // The positions of the jobs that the stretch is marked with.
 fn jobs_on(stretch: Stretch) -> List<Int> {
-  if not plan.is_showing { return [] }
-  List.filled_by(plan.jobs.size, i => i).filter(i => plan.jobs[i].stretches.has(stretch))
+  if not plan_state.is_showing { return [] }
+  List
+    .filled_by(plan_state.jobs.size, i => i)
+    .filter(i => plan_state.jobs[i].stretches.has(stretch))
 }
 
 fn layout_for_window() -> Layout {
@@ -48,12 +50,8 @@ task follow_window {
 }
 
 fn tallies() -> List<Tally> {
-  if plan.is_showing { return plan.figures.by_stretch }
-  if closure_state.is_showing {
-    closure_state.disturbance.by_stretch
-  } else {
-    state.kept_by_stretch
-  }
+  if plan_state.is_showing { return plan_state.impact.by_stretch }
+  if closure_state.is_showing { closure_state.impact.by_stretch } else { state.kept_by_stretch }
 }
 
 pub view Diagram() {
@@ -163,6 +161,6 @@ fn arrow(length: F64, width: F64) -> Text {
 
 fn describe(stretch: Stretch) -> Text {
   all = state.all_by_stretch[Int(stretch)]
-  jobs = jobs_on(stretch).map(i => " · Job {i + 1}, {plan.best.period(i).text()}").join("")
+  jobs = jobs_on(stretch).map(i => " · Job {i + 1}, {plan_state.best.period(i).text()}").join("")
   "{stretch.title()} · {words.kilometers(stretch.meters)} · {words.trip_count(all.trips)} a day in all{jobs}"
 }

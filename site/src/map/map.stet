@@ -1,13 +1,13 @@
 // The dark card that holds the diagram, with the picks above it and its key below.
-import ../plan
 import ../closure_state
+import ../plan_state
 import ../state
 import ./diagram { Diagram }
 import ./picks { PickBar }
 import ./replay { ReplayControls }
 
 pub view MapCard() {
-  is_of_closure = closure_state.is_showing or plan.is_showing
+  is_of_closure = closure_state.is_showing or plan_state.is_showing
 
   <section class="map" class.of-closure={is_of_closure} aria-label="Road diagram">
     <PickBar is_over_closure={is_of_closure}/>
@@ -24,7 +24,7 @@ pub view MapCard() {
 }
 
 fn legend() -> Str {
-  if plan.is_showing {
+  if plan_state.is_showing {
     return "Arrows count the disturbed trips along their whole routes. Stripes are closed, by the jobs in blue."
   }
 

@@ -1,10 +1,10 @@
 // Plays the day on the diagram, with a dot for each vehicle.
 import icons { Icon }
-import ../plan
 import ../closure_state
+import ../plan_state
 import ../rules/clock
 import ../rules/closure { is_disturbed }
-import ../rules/impact { first_job }
+import ../rules/plan_impact { first_job }
 import ../rules/trip { Place, Trip }
 import ../slider { Slider }
 import ../state
@@ -29,8 +29,8 @@ fn dots_at(now: F64) -> List<Dot> {
 }
 
 fn is_lit(trip: Trip) -> Bool {
-  if plan.is_showing {
-    first_job(trip, plan.best) is not none
+  if plan_state.is_showing {
+    first_job(trip, plan_state.best) is not none
   } else if closure_state.is_showing {
     is_disturbed(trip, closure_state.closed, closure_state.period)
   } else {
@@ -41,8 +41,8 @@ fn is_lit(trip: Trip) -> Bool {
 pub fn whole_seconds(now: F64) -> Int { now.floor().to_int_clamped(0, clock.day - 1) }
 
 fn start() {
-  from = if plan.is_showing {
-    plan.first_start - 20 * clock.minute
+  from = if plan_state.is_showing {
+    plan_state.first_start - 20 * clock.minute
   } else if closure_state.is_showing {
     closure_state.period.start() - 20 * clock.minute
   } else {

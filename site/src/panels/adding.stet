@@ -1,7 +1,7 @@
 // Keeps the closure that's on show as a job of the plan.
 import icons { Icon }
-import ../plan
 import ../closure_state
+import ../plan_state
 import ../rules/clock
 import ../rules/job { Crew, Job, crew_count }
 import ../state
@@ -33,12 +33,12 @@ pub view AddToPlan() {
   }
 
   fn add() {
-    plan.add(@job else return) catch e {
+    plan_state.add(@job else return) catch e {
       @outcome = :refused(e.reason)
       return
     }
 
-    @outcome = :added(plan.jobs.size)
+    @outcome = :added(plan_state.jobs.size)
   }
 
   fn show_plan() {

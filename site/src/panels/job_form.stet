@@ -1,7 +1,7 @@
 // The dialog that changes a job. Nothing changes until it's saved, so a choice that would be
 // refused doesn't stand in the way of the next.
 import widgets/dialog
-import ../plan
+import ../plan_state
 import ../rules/clock
 import ../rules/closure { Hours, Shift, Slot, most_hours, slot_count, slot_length }
 import ../rules/job { Crew, Job, crew_count }
@@ -17,7 +17,7 @@ pub view JobDialog(position: Int, job: Job, on.close) {
   live changed = Job { ..job, crew: @crew, hours: @hours, shift: @shift, pin: @pin }
 
   fn save() {
-    plan.change(position, @changed) catch e {
+    plan_state.change(position, @changed) catch e {
       @problem = "Nothing was changed. {e.reason}"
       return
     }

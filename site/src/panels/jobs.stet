@@ -1,7 +1,7 @@
 // The plan's own view: whom it disturbs, and its jobs.
 import browser
 import icons { Icon }
-import ../plan
+import ../plan_state
 import ../rules/job { Job }
 import ../rules/plan_file
 import ../words
@@ -9,18 +9,18 @@ import ./job_form { JobDialog }
 import ./works { Disturbed, RoadSign }
 
 fn download() {
-  Files.download(File([plan_file.write(plan.best, plan.figures)], "plan.csv"))
+  Files.download(File([plan_file.write(plan_state.best, plan_state.impact)], "plan.csv"))
 }
 
 pub view PlanPanel() {
   <div id="plan" class="plan" tabindex="-1">
     <header>
       <h2>"The plan"</h2>
-      <button class="small" disabled={plan.jobs.is_empty()} on.click={download()}>
+      <button class="small" disabled={plan_state.jobs.is_empty()} on.click={download()}>
         <Icon name={icons.download}/>"Download plan"
       </button>
     </header>
-    if plan.jobs.is_empty() {
+    if plan_state.jobs.is_empty() {
       <RoadSign headline="No jobs" detail="Nobody is disturbed" is_idle/>
       <p class="note">
         "Pick the stretches of a job, and press “Add to plan” under “When to close it?”. "
@@ -28,16 +28,16 @@ pub view PlanPanel() {
       </p>
     } else {
       <RoadSign
-        headline={words.trip_count(plan.figures.total.trips)}
-        detail="disturbed by {words.job_count(plan.jobs.size)}"
+        headline={words.trip_count(plan_state.impact.total.trips)}
+        detail="disturbed by {words.job_count(plan_state.jobs.size)}"
       />
       <Disturbed
-        total={plan.figures.total}
-        by_vehicle={plan.figures.by_vehicle}
-        lost={plan.figures.lost}
+        total={plan_state.impact.total}
+        by_vehicle={plan_state.impact.by_vehicle}
+        lost={plan_state.impact.lost}
       />
       <ol class="jobs" aria-label="Jobs">
-        for i, job in plan.jobs key i { <JobCard position={i} job={job}/> }
+        for i, job in plan_state.jobs key i { <JobCard position={i} job={job}/> }
       </ol>
       <p class="note">
         "A trip counts once, for the first job that it would meet along its route. "
@@ -53,32 +53,32 @@ view JobCard(position: Int, job: Job) {
   var problem = ""
 
   task forget_problem {
-    restart on plan.jobs
+    restart on plan_state.jobs
 
     @problem = ""
   }
 
   fn toggle_pin() {
-    pin = if job.pin is none { some(plan.best.starts[position]) } else { none }
-    plan.change(position, Job { ..job, pin }) catch e {
+    pin = if job.pin is none { some(plan_state.best.starts[position]) } else { none }
+    plan_state.change(position, Job { ..job, pin }) catch e {
       @problem = "Nothing was changed. {e.reason}"
     }
   }
 
   // The next job takes this one's place, so the focus leaves, or a second press would remove it.
   fn remove() {
-    plan.remove(position)
+    plan_state.remove(position)
     Window.focus("plan")
   }
 
   number = position + 1
   pin_verb = if job.pin is none { "Pin" } else { "Unpin" }
-  first_met = plan.figures.first_met[position]
+  first_met = plan_state.impact.first_met[position]
 
   <li id="job-{number}" class="job">
     <h3>
       <span class="job-number">"Job {number}"</span>
-      <span class="period">{plan.best.period(position).text()}</span>
+      <span class="period">{plan_state.best.period(position).text()}</span>
       <span class="badge" class.warning={job.pin is not none}>
         if job.pin is none { "Free" } else { "Pinned" }
       </span>
@@ -99,11 +99,13 @@ view JobCard(position: Int, job: Job) {
     <p class="terms">"Crew {job.crew} · {words.hour_count(job.hours)} · {job.shift.title}"</p>
     <dl>
       <div>
-        <dt>"Found closed by"</dt><dd>{words.trip_count(plan.figures.meetings[position])}</dd>
+        <dt>"Found closed by"</dt><dd>{words.trip_count(plan_state.impact.meetings[position])}</dd>
       </div>
       <div><dt>"Met first by"</dt><dd>{words.trip_count(first_met.trips)}</dd></div>
       <div><dt>"Trips meeting it first pay"</dt><dd>{words.euros(first_met.cents)}</dd></div>
-      <div><dt>"Tolls lost"</dt><dd>{words.euros(plan.figures.lost_by_job[position])}</dd></div>
+      <div>
+        <dt>"Tolls lost"</dt><dd>{words.euros(plan_state.impact.lost_by_job[position])}</dd>
+      </div>
     </dl>
     if @is_changing {
       <JobDialog position={position} job={job} on.close={@is_changing = false}/>

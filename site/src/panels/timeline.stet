@@ -1,5 +1,5 @@
 // The plan's jobs in time, with a row for each crew.
-import ../plan
+import ../plan_state
 import ../rules/clock { hour }
 import ../rules/closure { Shift }
 import ../rules/job { Crew, crew_count }
@@ -9,7 +9,7 @@ import ../words
 data Axis { from: Int, hours: Int, step: Int }
 
 // It takes in all the jobs, and the whole night if they're all at night.
-live axis = axis_for(plan.first_start, plan.spans.map(span => span.1).max() else 0)
+live axis = axis_for(plan_state.first_start, plan_state.spans.map(span => span.1).max() else 0)
 
 fn axis_for(first_start: Int, last_end: Int) -> Axis {
   from = min(first_start / hour, Shift.night.from)
@@ -39,10 +39,10 @@ pub view Timeline() {
 view CrewRow(crew: Crew) {
   <span class="crew" aria-hidden="true">"Crew {crew}"</span>
   <div id="crew-{crew}" class="lane" role="group" aria-label="Crew {crew}'s jobs">
-    for i, job in plan.jobs key i {
+    for i, job in plan_state.jobs key i {
       if job.crew != crew { continue }
-      (start, end) = plan.spans[i]
-      text = "Job {i + 1}, {plan.best.period(i).text()}, {if job.pin is none { "free" } else { "pinned" }}"
+      (start, end) = plan_state.spans[i]
+      text = "Job {i + 1}, {plan_state.best.period(i).text()}, {if job.pin is none { "free" } else { "pinned" }}"
 
       <span
         id="hours-of-job-{i + 1}"
@@ -54,7 +54,7 @@ view CrewRow(crew: Crew) {
         style.left="{percent(start - @axis.from * hour)}%"
         style.width="{percent(end - start)}%"
       >
-        <b>"{i + 1}"</b><small>{plan.best.period(i).text()}</small>
+        <b>"{i + 1}"</b><small>{plan_state.best.period(i).text()}</small>
       </span>
     }
   </div>

@@ -26,9 +26,9 @@ pub view WorksPanel() {
     <Choices/>
     <AddToPlan/>
     <Disturbed
-      total={closure_state.disturbance.total}
-      by_vehicle={closure_state.disturbance.by_vehicle}
-      lost={closure_state.disturbance.lost}
+      total={closure_state.impact.total}
+      by_vehicle={closure_state.impact.by_vehicle}
+      lost={closure_state.impact.lost}
     />
     if closure_state.closed.size > 1 { <Meetings/> }
     <EntryTimesWarning/>
@@ -121,18 +121,18 @@ pub view Disturbed(total: Tally, by_vehicle: [Tally], lost: Int) {
 
 // Shows why the stretches' own counts add up to more than the number of trips that are disturbed.
 view Meetings() {
-  disturbance = closure_state.disturbance
+  impact = closure_state.impact
 
   <h3>"Each trip counts once"</h3>
   <dl class="meetings">
     for i, stretch in closure_state.closed key stretch {
       <dt>"Trips that find {stretch.title()} closed"</dt>
-      <dd>{disturbance.meetings[i].with_commas()}</dd>
+      <dd>{impact.meetings[i].with_commas()}</dd>
     }
     <dt>"Already counted at another closed stretch"</dt>
-    <dd>"−{disturbance.repeats.with_commas()}"</dd>
+    <dd>"−{impact.repeats.with_commas()}"</dd>
     <dt class="sum">"Trips disturbed"</dt>
-    <dd class="sum">{disturbance.total.trips.with_commas()}</dd>
+    <dd class="sum">{impact.total.trips.with_commas()}</dd>
   </dl>
 }
 

@@ -1,11 +1,11 @@
 // A plan as a CSV file, to hand on.
 import csv
 import ./clock
-import ./impact { Impact }
-import ./schedule { Schedule }
+import ./plan { Plan }
+import ./plan_impact { PlanImpact }
 import ./ticket_file { Euros }
 
-pub fn write(plan: Schedule, impact: Impact) -> Text {
+pub fn write(plan: Plan, impact: PlanImpact) -> Text {
   var out = csv.Writer.for_programs(',', line_ending: :lf)
   out.write_row(["job", "crew", "stretches", "start", "end", "trips", "first_met", "tolls", "lost"])
   for i, job in plan.jobs {

@@ -4,16 +4,16 @@ import ./filter { Filter }
 import ./job { meets_any }
 import ./loss { has_left_by, lost_to_closure }
 import ./network { Stretch }
-import ./schedule { Schedule }
+import ./plan { Plan }
 import ./tally { Tally }
 import ./trip { Ticket, Trip, Vehicle }
 
-part proofs/impact
+part proofs/plan_impact
 
 // For each job, `meetings` has the trips that would find it closed, and `first_met` has those that
 // would meet it before any other job. Those leave the motorway there, and `lost_by_job` has the
 // cents that are lost on them.
-pub type Impact {
+pub type PlanImpact {
   pub readonly total: Tally,
   pub readonly by_vehicle: List<Tally>,
   pub readonly by_stretch: List<Tally>,
@@ -32,7 +32,7 @@ pub type Impact {
   claim @lost_by_job.size == @first_met.size
   claim every i, lost in @lost_by_job { 0 <= lost <= @first_met[i].cents }
 
-pub fn Impact.new(trips: [Trip], plan: Schedule) -> Impact {
+pub fn PlanImpact.new(trips: [Trip], plan: Plan) -> PlanImpact {
   claim result.total.is_of(trips, trip => meets_any(trip.ticket, plan.jobs, plan.starts))
   claim result.by_vehicle.size == Vehicle.all.size and result.by_stretch.size == Stretch.all.size
   claim every vehicle: Vehicle {
@@ -90,7 +90,7 @@ pub fn Impact.new(trips: [Trip], plan: Schedule) -> Impact {
     meetings_are_disturbed(trips, plan, i)
   }
 
-  Impact {
+  PlanImpact {
     total,
     by_vehicle,
     by_stretch,
@@ -104,7 +104,7 @@ pub fn Impact.new(trips: [Trip], plan: Schedule) -> Impact {
   }
 }
 
-fn losses(trips: [Trip], plan: Schedule) -> List<Int> {
+fn losses(trips: [Trip], plan: Plan) -> List<Int> {
   claim result.size == plan.jobs.size
   claim every job in 0..plan.jobs.size { result[job] == lost_to_job(trips, plan, job) }
   claim result.sum() == trips.sum(trip => lost_to_plan(trip, plan))
@@ -123,7 +123,7 @@ fn losses(trips: [Trip], plan: Schedule) -> List<Int> {
 }
 
 // The job has that leg of the ticket's route closed, at the time that it would get there.
-spec fn blocks(ticket: Ticket, leg: Int, plan: Schedule, job: Int) -> Bool {
+spec fn blocks(ticket: Ticket, leg: Int, plan: Plan, job: Int) -> Bool {
   require 0 <= leg < ticket.way().size and 0 <= job < plan.jobs.size
 
   plan.jobs[job].stretches.has(ticket.way()[leg])
@@ -131,7 +131,7 @@ spec fn blocks(ticket: Ticket, leg: Int, plan: Schedule, job: Int) -> Bool {
 }
 
 // The job blocks some leg, and no job blocks an earlier one.
-pub spec fn meets_first(ticket: Ticket, plan: Schedule, job: Int) -> Bool {
+pub spec fn meets_first(ticket: Ticket, plan: Plan, job: Int) -> Bool {
   opaque
 
   require 0 <= job < plan.jobs.size
@@ -144,27 +144,27 @@ pub spec fn meets_first(ticket: Ticket, plan: Schedule, job: Int) -> Bool {
 }
 
 // The driver has met some job on that leg of the route, or on an earlier one.
-spec fn has_left_for_a_job(ticket: Ticket, leg: Int, plan: Schedule) -> Bool {
+spec fn has_left_for_a_job(ticket: Ticket, leg: Int, plan: Plan) -> Bool {
   any i, job in plan.jobs {
     has_left_by(ticket, leg, job.stretches, job.at(plan.starts[i]))
   }
 }
 
-spec fn lost_to_plan(trip: Trip, plan: Schedule) -> Int {
+spec fn lost_to_plan(trip: Trip, plan: Plan) -> Int {
   opaque
 
   range_list(0, trip.legs.size)
     .sum(leg => if has_left_for_a_job(trip.ticket, leg, plan) { trip.legs[leg].share } else { 0 })
 }
 
-spec fn lost_to_job(trips: [Trip], plan: Schedule, job: Int) -> Int {
+spec fn lost_to_job(trips: [Trip], plan: Plan, job: Int) -> Int {
   require 0 <= job < plan.jobs.size
 
   trips.sum(trip => if meets_first(trip.ticket, plan, job) { lost_to_plan(trip, plan) } else { 0 })
 }
 
 // The position of the job that the trip meets first, or none if it isn't disturbed.
-pub fn first_job(trip: Trip, plan: Schedule) -> Int? {
+pub fn first_job(trip: Trip, plan: Plan) -> Int? {
   claim (result is not none) == meets_any(trip.ticket, plan.jobs, plan.starts)
   claim if result is some(job) { 0 <= job < plan.jobs.size }
 

@@ -6,12 +6,12 @@ import ./network { Stretch }
 import ./tally { Tally }
 import ./trip { Ticket, Trip, Vehicle }
 
-part proofs/disturbance
+part proofs/closure_impact
 
 // `meetings` has the trips that find each closed stretch closed, and `repeats` is how many of those
 // meetings are of a trip that has been counted at another. `lost` is the part of the tolls
 // that the closure loses, in cents.
-pub type Disturbance {
+pub type ClosureImpact {
   pub readonly total: Tally,
   pub readonly by_vehicle: List<Tally>,
   pub readonly by_stretch: List<Tally>,
@@ -27,7 +27,7 @@ pub type Disturbance {
   // No more is lost than the disturbed trips pay.
   claim 0 <= @lost <= @total.cents
 
-pub fn Disturbance.new(trips: [Trip], closed: [Stretch], period: Period) -> Disturbance {
+pub fn ClosureImpact.new(trips: [Trip], closed: [Stretch], period: Period) -> ClosureImpact {
   claim result.total.is_of(trips, trip => finds_closed(trip.ticket, closed, period))
   claim result.by_vehicle.size == Vehicle.all.size and result.by_stretch.size == Stretch.all.size
   claim every vehicle: Vehicle {
@@ -63,7 +63,7 @@ pub fn Disturbance.new(trips: [Trip], closed: [Stretch], period: Period) -> Dist
   proof repeats_add_up(trips, closed, period)
   proof losses_are_disturbed(trips, closed, period)
 
-  Disturbance {
+  ClosureImpact {
     total,
     by_vehicle,
     by_stretch: tally.by_stretch(disturbed, Filter {}),
@@ -79,6 +79,6 @@ spec fn closures_met(ticket: Ticket, closed: [Stretch], period: Period) -> Int {
 
 // The sign takes its count from the forecast, and the figures under it come from here.
 pub proof fn agrees_with_sign(trips: [Trip], closed: [Stretch], period: Period, shift: Shift) {
-  claim Disturbance(trips, closed, period).total.trips
+  claim ClosureImpact(trips, closed, period).total.trips
     == forecast(trips, closed, period.hours, shift).disturbed[period.slot]
 }

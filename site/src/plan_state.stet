@@ -1,20 +1,20 @@
-// The plan of several jobs. It counts every trip of the day, and no pick changes it.
+// The plan that the page holds. It counts every trip of the day, and no pick changes it.
 import ./double_clicks
 import ./rules/clock { hour }
 import ./rules/closure { Period }
-import ./rules/impact { Impact }
 import ./rules/job { Job }
-import ./rules/schedule { Refusal, Schedule, most_free, most_jobs }
+import ./rules/plan { Refusal, Plan, most_free, most_jobs }
+import ./rules/plan_impact { PlanImpact }
 import ./state
 
 pub data Refused { reason: Text }
 
 // Its starts only show that the jobs have room. The best ones follow from the trips.
-var accepted = Schedule.empty()
+var accepted = Plan.empty()
 
 pub live jobs = @accepted.jobs
 pub live best = @accepted.quietest(state.trips)
-pub live figures = Impact(state.trips, @best)
+pub live impact = PlanImpact(state.trips, @best)
 
 // Whether the page is showing the plan, and not the kept trips.
 pub live is_showing = state.topic == :plan and not @jobs.is_empty()
@@ -46,7 +46,7 @@ pub fn remove(position: Int) {
 
 fn accept(jobs: List<Job>) fails Refused {
   double_clicks.ignore_rest()
-  @accepted = Schedule(jobs) catch refusal { fail Refused { reason: explain(refusal, jobs) } }
+  @accepted = Plan(jobs) catch refusal { fail Refused { reason: explain(refusal, jobs) } }
 }
 
 fn explain(refusal: Refusal, jobs: [Job]) -> Text {

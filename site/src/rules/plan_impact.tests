@@ -8,8 +8,8 @@ fn pinned(stretches: List<Stretch>, crew: Crew, pin: Slot) -> Job {
 
 test "a trip that meets two jobs counts for the first on its route, and not the first in the plan" {
   // The truck reaches cd at 08:11 and de at 08:25. The coach just misses the last job.
-  plan = Schedule([pinned([:de, :dc], 1, 32), pinned([:cd], 2, 31), pinned([:cd], 2, 1)])
-  impact = Impact(five_trips(), plan)
+  plan = Plan([pinned([:de, :dc], 1, 32), pinned([:cd], 2, 31), pinned([:cd], 2, 1)])
+  impact = PlanImpact(five_trips(), plan)
   expect impact.total == Tally { trips: 3, cents: 669 + 142 + 142 }
   expect impact.meetings == [2, 2, 0]
   expect impact.first_met
@@ -22,7 +22,7 @@ test "a trip that meets two jobs counts for the first on its route, and not the 
 }
 
 test "an empty plan disturbs nobody" {
-  impact = Impact(five_trips(), Schedule.empty())
+  impact = PlanImpact(five_trips(), Plan.empty())
   expect impact.total == Tally {} and impact.first_met == []
   expect impact.lost == 0 and impact.lost_by_job == []
 }

@@ -5,7 +5,7 @@ const morning = Period { slot: 32, hours: 5 }
 
 test "a truck that meets three closed stretches is one trip, one toll and two repeats" {
   // From 07:45, the truck meets bc, cd and de. One car meets just cd, and another just de.
-  found = Disturbance(five_trips(), [:bc, :cd, :de], Period { slot: 31, hours: 5 })
+  found = ClosureImpact(five_trips(), [:bc, :cd, :de], Period { slot: 31, hours: 5 })
   expect found.meetings == [1, 2, 2] and found.repeats == 2
   expect found.total == Tally { trips: 3, cents: 669 + 142 + 379 }
   expect found.by_vehicle.map(part => part.trips) == [2, 0, 1, 0, 0]
@@ -16,13 +16,13 @@ test "a truck that meets three closed stretches is one trip, one toll and two re
 
 test "a closed stretch that a trip passed before it closed isn't a meeting, but is on its route" {
   // The truck is past the start of bc by 08:00.
-  found = Disturbance(five_trips(), [:bc, :cd], morning)
+  found = ClosureImpact(five_trips(), [:bc, :cd], morning)
   expect found.meetings == [0, 1] and found.repeats == 0
   expect Stretch.all.filter(stretch => found.by_stretch[Int(stretch)].trips == 1)
     == [:ab, :bc, :cd, :de]
 }
 
 test "with nothing closed, or no trips, nobody is disturbed" {
-  expect Disturbance(five_trips(), [], morning).total == Tally {}
-  expect Disturbance([], [:cd, :dc], morning).meetings == [0, 0]
+  expect ClosureImpact(five_trips(), [], morning).total == Tally {}
+  expect ClosureImpact([], [:cd, :dc], morning).meetings == [0, 0]
 }

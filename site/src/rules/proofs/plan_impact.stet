@@ -1,8 +1,8 @@
-// The lemmas behind the claims of ../impact.stet.
-part of impact
+// The lemmas behind the claims of ../plan_impact.stet.
+part of plan_impact
 
 // A class's tally of the disturbed trips is a tally of the whole day's trips too.
-proof fn classes_of_the_day(parts: [Tally], trips: [Trip], plan: Schedule) {
+proof fn classes_of_the_day(parts: [Tally], trips: [Trip], plan: Plan) {
   spec disturbed = trips.filter(trip => first_job(trip, plan) is not none)
 
   require parts.size == Vehicle.all.size
@@ -22,7 +22,7 @@ proof fn classes_of_the_day(parts: [Tally], trips: [Trip], plan: Schedule) {
 }
 
 // And so is a job's.
-proof fn jobs_of_the_day(parts: [Tally], trips: [Trip], plan: Schedule) {
+proof fn jobs_of_the_day(parts: [Tally], trips: [Trip], plan: Plan) {
   spec disturbed = trips.filter(trip => first_job(trip, plan) is not none)
 
   require parts.size == plan.jobs.size
@@ -36,7 +36,7 @@ proof fn jobs_of_the_day(parts: [Tally], trips: [Trip], plan: Schedule) {
 }
 
 // And so is an arrow's count.
-proof fn arrows_of_the_day(parts: [Tally], trips: [Trip], plan: Schedule) {
+proof fn arrows_of_the_day(parts: [Tally], trips: [Trip], plan: Plan) {
   spec disturbed = trips.filter(trip => first_job(trip, plan) is not none)
 
   require parts.size == Stretch.all.size
@@ -53,7 +53,7 @@ proof fn arrows_of_the_day(parts: [Tally], trips: [Trip], plan: Schedule) {
 }
 
 // It's enough to look for a job's meetings among the disturbed trips.
-proof fn meetings_are_disturbed(trips: [Trip], plan: Schedule, job: Int) {
+proof fn meetings_are_disturbed(trips: [Trip], plan: Plan, job: Int) {
   require 0 <= job < plan.jobs.size
 
   spec disturbed = trips.filter(trip => first_job(trip, plan) is not none)
@@ -69,7 +69,7 @@ proof fn meetings_are_disturbed(trips: [Trip], plan: Schedule, job: Int) {
 }
 
 // A trip loses to the whole plan just what it would if its first job were the only one.
-proof fn leaves_at_first_job(trip: Trip, plan: Schedule) {
+proof fn leaves_at_first_job(trip: Trip, plan: Plan) {
   claim lost_to_plan(trip, plan) == match first_job(trip, plan) {
     some(job) => loss.of_trip(trip, plan.jobs[job].stretches, plan.period(job))
     none => 0
@@ -84,7 +84,7 @@ proof fn leaves_at_first_job(trip: Trip, plan: Schedule) {
   }
 }
 
-proof fn same_first_leg(trip: Trip, plan: Schedule, job: Int) {
+proof fn same_first_leg(trip: Trip, plan: Plan, job: Int) {
   require 0 <= job < plan.jobs.size and meets_first(trip.ticket, plan, job)
   claim lost_to_plan(trip, plan)
     == lost_to_closure(trip, plan.jobs[job].stretches, plan.period(job))
@@ -95,7 +95,7 @@ proof fn same_first_leg(trip: Trip, plan: Schedule, job: Int) {
   }
 }
 
-proof fn nothing_blocks(trip: Trip, plan: Schedule) {
+proof fn nothing_blocks(trip: Trip, plan: Plan) {
   require not meets_any(trip.ticket, plan.jobs, plan.starts)
   claim lost_to_plan(trip, plan) == 0
 
@@ -103,7 +103,7 @@ proof fn nothing_blocks(trip: Trip, plan: Schedule) {
 }
 
 // It's enough to look for losses among the disturbed trips, and none is more than its toll.
-proof fn losses_of_the_day(trips: [Trip], plan: Schedule) {
+proof fn losses_of_the_day(trips: [Trip], plan: Plan) {
   spec disturbed = trips.filter(trip => first_job(trip, plan) is not none)
   spec lost = disturbed.sum(trip => lost_to_plan(trip, plan))
   claim lost == trips.sum(trip => lost_to_plan(trip, plan))
@@ -119,7 +119,7 @@ proof fn losses_of_the_day(trips: [Trip], plan: Schedule) {
 }
 
 // The same goes for each job's.
-proof fn losses_of_a_job(trips: [Trip], plan: Schedule, job: Int) {
+proof fn losses_of_a_job(trips: [Trip], plan: Plan, job: Int) {
   require 0 <= job < plan.jobs.size
 
   spec disturbed = trips.filter(trip => first_job(trip, plan) is not none)

@@ -1,5 +1,5 @@
-// The lemmas behind the claims of ../disturbance.stet.
-part of disturbance
+// The lemmas behind the claims of ../closure_impact.stet.
+part of closure_impact
 
 // A class's tally of the disturbed trips is a tally of the whole day's trips too.
 proof fn classes_of_the_day(parts: [Tally], trips: [Trip], closed: [Stretch], period: Period) {

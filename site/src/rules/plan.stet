@@ -1,4 +1,4 @@
-// What the page calls the plan: several jobs, and when each starts.
+// The plan: several jobs, and when each starts.
 import ./closure { Period, Shift, Slot, is_closed_at }
 import ./job { Crew, Job, are_allowed, are_pins_allowed, clash, crew_count, disturbed_by }
 import ./network { Stretch }
@@ -9,7 +9,7 @@ import ./trip { Trip }
 pub const most_jobs = 8
 pub const most_free = 3
 
-pub type Schedule { pub readonly jobs: List<Job>, pub readonly starts: List<Slot> }
+pub type Plan { pub readonly jobs: List<Job>, pub readonly starts: List<Slot> }
   claim is_within_limits(@jobs)
   claim are_allowed(@jobs, @starts)
 
@@ -28,7 +28,7 @@ pub type Refusal =
   | no_room
 
 // Gives the jobs their earliest allowed starts. Whether they have any doesn't depend on the trips.
-pub fn Schedule.new(jobs: List<Job>) -> Schedule fails Refusal {
+pub fn Plan.new(jobs: List<Job>) -> Plan fails Refusal {
   claim succeeds
     == (is_within_limits(jobs) and any starts: List<Slot> { are_allowed(jobs, starts) })
   claim if succeeds { result.jobs == jobs }
@@ -37,13 +37,13 @@ pub fn Schedule.new(jobs: List<Job>) -> Schedule fails Refusal {
   if jobs.count(job => job.pin is none) > most_free { fail Refusal.too_many_free }
   check_pins(jobs)
   starts = search.cheapest(jobs, _ => 0) else fail why_no_room(jobs)
-  Schedule { jobs, starts }
+  Plan { jobs, starts }
 }
 
-pub fn Schedule.empty() -> Schedule { Schedule { jobs: [], starts: [] } }
+pub fn Plan.empty() -> Plan { Plan { jobs: [], starts: [] } }
 
 // The same jobs, with the free ones at their best starts for these trips.
-pub fn Schedule.quietest(self, trips: [Trip]) -> Schedule {
+pub fn Plan.quietest(self, trips: [Trip]) -> Plan {
   claim result.jobs == @jobs
 
   spec fewest = disturbed_by(trips, @jobs, result.starts)
@@ -61,11 +61,11 @@ pub fn Schedule.quietest(self, trips: [Trip]) -> Schedule {
   spared = Spared(trips, @jobs)
   starts = search.cheapest(@jobs, tried => trips.size - spared.by(tried))
     else panic("the starts that it has are allowed")
-  Schedule { jobs: @jobs, starts }
+  Plan { jobs: @jobs, starts }
 }
 
 // Taking a job away can't be refused, since the others can stay where they are.
-pub fn Schedule.remove(edit self, position: Size) {
+pub fn Plan.remove(edit self, position: Size) {
   require position < @jobs.size
   claim @jobs == (old @jobs).without(position)
 
@@ -73,10 +73,10 @@ pub fn Schedule.remove(edit self, position: Size) {
   _ = @starts.remove(position)
 }
 
-pub fn Schedule.period(self, job: Int) -> Period { @jobs[job].at(@starts[job]) }
+pub fn Plan.period(self, job: Int) -> Period { @jobs[job].at(@starts[job]) }
 
 // The position of the job that has the stretch closed at that time. There's never more than one.
-pub fn Schedule.job_closing(self, stretch: Stretch, time: Int) -> Int? {
+pub fn Plan.job_closing(self, stretch: Stretch, time: Int) -> Int? {
   claim if result is some(i) { 0 <= i < @jobs.size }
   claim every i, job in @jobs {
     (result == i) == (job.stretches.has(stretch) and is_closed_at(@period(i), time))
@@ -90,7 +90,7 @@ pub fn Schedule.job_closing(self, stretch: Stretch, time: Int) -> Int? {
 }
 
 // At no second is a crew on two jobs, or a stretch closed by two.
-pub proof fn nothing_is_double_booked(plan: Schedule, first: Int, second: Int, time: Int) {
+pub proof fn nothing_is_double_booked(plan: Plan, first: Int, second: Int, time: Int) {
   require 0 <= first < second < plan.jobs.size
   require is_closed_at(plan.period(first), time) and is_closed_at(plan.period(second), time)
 
@@ -99,7 +99,7 @@ pub proof fn nothing_is_double_booked(plan: Schedule, first: Int, second: Int, t
 }
 
 // No night job closes a road by day, and no day job closes one by night.
-pub proof fn nobody_works_out_of_hours(plan: Schedule, job: Int, time: Int) {
+pub proof fn nobody_works_out_of_hours(plan: Plan, job: Int, time: Int) {
   require 0 <= job < plan.jobs.size and 0 <= time < 86_400 and is_closed_at(plan.period(job), time)
 
   claim if plan.jobs[job].shift == :night { time < 6 * 3600 or time >= 20 * 3600 }

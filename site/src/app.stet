@@ -4,14 +4,13 @@ import widgets/toasts
 import widgets/tooltips
 import ./address { CopyLinkButton }
 import ./answers { Answers }
-import ./closure_state
 import ./map/map { MapCard }
+import ./map/subject
 import ./panels/hours { HourChart }
 import ./panels/starts { StartChart }
 import ./panels/tickets { TicketList }
 import ./panels/timeline { Timeline }
 import ./panels/vehicles { VehicleChart }
-import ./plan_state
 import ./source { SourceButton }
 import ./state
 import ./words
@@ -34,12 +33,10 @@ view Page() {
       <MapCard/>
       <Answers/>
       <div class="under">
-        if plan_state.is_showing {
-          <Timeline/>
-        } else if closure_state.is_showing {
-          <StartChart/>
-        } else {
-          <HourChart/><VehicleChart/>
+        match subject.shown {
+          :kept_trips => { <HourChart/><VehicleChart/> }
+          :closure => <StartChart/>
+          :plan => <Timeline/>
         }
       </div>
       if state.topic == :tolls { <TicketList/> }

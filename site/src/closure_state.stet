@@ -29,9 +29,6 @@ pub live impact = ClosureImpact(state.trips, @closed, @period)
 // The rules prove that these agree when they're asked the same question. This checks that they are.
 tested claim @impact.total.trips == @forecast.disturbed[@period.slot]
 
-// Whether the page is showing a closure, and not the kept trips.
-pub live is_showing = state.topic == :closure and not @closed.is_empty()
-
 pub fn set_works(works: Works) { @works = works }
 
 pub fn try_start(slot: Slot?) {

@@ -16,9 +16,6 @@ pub live jobs = @accepted.jobs
 pub live best = @accepted.quietest(state.trips)
 pub live impact = PlanImpact(state.trips, @best)
 
-// Whether the page is showing the plan, and not the kept trips.
-pub live is_showing = state.topic == :plan and not @jobs.is_empty()
-
 // The plan's day begins with the day shift, so that midnight falls in the middle of its night.
 const day_begins = 7 * hour
 

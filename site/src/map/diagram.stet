@@ -8,6 +8,7 @@ import ../words
 import ./layout { Layout, Line }
 import ./replay { Dots }
 import ./scenery { JunctionMark, Land }
+import ./subject
 
 // An arrow starts and ends this far from a junction, and runs this far from the road's middle.
 const inset = 21.0
@@ -20,19 +21,29 @@ live traced = state.pointed.map(journey => route(journey.entry, journey.exit)) e
 
 live is_replaying = replay.time is not none
 
-// In a replay, the road is closed for just the closure's hours.
-live is_closure_on = closure_state.is_showing
-  and (replay.time.map(now => closure_state.period.holds(replay.whole_seconds(now))) else true)
+// In a replay, a stretch is closed for just its own hours.
+live closed: List<Stretch> =
+  replay.time.map(now => closed_at(replay.whole_seconds(now))) else ever_closed()
 
-fn is_closed(stretch: Stretch) -> Bool {
-  if not plan_state.is_showing { return @is_closure_on and closure_state.closed.has(stretch) }
-  now = replay.time else return plan_state.jobs.any(job => job.stretches.has(stretch))
-  plan_state.best.job_closing(stretch, replay.whole_seconds(now)) is not none
+fn ever_closed() -> List<Stretch> {
+  match subject.shown {
+    :kept_trips => []
+    :closure => closure_state.closed
+    :plan => plan_state.jobs.flat_map(job => job.stretches)
+  }
+}
+
+fn closed_at(time: Int) -> List<Stretch> {
+  match subject.shown {
+    :kept_trips => []
+    :closure => if closure_state.period.holds(time) { closure_state.closed } else { [] }
+    :plan => Stretch.all.filter(stretch => plan_state.best.job_closing(stretch, time) is not none)
+  }
 }
 
 // The positions of the jobs that the stretch is marked with.
 fn jobs_on(stretch: Stretch) -> List<Int> {
-  if not plan_state.is_showing { return [] }
+  if subject.shown != :plan { return [] }
   List
     .filled_by(plan_state.jobs.size, i => i)
     .filter(i => plan_state.jobs[i].stretches.has(stretch))
@@ -50,8 +61,11 @@ task follow_window {
 }
 
 fn tallies() -> List<Tally> {
-  if plan_state.is_showing { return plan_state.impact.by_stretch }
-  if closure_state.is_showing { closure_state.impact.by_stretch } else { state.kept_by_stretch }
+  match subject.shown {
+    :kept_trips => state.kept_by_stretch
+    :closure => closure_state.impact.by_stretch
+    :plan => plan_state.impact.by_stretch
+  }
 }
 
 pub view Diagram() {
@@ -98,7 +112,7 @@ view StretchButton(stretch: Stretch, figure: Int, most: Int) {
   <g
     id="stretch-{stretch.name}"
     class="stretch"
-    class.closed={is_closed(stretch)}
+    class.closed={@closed.has(stretch)}
     class.traced={@traced.has(stretch)}
     role="button"
     tabindex="0"

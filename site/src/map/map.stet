@@ -1,13 +1,12 @@
 // The dark card that holds the diagram, with the picks above it and its key below.
-import ../closure_state
-import ../plan_state
 import ../state
 import ./diagram { Diagram }
 import ./picks { PickBar }
 import ./replay { ReplayControls }
+import ./subject
 
 pub view MapCard() {
-  is_of_closure = closure_state.is_showing or plan_state.is_showing
+  is_of_closure = subject.shown != :kept_trips
 
   <section class="map" class.of-closure={is_of_closure} aria-label="Road diagram">
     <PickBar is_over_closure={is_of_closure}/>
@@ -24,19 +23,13 @@ pub view MapCard() {
 }
 
 fn legend() -> Str {
-  if plan_state.is_showing {
-    return "Arrows count the disturbed trips along their whole routes. Stripes are closed, by the jobs in blue."
+  match subject.shown {
+    :kept_trips if state.topic == :tolls =>
+      "Each arrow is that direction's share of these trips' tolls."
+    :kept_trips => "Each arrow counts these trips in that direction. Traffic keeps right."
+    :closure => "Arrows count the disturbed trips along their whole routes. Stripes are closed."
+    :plan => "Arrows count the disturbed trips along their whole routes. Stripes are closed, by the jobs in blue."
   }
-
-  if closure_state.is_showing {
-    return "Arrows count the disturbed trips along their whole routes. Stripes are closed."
-  }
-
-  if state.topic == :tolls {
-    return "Each arrow is that direction's share of these trips' tolls."
-  }
-
-  "Each arrow counts these trips in that direction. Traffic keeps right."
 }
 
 // Says why nothing is left, and offers a way back.

@@ -9,6 +9,7 @@ import ../rules/trip { Place, Trip }
 import ../slider { Slider }
 import ../state
 import ./layout { Layout }
+import ./subject
 
 // Five minutes pass in each second.
 const speed = 300.0
@@ -29,24 +30,20 @@ fn dots_at(now: F64) -> List<Dot> {
 }
 
 fn is_lit(trip: Trip) -> Bool {
-  if plan_state.is_showing {
-    first_job(trip, plan_state.best) is not none
-  } else if closure_state.is_showing {
-    is_disturbed(trip, closure_state.closed, closure_state.period)
-  } else {
-    state.picks.keeps(trip)
+  match subject.shown {
+    :kept_trips => state.picks.keeps(trip)
+    :closure => is_disturbed(trip, closure_state.closed, closure_state.period)
+    :plan => first_job(trip, plan_state.best) is not none
   }
 }
 
 pub fn whole_seconds(now: F64) -> Int { now.floor().to_int_clamped(0, clock.day - 1) }
 
 fn start() {
-  from = if plan_state.is_showing {
-    plan_state.first_start - 20 * clock.minute
-  } else if closure_state.is_showing {
-    closure_state.period.start() - 20 * clock.minute
-  } else {
-    7 * clock.hour
+  from = match subject.shown {
+    :kept_trips => 7 * clock.hour
+    :closure => closure_state.period.start() - 20 * clock.minute
+    :plan => plan_state.first_start - 20 * clock.minute
   }
 
   @time = F64(clock.time_of_day(from))

@@ -64,6 +64,7 @@ html, body { background: var(--page) }
 .box h2 { font-size: 0.95rem }
 .key { display: inline-flex; align-items: center; gap: 0.35rem; color: var(--muted-foreground); font-size: 0.78rem }
 .plot { position: relative; display: flex; flex: 1; min-height: 7.75rem; margin: 0.9rem 0.4rem 0 var(--axis-width) }
+.subhead { margin: 1rem 0 0.5rem; padding-top: 0.8rem; border-top: 1px solid var(--border); font-size: 0.9rem }
 .summary { margin: 0; min-height: 2lh }
 .note { margin: 0.7rem 0 0; color: var(--muted-foreground); font-size: 0.8rem }
 dialog pre { margin-top: 0.75rem }

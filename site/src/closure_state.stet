@@ -27,7 +27,7 @@ pub live period = Period { slot: @tried else @forecast.best.slot, hours: @works.
 pub live impact = ClosureImpact(state.trips, @closed, @period)
 
 // The rules prove that these agree when they're asked the same question. This checks that they are.
-tested claim @impact.total.trips == @forecast.disturbed[@period.slot]
+tested claim @impact.disturbed.total.trips == @forecast.counts[@period.slot]
 
 pub fn set_works(works: Works) { @works = works }
 

@@ -63,8 +63,8 @@ task follow_window {
 fn tallies() -> List<Tally> {
   match subject.shown {
     :kept_trips => state.kept_by_stretch
-    :closure => closure_state.impact.by_stretch
-    :plan => plan_state.impact.by_stretch
+    :closure => closure_state.impact.disturbed.by_stretch
+    :plan => plan_state.impact.disturbed.by_stretch
   }
 }
 

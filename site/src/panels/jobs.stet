@@ -6,7 +6,8 @@ import ../rules/job { Job }
 import ../rules/plan_file
 import ../words
 import ./job_form { JobDialog }
-import ./works { Disturbed, RoadSign }
+import ./sign { RoadSign }
+import ./who { WhoIsDisturbed }
 
 fn download() {
   Files.download(File([plan_file.write(plan_state.best, plan_state.impact)], "plan.csv"))
@@ -28,14 +29,10 @@ pub view PlanPanel() {
       </p>
     } else {
       <RoadSign
-        headline={words.trip_count(plan_state.impact.total.trips)}
+        headline={words.trip_count(plan_state.impact.disturbed.total.trips)}
         detail="disturbed by {words.job_count(plan_state.jobs.size)}"
       />
-      <Disturbed
-        total={plan_state.impact.total}
-        by_vehicle={plan_state.impact.by_vehicle}
-        lost={plan_state.impact.lost}
-      />
+      <WhoIsDisturbed disturbed={plan_state.impact.disturbed}/>
       <ol class="jobs" aria-label="Jobs">
         for i, job in plan_state.jobs key i { <JobCard position={i} job={job}/> }
       </ol>

@@ -7,7 +7,7 @@ import ../words
 import ./axes { HourAxis, Scale, round_top }
 
 pub view StartChart() {
-  live top = round_top(closure_state.forecast.disturbed.max() else 0)
+  live top = round_top(closure_state.forecast.counts.max() else 0)
 
   period = closure_state.period
 
@@ -27,7 +27,7 @@ pub view StartChart() {
       <Slider
         class="slider"
         aria-label="Start of the closure"
-        aria-valuetext="{period.text()}, {words.trip_count(closure_state.forecast.disturbed[period.slot])} disturbed"
+        aria-valuetext="{period.text()}, {words.trip_count(closure_state.forecast.counts[period.slot])} disturbed"
         min="0"
         max={slot_count - 1}
         position={period.slot}
@@ -47,7 +47,7 @@ view StartBar(slot: Slot, top: Int) {
     class.outside={not closure_state.works.shift.allows(period)}
     class.best={period == closure_state.forecast.best}
     class.current={period == closure_state.period}
-    style.height="{100.0 * words.fraction(closure_state.forecast.disturbed[slot], top)}%"
+    style.height="{100.0 * words.fraction(closure_state.forecast.counts[slot], top)}%"
   ></span>
 }
 

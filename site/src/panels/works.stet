@@ -2,13 +2,12 @@
 import ../closure_state { Works }
 import ../rules/closure { Period, Shift, most_hours }
 import ../rules/filter { Filter }
-import ../rules/tally { Tally }
-import ../rules/trip { Vehicle }
 import ../slider { Slider }
 import ../state
 import ../words
 import ./adding { AddToPlan }
-import ./vehicles { VehicleIcon }
+import ./sign { RoadSign }
+import ./who { WhoIsDisturbed }
 
 pub view WorksPanel() {
   <header><h2>"When to close it"</h2></header>
@@ -25,11 +24,7 @@ pub view WorksPanel() {
     }
     <Choices/>
     <AddToPlan/>
-    <Disturbed
-      total={closure_state.impact.total}
-      by_vehicle={closure_state.impact.by_vehicle}
-      lost={closure_state.impact.lost}
-    />
+    <WhoIsDisturbed disturbed={closure_state.impact.disturbed}/>
     if closure_state.closed.size > 1 { <Meetings/> }
     <EntryTimesWarning/>
     <p class="note">
@@ -39,11 +34,7 @@ pub view WorksPanel() {
   }
 }
 
-fn count_for(period: Period) -> Int { closure_state.forecast.disturbed[period.slot] }
-
-pub view RoadSign(headline: Str, detail: Str, is_idle: Bool = false) {
-  <div class="sign" class.idle={is_idle} role="status"><b>{headline}</b><span>{detail}</span></div>
-}
+fn count_for(period: Period) -> Int { closure_state.forecast.counts[period.slot] }
 
 view Sign() {
   best = closure_state.forecast.best
@@ -102,28 +93,11 @@ view Choices() {
   </div>
 }
 
-pub view Disturbed(total: Tally, by_vehicle: [Tally], lost: Int) {
-  <h3>"Who's disturbed"</h3>
-  <p class="money">
-    <span>"They pay {words.euros(total.cents)} in tolls"</span>
-    <b>"Tolls lost {words.euros(lost)}"</b>
-  </p>
-  <ul class="classes">
-    for vehicle in Vehicle.all {
-      <li>
-        <VehicleIcon vehicle={vehicle}/>
-        <b>{by_vehicle[Int(vehicle)].trips.with_commas()}</b>
-        <small>{vehicle.plural}</small>
-      </li>
-    }
-  </ul>
-}
-
 // Shows why the stretches' own counts add up to more than the number of trips that are disturbed.
 view Meetings() {
   impact = closure_state.impact
 
-  <h3>"Each trip counts once"</h3>
+  <h3 class="subhead">"Each trip counts once"</h3>
   <dl class="meetings">
     for i, stretch in closure_state.closed key stretch {
       <dt>"Trips that find {stretch.title()} closed"</dt>
@@ -132,7 +106,7 @@ view Meetings() {
     <dt>"Already counted at another closed stretch"</dt>
     <dd>"−{impact.repeats.with_commas()}"</dd>
     <dt class="sum">"Trips disturbed"</dt>
-    <dd class="sum">{impact.total.trips.with_commas()}</dd>
+    <dd class="sum">{impact.disturbed.total.trips.with_commas()}</dd>
   </dl>
 }
 

@@ -112,26 +112,26 @@ pub spec fn disturbed_count(trips: [Trip], closed: [Stretch], period: Period) ->
 }
 
 // For one closure, the number of trips that it would disturb from each slot, and its best hours.
-pub data Forecast { disturbed: List<Int>, best: Period }
+pub data Forecast { counts: List<Int>, best: Period }
 
 pub fn forecast(trips: [Trip], closed: [Stretch], hours: Hours, shift: Shift) -> Forecast {
-  claim result.disturbed.size == slot_count
+  claim result.counts.size == slot_count
   claim every slot: Slot {
-    result.disturbed[slot] == disturbed_count(trips, closed, Period { slot, hours })
+    result.counts[slot] == disturbed_count(trips, closed, Period { slot, hours })
   }
 
   // No other closure of that length in the shift would disturb fewer trips.
   claim result.best.hours == hours and shift.allows(result.best)
   claim every slot: Slot {
     if shift.allows(Period { slot, hours }) {
-      result.disturbed[result.best.slot] <= result.disturbed[slot]
+      result.counts[result.best.slot] <= result.counts[slot]
     }
   }
 
-  claim wins_ties(result.best, result.disturbed, shift)
+  claim wins_ties(result.best, result.counts, shift)
 
   // A trip is never counted twice, or for a stretch that it doesn't cross.
-  claim every count in result.disturbed {
+  claim every count in result.counts {
     count <= trips.count(trip => closed.any(stretch => trip.crosses(stretch)))
   }
 
@@ -150,7 +150,7 @@ pub fn forecast(trips: [Trip], closed: [Stretch], hours: Hours, shift: Shift) ->
     }
   }
 
-  Forecast { best: quietest(disturbed, hours, shift), disturbed }
+  Forecast { best: quietest(disturbed, hours, shift), counts: disturbed }
 }
 
 // The times at which the trip reaches any of the stretches.

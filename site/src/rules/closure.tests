@@ -3,7 +3,7 @@ import ./samples { five_trips, steady_trip }
 fn starting(at: (Int, Int), hours: Hours) -> Period { Period { slot: at.0 * 4 + at.1 / 15, hours } }
 
 fn disturbed(closed: [Stretch], period: Period) -> Int {
-  forecast(five_trips(), closed, period.hours, :any_time).disturbed[period.slot]
+  forecast(five_trips(), closed, period.hours, :any_time).counts[period.slot]
 }
 
 test "a closure holds its first second and not its last, on both sides of midnight" {
@@ -53,7 +53,7 @@ test "a trip can slip between two closed stretches" {
     [:ab, :fg],
     1,
     :any_time,
-  ).disturbed
+  ).counts
   expect counts[36..48] == [0, 1, 1, 1, 1, 0, 0, 1, 1, 1, 1, 0]
 }
 

@@ -1,48 +1,23 @@
 // Whom one closure disturbs: the figures under the sign, and on the diagram.
-import ./closure { Period, Shift, disturbed_count, finds_closed, is_disturbed, forecast }
-import ./filter { Filter }
+import ./closure { Period, Shift, disturbed_count, finds_closed, forecast, is_disturbed }
+import ./disturbed { Disturbed }
 import ./loss { lost_to_closure }
 import ./network { Stretch }
-import ./tally { Tally }
-import ./trip { Ticket, Trip, Vehicle }
+import ./trip { Ticket, Trip }
 
 part proofs/closure_impact
 
 // `meetings` has the trips that find each closed stretch closed, and `repeats` is how many of those
-// meetings are of a trip that has been counted at another. `lost` is the part of the tolls
-// that the closure loses, in cents.
+// meetings are of a trip that has been counted at another.
 pub type ClosureImpact {
-  pub readonly total: Tally,
-  pub readonly by_vehicle: List<Tally>,
-  pub readonly by_stretch: List<Tally>,
+  pub readonly disturbed: Disturbed,
   pub readonly meetings: List<Int>,
   pub readonly repeats: Int,
-  pub readonly lost: Int,
 }
-  // However the trips are broken down, they add up to the same total.
-  claim @by_vehicle.sum(part => part.trips) == @total.trips
-  claim @by_vehicle.sum(part => part.cents) == @total.cents
-  claim @by_stretch.sum(part => part.cents) == @total.cents
-  claim @meetings.sum() - @repeats == @total.trips and @repeats >= 0
-  // No more is lost than the disturbed trips pay.
-  claim 0 <= @lost <= @total.cents
+  claim @meetings.sum() - @repeats == @disturbed.total.trips and @repeats >= 0
 
 pub fn ClosureImpact.new(trips: [Trip], closed: [Stretch], period: Period) -> ClosureImpact {
-  claim result.total.is_of(trips, trip => finds_closed(trip.ticket, closed, period))
-  claim result.by_vehicle.size == Vehicle.all.size and result.by_stretch.size == Stretch.all.size
-  claim every vehicle: Vehicle {
-    result.by_vehicle[Int(vehicle)].is_of(
-      trips,
-      trip => finds_closed(trip.ticket, closed, period) and trip.ticket.vehicle == vehicle,
-    )
-  }
-
-  claim every stretch: Stretch {
-    result.by_stretch[Int(stretch)].trips == trips.count(
-      trip => finds_closed(trip.ticket, closed, period) and trip.ticket.way().has(stretch)
-    )
-  }
-
+  claim result.disturbed.is_of(trips.filter(trip => finds_closed(trip.ticket, closed, period)))
   claim result.meetings.size == closed.size
   claim every i, stretch in closed {
     result.meetings[i] == disturbed_count(trips, [stretch], period)
@@ -51,26 +26,23 @@ pub fn ClosureImpact.new(trips: [Trip], closed: [Stretch], period: Period) -> Cl
   // Each closed stretch that a trip meets after its first is one repeat.
   claim result.repeats == trips.sum(trip => max(closures_met(trip.ticket, closed, period) - 1, 0))
 
-  claim result.lost == trips.sum(trip => lost_to_closure(trip, closed, period))
+  claim result.disturbed.lost == trips.sum(trip => lost_to_closure(trip, closed, period))
 
-  disturbed = trips.filter(trip => is_disturbed(trip, closed, period))
-  total = tally.total(disturbed, Filter {})
-  by_vehicle = tally.by_vehicle(disturbed, Filter {})
-  meetings = closed.map(stretch => disturbed.count(trip => is_disturbed(trip, [stretch], period)))
+  disturbed_trips = trips.filter(trip => is_disturbed(trip, closed, period))
+  proof losses_are_disturbed(trips, closed, period)
+  disturbed = Disturbed(
+    disturbed_trips,
+    lost: disturbed_trips.sum(trip => loss.of_trip(trip, closed, period)),
+  )
 
-  proof classes_of_the_day(by_vehicle, trips, closed, period)
+  meetings =
+    closed.map(stretch => disturbed_trips.count(trip => is_disturbed(trip, [stretch], period)))
   proof meetings_are_disturbed(trips, closed, period)
   proof repeats_add_up(trips, closed, period)
-  proof losses_are_disturbed(trips, closed, period)
+  prove disturbed.total.trips == disturbed_count(trips, closed, period)
+  prove meetings.sum() == closed.sum(stretch => disturbed_count(trips, [stretch], period))
 
-  ClosureImpact {
-    total,
-    by_vehicle,
-    by_stretch: tally.by_stretch(disturbed, Filter {}),
-    repeats: meetings.sum() - total.trips,
-    meetings,
-    lost: disturbed.sum(trip => loss.of_trip(trip, closed, period)),
-  }
+  ClosureImpact { repeats: meetings.sum() - disturbed.total.trips, disturbed, meetings }
 }
 
 spec fn closures_met(ticket: Ticket, closed: [Stretch], period: Period) -> Int {
@@ -79,6 +51,6 @@ spec fn closures_met(ticket: Ticket, closed: [Stretch], period: Period) -> Int {
 
 // The sign takes its count from the forecast, and the figures under it come from here.
 pub proof fn agrees_with_sign(trips: [Trip], closed: [Stretch], period: Period, shift: Shift) {
-  claim ClosureImpact(trips, closed, period).total.trips
-    == forecast(trips, closed, period.hours, shift).disturbed[period.slot]
+  claim ClosureImpact(trips, closed, period).disturbed.total.trips
+    == forecast(trips, closed, period.hours, shift).counts[period.slot]
 }

@@ -1,12 +1,12 @@
 // Whom a plan disturbs: its totals, each job's figures, and the arrows on the diagram.
 import ./closure { disturbed_count, is_closed_at, is_disturbed }
+import ./disturbed { Disturbed }
 import ./filter { Filter }
 import ./job { meets_any }
 import ./loss { has_left_by, lost_to_closure }
-import ./network { Stretch }
 import ./plan { Plan }
 import ./tally { Tally }
-import ./trip { Ticket, Trip, Vehicle }
+import ./trip { Ticket, Trip }
 
 part proofs/plan_impact
 
@@ -14,40 +14,21 @@ part proofs/plan_impact
 // would meet it before any other job. Those leave the motorway there, and `lost_by_job` has the
 // cents that are lost on them.
 pub type PlanImpact {
-  pub readonly total: Tally,
-  pub readonly by_vehicle: List<Tally>,
-  pub readonly by_stretch: List<Tally>,
+  pub readonly disturbed: Disturbed,
   pub readonly meetings: List<Int>,
   pub readonly first_met: List<Tally>,
-  pub readonly lost: Int,
   pub readonly lost_by_job: List<Int>,
 }
-  // By class or by job, the trips and their tolls add up to the plan's.
-  claim @by_vehicle.sum(part => part.trips) == @total.trips
-  claim @by_vehicle.sum(part => part.cents) == @total.cents
-  claim @first_met.sum(part => part.trips) == @total.trips
-  claim @first_met.sum(part => part.cents) == @total.cents
+  // The jobs' trips and their tolls add up to the plan's.
+  claim @first_met.sum(part => part.trips) == @disturbed.total.trips
+  claim @first_met.sum(part => part.cents) == @disturbed.total.cents
   // The jobs' losses add up to the plan's, and none is more than its trips pay.
-  claim @lost_by_job.sum() == @lost and 0 <= @lost <= @total.cents
+  claim @lost_by_job.sum() == @disturbed.lost
   claim @lost_by_job.size == @first_met.size
   claim every i, lost in @lost_by_job { 0 <= lost <= @first_met[i].cents }
 
 pub fn PlanImpact.new(trips: [Trip], plan: Plan) -> PlanImpact {
-  claim result.total.is_of(trips, trip => meets_any(trip.ticket, plan.jobs, plan.starts))
-  claim result.by_vehicle.size == Vehicle.all.size and result.by_stretch.size == Stretch.all.size
-  claim every vehicle: Vehicle {
-    result.by_vehicle[Int(vehicle)].is_of(
-      trips,
-      trip => meets_any(trip.ticket, plan.jobs, plan.starts) and trip.ticket.vehicle == vehicle,
-    )
-  }
-
-  claim every stretch: Stretch {
-    result.by_stretch[Int(stretch)].trips == trips.count(
-      trip => meets_any(trip.ticket, plan.jobs, plan.starts) and trip.ticket.way().has(stretch)
-    )
-  }
-
+  claim result.disturbed.is_of(trips.filter(trip => meets_any(trip.ticket, plan.jobs, plan.starts)))
   claim result.meetings.size == plan.jobs.size and result.first_met.size == plan.jobs.size
   claim every i, job in plan.jobs {
     result.meetings[i] == disturbed_count(trips, job.stretches, job.at(plan.starts[i]))
@@ -57,26 +38,22 @@ pub fn PlanImpact.new(trips: [Trip], plan: Plan) -> PlanImpact {
     result.first_met[i].is_of(trips, trip => meets_first(trip.ticket, plan, i))
   }
 
-  claim result.lost == trips.sum(trip => lost_to_plan(trip, plan))
+  claim result.disturbed.lost == trips.sum(trip => lost_to_plan(trip, plan))
   claim every i in 0..plan.jobs.size { result.lost_by_job[i] == lost_to_job(trips, plan, i) }
 
-  disturbed = trips.filter(trip => first_job(trip, plan) is not none)
-  total = tally.total(disturbed, Filter {})
-  by_vehicle = tally.by_vehicle(disturbed, Filter {})
-  by_stretch = tally.by_stretch(disturbed, Filter {})
+  disturbed_trips = trips.filter(trip => first_job(trip, plan) is not none)
+  lost_by_job = losses(disturbed_trips, plan)
+  proof losses_of_the_day(trips, plan)
+  disturbed = Disturbed(disturbed_trips, lost: lost_by_job.sum())
+
   first_met = tally.grouped(
-    disturbed,
+    disturbed_trips,
     Filter {},
     plan.jobs.size,
     trip => first_job(trip, plan) else panic("a disturbed trip meets a job"),
   )
-  lost_by_job = losses(disturbed, plan)
 
-  proof classes_of_the_day(by_vehicle, trips, plan)
-  proof arrows_of_the_day(by_stretch, trips, plan)
   proof jobs_of_the_day(first_met, trips, plan)
-  proof losses_of_the_day(trips, plan)
-  prove 0 <= lost_by_job.sum() <= total.cents
   prove every i in 0..plan.jobs.size {
     lost_by_job[i] == lost_to_job(trips, plan, i) and 0 <= lost_by_job[i] <= first_met[i].cents
   } by {
@@ -84,22 +61,21 @@ pub fn PlanImpact.new(trips: [Trip], plan: Plan) -> PlanImpact {
   }
 
   prove every i, job in plan.jobs {
-    disturbed.count(trip => is_disturbed(trip, job.stretches, plan.period(i)))
+    disturbed_trips.count(trip => is_disturbed(trip, job.stretches, plan.period(i)))
       == disturbed_count(trips, job.stretches, job.at(plan.starts[i]))
   } by {
     meetings_are_disturbed(trips, plan, i)
   }
 
   PlanImpact {
-    total,
-    by_vehicle,
-    by_stretch,
+    disturbed,
     meetings: List.filled_by(
       plan.jobs.size,
-      i => disturbed.count(trip => is_disturbed(trip, plan.jobs[i].stretches, plan.period(i))),
+      i => disturbed_trips.count(
+        trip => is_disturbed(trip, plan.jobs[i].stretches, plan.period(i))
+      ),
     ),
     first_met,
-    lost: lost_by_job.sum(),
     lost_by_job,
   }
 }

@@ -1,26 +1,6 @@
 // The lemmas behind the claims of ../closure_impact.stet.
 part of closure_impact
 
-// A class's tally of the disturbed trips is a tally of the whole day's trips too.
-proof fn classes_of_the_day(parts: [Tally], trips: [Trip], closed: [Stretch], period: Period) {
-  spec disturbed = trips.filter(trip => is_disturbed(trip, closed, period))
-
-  require parts.size == Vehicle.all.size
-  require every vehicle: Vehicle {
-    parts[Int(vehicle)].is_of(
-      disturbed,
-      trip => Filter {}.keeps(trip) and trip.ticket.vehicle == vehicle,
-    )
-  }
-
-  claim every vehicle: Vehicle {
-    parts[Int(vehicle)].is_of(
-      trips,
-      trip => finds_closed(trip.ticket, closed, period) and trip.ticket.vehicle == vehicle,
-    )
-  }
-}
-
 // A trip is disturbed just when it meets at least one of the closed stretches.
 proof fn one_is_enough(ticket: Ticket, closed: [Stretch], period: Period) {
   claim finds_closed(ticket, closed, period)

@@ -1,27 +1,7 @@
 // The lemmas behind the claims of ../plan_impact.stet.
 part of plan_impact
 
-// A class's tally of the disturbed trips is a tally of the whole day's trips too.
-proof fn classes_of_the_day(parts: [Tally], trips: [Trip], plan: Plan) {
-  spec disturbed = trips.filter(trip => first_job(trip, plan) is not none)
-
-  require parts.size == Vehicle.all.size
-  require every vehicle: Vehicle {
-    parts[Int(vehicle)].is_of(
-      disturbed,
-      trip => Filter {}.keeps(trip) and trip.ticket.vehicle == vehicle,
-    )
-  }
-
-  claim every vehicle: Vehicle {
-    parts[Int(vehicle)].is_of(
-      trips,
-      trip => meets_any(trip.ticket, plan.jobs, plan.starts) and trip.ticket.vehicle == vehicle,
-    )
-  }
-}
-
-// And so is a job's.
+// A job's tally of the disturbed trips is a tally of the whole day's trips too.
 proof fn jobs_of_the_day(parts: [Tally], trips: [Trip], plan: Plan) {
   spec disturbed = trips.filter(trip => first_job(trip, plan) is not none)
 
@@ -32,23 +12,6 @@ proof fn jobs_of_the_day(parts: [Tally], trips: [Trip], plan: Plan) {
 
   claim every i in 0..plan.jobs.size {
     parts[i].is_of(trips, trip => meets_first(trip.ticket, plan, i))
-  }
-}
-
-// And so is an arrow's count.
-proof fn arrows_of_the_day(parts: [Tally], trips: [Trip], plan: Plan) {
-  spec disturbed = trips.filter(trip => first_job(trip, plan) is not none)
-
-  require parts.size == Stretch.all.size
-  require every stretch: Stretch {
-    parts[Int(stretch)].trips
-      == disturbed.count(trip => Filter {}.keeps(trip) and trip.ticket.way().has(stretch))
-  }
-
-  claim every stretch: Stretch {
-    parts[Int(stretch)].trips == trips.count(
-      trip => meets_any(trip.ticket, plan.jobs, plan.starts) and trip.ticket.way().has(stretch)
-    )
   }
 }
 
@@ -107,7 +70,7 @@ proof fn losses_of_the_day(trips: [Trip], plan: Plan) {
   spec disturbed = trips.filter(trip => first_job(trip, plan) is not none)
   spec lost = disturbed.sum(trip => lost_to_plan(trip, plan))
   claim lost == trips.sum(trip => lost_to_plan(trip, plan))
-  claim 0 <= lost <= tally.total(disturbed, Filter {}).cents
+  claim 0 <= lost <= disturbed.sum(trip => trip.ticket.toll)
 
   prove every trip in trips {
     0

@@ -53,4 +53,7 @@ spec fn closures_met(ticket: Ticket, closed: [Stretch], period: Period) -> Int {
 pub proof fn agrees_with_sign(trips: [Trip], closed: [Stretch], period: Period, shift: Shift) {
   claim ClosureImpact(trips, closed, period).disturbed.total.trips
     == forecast(trips, closed, period.hours, shift).counts[period.slot]
+
+  prove ClosureImpact(trips, closed, period).disturbed.total.trips
+    == disturbed_count(trips, closed, period)
 }

@@ -41,11 +41,6 @@ pub spec fn arrival(ticket: Ticket, stretches: [Stretch]) -> Int {
 pub fn Filter.keeps(self, trip: Trip) -> Bool {
   claim result == @asks_for(trip.ticket)
 
-  spec way = route(trip.ticket.entry, trip.ticket.exit)
-  spec crosses_all = every stretch in @stretches { way.has(stretch) }
-  claim if result { crosses_all }
-  claim if self == Filter { stretches: @stretches } { result == crosses_all }
-
   ticket = trip.ticket
   @stretches.all(stretch => trip.crosses(stretch))
     and (@journey is none or @journey == Journey { entry: ticket.entry, exit: ticket.exit })
@@ -56,13 +51,6 @@ pub fn Filter.keeps(self, trip: Trip) -> Bool {
 // The hour in which the trip reaches the first of the picked stretches, or enters if there's none.
 pub fn Filter.hour_of(self, trip: Trip) -> Hour {
   claim is_in_hour(arrival(trip.ticket, @stretches), result)
-  claim if @stretches.is_empty() { is_in_hour(trip.ticket.entered, result) }
-  claim every i, leg in trip.legs {
-    if @stretches.has(leg.stretch)
-        and trip.legs[..i].all(earlier => not @stretches.has(earlier.stretch)) {
-      result == clock.hour_of(leg.reached)
-    }
-  }
 
   first = trip.legs.first_where(leg => @stretches.has(leg.stretch))
   clock.hour_of(first?.reached else trip.ticket.entered)

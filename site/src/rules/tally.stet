@@ -34,12 +34,9 @@ spec fn kept_tolls(trips: [Trip], filter: Filter) -> Int {
 // For each of `Stretch.all`, the kept trips that cross it and its shares of their tolls.
 pub fn by_stretch(trips: [Trip], filter: Filter) -> List<Tally> {
   claim result.size == Stretch.all.size
-  claim every stretch: Stretch {
-    result[Int(stretch)].trips == crossings(trips, filter, stretch)
-      and result[Int(stretch)].cents == shares(trips, filter, stretch)
-  }
+  claim every stretch: Stretch { result[Int(stretch)].cents == shares(trips, filter, stretch) }
 
-  // That's one for each kept trip whose route has the stretch, in that direction.
+  // A stretch counts each kept trip whose route has it, in that direction.
   claim every stretch: Stretch {
     result[Int(stretch)].trips
       == trips.count(trip => filter.keeps(trip) and trip.ticket.way().has(stretch))
@@ -48,6 +45,7 @@ pub fn by_stretch(trips: [Trip], filter: Filter) -> List<Tally> {
   // Between them, the stretches get every cent that those trips paid, and no more.
   claim result.sum(tally => tally.cents) == kept_tolls(trips, filter)
 
+  // The loop counts legs, and the claim counts trips.
   prove every stretch: Stretch {
     crossings(trips, filter, stretch)
       == trips.count(trip => filter.keeps(trip) and trip.ticket.way().has(stretch))
@@ -57,6 +55,10 @@ pub fn by_stretch(trips: [Trip], filter: Filter) -> List<Tally> {
 
   var tallies = List.filled(Stretch.all.size, Tally {})
   for done, trip in trips {
+    invariant every stretch: Stretch {
+      tallies[Int(stretch)].trips == crossings(trips[..done], filter, stretch)
+    }
+
     // Each trip's shares add up to its toll, so no cent is lost from one trip to the next.
     invariant tallies.sum(tally => tally.cents) == kept_tolls(trips[..done], filter)
 

@@ -20,6 +20,7 @@ var is_ignoring = false
 pub live is_tap_ignored = @is_ignoring and @is_tap_repeated
 
 // If the click that's being handled turns out to begin a double click, the rest does nothing.
+// Each button that changes the plan calls this in its handler, since such a change can't be undone.
 pub fn ignore_rest() { @is_ignoring = true }
 
 // These capture, so that they hear each event before any control does.

@@ -1,5 +1,4 @@
 // The plan that the page holds. It counts every trip of the day, and no pick changes it.
-import ./double_clicks
 import ./rules/clock { hour }
 import ./rules/closure { Period }
 import ./rules/job { Job }
@@ -36,13 +35,9 @@ pub fn change(position: Int, job: Job) fails Refused {
   accept(changed)
 }
 
-pub fn remove(position: Int) {
-  double_clicks.ignore_rest()
-  @accepted.remove(position)
-}
+pub fn remove(position: Int) { @accepted.remove(position) }
 
 fn accept(jobs: List<Job>) fails Refused {
-  double_clicks.ignore_rest()
   @accepted = Plan(jobs) catch refusal { fail Refused { reason: explain(refusal, jobs) } }
 }
 

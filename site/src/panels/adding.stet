@@ -1,6 +1,7 @@
 // Keeps the closure that's on show as a job of the plan.
 import icons { Icon }
 import ../closure_state
+import ../double_clicks
 import ../plan_state
 import ../rules/clock
 import ../rules/job { Crew, Job, crew_count }
@@ -55,7 +56,15 @@ pub view AddToPlan() {
         </button>
       }
     </div>
-    <button class="primary" on.click={add()}><Icon name={icons.plus}/>"Add to plan"</button>
+    <button
+      class="primary"
+      on.click={
+        double_clicks.ignore_rest()
+        add()
+      }
+    >
+      <Icon name={icons.plus}/>"Add to plan"
+    </button>
   </div>
   <div class="adding-notes">
     // The chart can't try the best start, since it's there already.

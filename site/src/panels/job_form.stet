@@ -1,6 +1,7 @@
 // The dialog that changes a job. Nothing changes until it's saved, so a choice that would be
 // refused doesn't stand in the way of the next.
 import widgets/dialog
+import ../double_clicks
 import ../plan_state
 import ../rules/clock
 import ../rules/closure { Hours, Shift, Slot, most_hours, slot_count, slot_length }
@@ -27,7 +28,13 @@ pub view JobDialog(position: Int, job: Job, on.close) {
 
   <dialog.Dialog aria-label="Change job {position + 1}" on.close={on.close()}>
     <h2>"Change job {position + 1}"</h2>
-    <form on.submit={save()} on.input={@problem = ""}>
+    <form
+      on.submit={
+        double_clicks.ignore_rest()
+        save()
+      }
+      on.input={@problem = ""}
+    >
       <label>
         "Crew"
         <select value={edit @crew}>

@@ -1,6 +1,7 @@
 // The plan's own view: whom it disturbs, and its jobs.
 import browser
 import icons { Icon }
+import ../double_clicks
 import ../plan_state
 import ../rules/job { Job }
 import ../rules/plan_file
@@ -81,13 +82,27 @@ view JobCard(position: Int, job: Job) {
       </span>
     </h3>
     <div class="actions">
-      <button class="small" aria-label="{pin_verb} job {number}" on.click={toggle_pin()}>
+      <button
+        class="small"
+        aria-label="{pin_verb} job {number}"
+        on.click={
+          double_clicks.ignore_rest()
+          toggle_pin()
+        }
+      >
         {pin_verb}
       </button>
       <button class="small" aria-label="Change job {number}" on.click={@is_changing = true}>
         "Change"
       </button>
-      <button class="small icon" aria-label="Remove job {number}" on.click={remove()}>
+      <button
+        class="small icon"
+        aria-label="Remove job {number}"
+        on.click={
+          double_clicks.ignore_rest()
+          remove()
+        }
+      >
         <Icon name={icons.trash_2}/>
       </button>
     </div>

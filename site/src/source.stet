@@ -5,7 +5,8 @@ import uploads
 import widgets/dialog
 import widgets/toasts
 import ./double_clicks
-import ./rules/ticket_file { Unreadable }
+import ./rules/files/ticket_reader
+import ./rules/files/ticket_writer
 import ./rules/trip { Ticket }
 import ./state
 import ./words
@@ -20,15 +21,15 @@ pub view SourceButton() {
 }
 
 fn download() {
-  Files.download(File([ticket_file.write(state.trips.map(trip => trip.ticket))], "trips.csv"))
+  Files.download(File([ticket_writer.write(state.trips.map(trip => trip.ticket))], "trips.csv"))
 }
 
 fn read(file: File) -> List<Ticket> {
-  ticket_file.check_size(Files.size(file))
+  ticket_reader.check_size(Files.size(file))
 
   // The browser decodes text much faster, but doesn't say where it stops being UTF-8.
-  if await Files.read_text(file) is some(text) { return ticket_file.read(text) }
-  ticket_file.read_bytes(await Files.read_bytes(file) else fail ticket_file.not_utf8)
+  if await Files.read_text(file) is some(text) { return ticket_reader.read(text) }
+  ticket_reader.read_bytes(await Files.read_bytes(file) else fail ticket_reader.not_utf8)
 }
 
 view SourceDialog(on.close) {

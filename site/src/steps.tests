@@ -1,9 +1,9 @@
 // What the page tests share.
 import test_tabs { BrowserTab, becomes_true, css, open_tab }
 import ./rules/clock
+import ./rules/files/ticket_writer
 import ./rules/network
 import ./rules/samples { trip_file }
-import ./rules/ticket_file
 import ./rules/traffic
 
 // Each trip drives a kilometer a minute. The tolls are ten cents a kilometer for a car, twenty for
@@ -49,7 +49,7 @@ pub fn try_loading(tab: BrowserTab, file: [u8]) -> Text? {
 }
 
 pub fn fifty_made_up_days() -> Text {
-  day = ticket_file.write(traffic.tickets(seed: 1))
+  day = ticket_writer.write(traffic.tickets(seed: 1))
   (header, some(rows)) = day.cut('\n') else panic("the day has trips")
   "{header}\n{rows.repeat(50)}"
 }

@@ -3,15 +3,15 @@ import browser
 import icons { Icon }
 import ../double_clicks
 import ../plan_state
+import ../rules/files/plan_writer
 import ../rules/job { Job }
-import ../rules/plan_file
 import ../words
 import ./job_form { JobDialog }
 import ./sign { RoadSign }
 import ./who { WhoIsDisturbed }
 
 fn download() {
-  Files.download(File([plan_file.write(plan_state.best, plan_state.impact)], "plan.csv"))
+  Files.download(File([plan_writer.write(plan_state.best, plan_state.impact)], "plan.csv"))
 }
 
 pub view PlanPanel() {

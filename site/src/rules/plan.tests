@@ -1,6 +1,6 @@
 import random
 import ../model
-import ./ticket_file
+import ./files/ticket_reader
 
 fn job(stretch: Stretch, crew: Crew, hours: closure.Hours, pin: Slot? = none) -> Job {
   Job { stretches: [stretch], crew, hours, shift: :night, pin }
@@ -69,7 +69,7 @@ test "as random jobs are added, the refusals and the best starts are the model's
   set_time_limit(5m)
   var rng = random.new(each(0..12)), drives = List<model.Drive>(), jobs = List<model.Job>()
   for number in 0..[2, 30, 150][rng.below(3)] { drives.push(model.random_drive(edit rng, number)) }
-  trips = ticket_file.read(model.file_of(drives)).map(ticket => Trip(ticket))
+  trips = ticket_reader.read(model.file_of(drives)).map(ticket => Trip(ticket))
 
   for _ in 0..12 {
     more = jobs + [model.random_job(edit rng, drives)]

@@ -13,6 +13,9 @@ pub table Vehicle | title: Str   | plural: Str {
 
 pub type Cents = Int where it >= 0
 
+// Money as a file has it.
+pub type Euros = Decimal(2)
+
 // All that the operator knows about a trip. It was on the motorway for `seconds`.
 pub data Ticket {
   number: Int,

@@ -1,9 +1,9 @@
 // A plan as a CSV file, to hand on.
 import csv
-import ./clock
-import ./plan { Plan }
-import ./plan_impact { PlanImpact }
-import ./ticket_file { Euros }
+import ../clock
+import ../plan { Plan }
+import ../plan_impact { PlanImpact }
+import ../trip { Euros }
 
 pub fn write(plan: Plan, impact: PlanImpact) -> Text {
   var out = csv.Writer.for_programs(',', line_ending: :lf)

@@ -1,5 +1,9 @@
-import ./samples { first_row, trip_file }
-import ./traffic
+import ../clock { TimeOfDay }
+import ../network { Junction }
+import ../samples { first_row, trip_file }
+import ../traffic
+import ../trip { Vehicle }
+import ./ticket_writer { write }
 
 fn refusal(rows: Str) -> Text {
   _ = read(trip_file(rows)) catch e { return e.reason }
@@ -276,4 +280,13 @@ test "a file loads with repeated rows, and when it's cut short inside its last t
   row = "car,A,C,07:00,07:25,12.35\n"
   tickets = read(trip_file("{row}{row}car,A,C,07:00,07:25,1"))
   expect tickets.map(ticket => ticket.toll) == [1235, 1235, 100]
+}
+
+test "a row past the millionth is one too many whatever its cells hold, unless it isn't CSV" {
+  set_time_limit(3m)
+  million = trip_file("car,A,B,7:0,8:0,1\n".repeat(1_000_000))
+  too_many = "It has more than 1,000,000 trips."
+  expect outcome(concat([million, [0x80]])).1 == too_many
+  expect outcome("{million},,,,,,").1 == too_many
+  expect outcome("{million}\"car").1 == "It isn't CSV: a quote isn't closed, on line 1000002."
 }

@@ -89,7 +89,6 @@ async function countUnreadable(boxes, pictures, contrast) {
 
 const faults = [];
 await withPage(async (run, tab) => {
-  const call = (action, ...values) => run(`(${action})(...${JSON.stringify(values)})`);
   const picture = async () => (await tab.send("Page.captureScreenshot", { optimizeForSpeed: true })).data;
   await tab.send("Emulation.setDeviceMetricsOverride", { width: 1200, height: 1600, deviceScaleFactor: 1, mobile: false });
 
@@ -97,17 +96,17 @@ await withPage(async (run, tab) => {
     await tab.send("Emulation.setEmulatedMedia", media);
     for (const [query, states] of scenes) {
       await tab.visit(query);
-      if (media.media === "print") await call(dropBackgrounds);
+      if (media.media === "print") await tab.call(dropBackgrounds);
 
       // A bar that can't be seen still hides the lines behind it.
       await run(`document.querySelectorAll(".scale div").forEach((it) => (it.style.border = "none"))`);
-      await call(wrapWords);
+      await tab.call(wrapWords);
       const whole = await picture();
       for (const selector of [...figures, ...states]) {
         const isState = states.includes(selector);
-        const boxes = await call(takeAway, selector, isState);
+        const boxes = await tab.call(takeAway, selector, isState);
         assert.ok(boxes.length > 0 || !isState, `Nothing is ${selector} at ${query}`);
-        const count = boxes.length && (await call(countUnreadable, boxes, [whole, await picture()], isState ? 1.4 : 3));
+        const count = boxes.length && (await tab.call(countUnreadable, boxes, [whole, await picture()], isState ? 1.4 : 3));
         await run("undo()");
         if (count > 0) faults.push(`${mode}: ${count} of ${selector} at ${query}`);
       }

@@ -2,11 +2,14 @@
 // Presses each button that changes the plan, once and then twice or more, and compares all that the
 // page shows. A page test can't choose the time between two clicks, or tap twice quickly.
 import assert from "node:assert/strict";
+import { button, change, loadFile, named } from "./support/in_page.mjs";
 import { withPage } from "./support/page.mjs";
+import { firstRow } from "./support/samples.mjs";
 
 const twoJobs = "?show=plan&jobs=cd-1-4-night,ke-1-3-night";
 const threeFree = "?show=plan&jobs=ih-1-2-night-23:45,hj-1-3-night,km-1-3-night,ab-2-4-night";
 const closure = "?stretches=cd&show=closure&shift=night";
+const oneTrip = `${firstRow}\ncar,C,D,02:00,02:10,1`;
 
 // Each has a query, the steps that lead to a button, and the button. Some of them are refused.
 const cases = [
@@ -20,33 +23,27 @@ const cases = [
   [threeFree, [], "Unpin job 1"],
   [twoJobs, [["click", "Change job 1"], ["choose", "Crew 2"]], "Save"],
   [twoJobs, [["click", "Change job 1"], ["choose", "10 hours"]], "Save"],
-  [`${closure}&jobs=cd-1-4-night`, [["click", "Trip data"], ["load"], ["click", "Trip data"]], "Use the made-up day"],
+  [`${closure}&jobs=cd-1-4-night`, [["load", oneTrip], ["click", "Trip data"]], "Use the made-up day"],
 ];
 
 // This runs in the page. It takes the steps, and gives the middle of the button.
 async function reach(steps, name) {
-  const find = (selector, text) => [...document.querySelectorAll(selector)].find((it) => (it.ariaLabel ?? it.textContent) === text);
   const frame = () => new Promise(requestAnimationFrame);
-  const change = (field) => ["input", "change"].forEach((type) => field.dispatchEvent(new Event(type, { bubbles: true })));
   for (const [step, text] of steps) {
     if (step === "click") {
-      find("button", text).click();
+      button(text).click();
     } else if (step === "choose") {
-      find("option", text).selected = true;
-      change(find("option", text).parentElement);
+      named("option", text).selected = true;
+      change(named("option", text).parentElement);
     } else {
-      const [chosen, input] = [new DataTransfer(), document.querySelector("input[type=file]")];
-      chosen.items.add(new File(["vehicle,entry,exit,entered,left,toll\ncar,C,D,02:00,02:10,1"], "trips.csv"));
-      input.files = chosen.files;
-      change(input);
-      while (document.querySelector("dialog")) await frame();
+      await loadFile([text]);
     }
     await frame();
   }
 
-  find("button", name).scrollIntoView({ block: "nearest" });
+  button(name).scrollIntoView({ block: "nearest" });
   await frame();
-  const box = find("button", name).getBoundingClientRect();
+  const box = button(name).getBoundingClientRect();
   return { x: box.x + box.width / 2, y: box.y + box.height / 2 };
 }
 
@@ -75,7 +72,7 @@ await Promise.all([[1440, click], [390, tap]].map(([width, press]) => withPage(a
   let lastPress = 0;
   async function pressAt(times, [query, steps, name]) {
     await tab.visit(query);
-    const point = await run(`(${reach})(${JSON.stringify(steps)}, "${name}")`);
+    const point = await tab.call(reach, steps, name);
 
     // A toast goes when its time is up, whatever is pressed.
     await run(`document.querySelectorAll(".toast").forEach((it) => (it.style.display = "none"))`);
@@ -92,11 +89,11 @@ await Promise.all([[1440, click], [390, tap]].map(([width, press]) => withPage(a
     return { before, after: await run(shown) };
   }
 
-  for (const button of cases) {
-    const once = await pressAt([0], button);
-    assert.ok(once.after !== once.before, `One ${press.name} did nothing: ${button}`);
+  for (const target of cases) {
+    const once = await pressAt([0], target);
+    assert.ok(once.after !== once.before, `One ${press.name} did nothing: ${target}`);
     for (const times of [[0, 120], [0, 300], [0, 120, 240]]) {
-      if ((await pressAt(times, button)).after !== once.after) faults.push(`${press.name} at ${times} ms: ${button}`);
+      if ((await pressAt(times, target)).after !== once.after) faults.push(`${press.name} at ${times} ms: ${target}`);
     }
   }
 

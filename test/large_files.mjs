@@ -1,15 +1,17 @@
 #!/usr/bin/env node
 // Gives the built page files of 100 MB and more, which are too large for a page test.
 import assert from "node:assert/strict";
+import { button, find, loadFile, until } from "./support/in_page.mjs";
 import { withPage } from "./support/page.mjs";
+import { firstRow } from "./support/samples.mjs";
 
 const limit = 100_000_000;
 const refused = (reason) => [`That file wasn't loaded. ${reason}`, "20,000 trips"];
 const tooLarge = refused("It's over 100 MB.");
 const tooMany = refused("It has more than 1,000,000 trips.");
-const noHeader = refused("Its first row has to be vehicle,entry,exit,entered,left,toll.");
+const noHeader = refused(`Its first row has to be ${firstRow}.`);
 
-const header = "vehicle,entry,exit,entered,left,toll\n";
+const header = `${firstRow}\n`;
 const row = "car,I,M,7:0,9:0,10000\n";
 
 // A file of just `size` bytes, which has `filler` for as long as it fits, and then blank lines.
@@ -43,36 +45,21 @@ const cases = [
 
 // This runs in the page.
 async function load(parts) {
-  const find = (selector) => document.querySelector(selector);
-  const button = (text) => [...document.querySelectorAll("button")].find((it) => it.textContent === text);
-  const until = async (found) => {
-    while (!found()) {
-      if (document.body?.textContent.includes("Something went wrong")) throw new Error("The page panicked");
-      await new Promise((resolve) => setTimeout(resolve, 50));
-    }
-    return found();
-  };
-
-  (await until(() => button("Trip data"))).click();
-  const input = await until(() => find("dialog input[type=file]"));
-  const chosen = new DataTransfer();
   const repeat = ([part, times]) => (typeof part === "string" ? part.repeat(times) : new Uint8Array(times).fill(part));
-  chosen.items.add(new File(parts.map(repeat), "trips.csv"));
-  input.files = chosen.files;
-  input.dispatchEvent(new Event("change", { bubbles: true }));
-
-  await until(() => find("dialog .alert") || !find("dialog"));
-  const said = [find("dialog .alert")?.textContent ?? "loaded", find("#answer-journeys").textContent];
+  const said = [(await loadFile(parts.map(repeat))) ?? "loaded", find("#answer-journeys").textContent];
   button("Close")?.click();
   await until(() => !find("dialog"));
   return said;
 }
 
-await withPage(async (run) => {
+await withPage(async (_, tab) => {
   for (const [parts, expected] of cases) {
     const file = JSON.stringify(parts);
     console.time(file);
-    assert.deepEqual(await run(`(${load})(${file})`), expected);
+    assert.deepEqual(await tab.call(load, parts), expected);
     console.timeEnd(file);
+
+    // Chromium can't read a file that a script made while 500 MB of earlier ones are still in memory.
+    await tab.send("HeapProfiler.collectGarbage");
   }
 });

@@ -1,6 +1,7 @@
 #!/usr/bin/env node
 // Scrolls a phone from every kind of control in every view, and checks that nothing else changes.
 import assert from "node:assert/strict";
+import { button } from "./support/in_page.mjs";
 import { withPage } from "./support/page.mjs";
 
 const asked = "?stretches=cd&start=20:00&jobs=cd-1-4-night-22:00";
@@ -56,17 +57,17 @@ await withPage(async (run, tab) => {
     async function open() {
       await tab.visit(query);
       for (const text of buttons) {
-        await run(`[...document.querySelectorAll("button")].find((it) => it.textContent === "${text}").click()`);
+        await tab.call((name) => button(name).click(), text);
         await tab.drawn();
       }
-      return run(`(${findControls})("${part}")`);
+      return tab.call(findControls, part);
     }
 
     for (const [i, { name, isSlider }] of (await open()).entries()) {
       for (const [way, offsets] of Object.entries(swipes).slice(0, isSlider ? undefined : 1)) {
-        const { x, y } = await run(`(${reach})(${i})`);
+        const { x, y } = await tab.call(reach, i);
         await tab.drawn();
-        const [before, top] = [await run(`(${shown})()`), await run("scrollY")];
+        const [before, top] = [await tab.call(shown), await run("scrollY")];
         await touch("touchStart", { x, y });
         for (const [right, down] of offsets) await touch("touchMove", { x: x + right, y: y + down });
 
@@ -75,7 +76,7 @@ await withPage(async (run, tab) => {
         await touch("touchEnd");
         await tab.drawn();
 
-        if ((await run(`(${shown})()`)) === before) {
+        if ((await tab.call(shown)) === before) {
           assert.ok((await run("scrollY")) < top, `The page didn't scroll ${way} from ${name}`);
         } else {
           faults.push(`${way} from ${name}: ${[query, ...buttons]}`);
@@ -90,7 +91,7 @@ await withPage(async (run, tab) => {
   await tab.visit("?stretches=cd&show=closure");
   await run(`document.querySelector(".starts input").style.height = "50000px"; scrollTo(0, 40000)`);
   await tab.drawn();
-  const [before, start] = [await run(`(${shown})()`), Date.now() / 1000];
+  const [before, start] = [await tab.call(shown), Date.now() / 1000];
   for (const [i, type] of ["touchStart", "touchMove", "touchMove", "touchMove", "touchEnd"].entries()) {
     const touchPoints = type === "touchEnd" ? [] : [{ x: 200, y: 100 + 150 * i }];
     await tab.send("Input.dispatchTouchEvent", { type, touchPoints, timestamp: start + 0.016 * i });
@@ -99,7 +100,7 @@ await withPage(async (run, tab) => {
   await touch("touchStart", { x: 200, y: 400 });
   await touch("touchEnd");
   await tab.drawn();
-  if ((await run(`(${shown})()`)) !== before) faults.push("stopping a glide");
+  if ((await tab.call(shown)) !== before) faults.push("stopping a glide");
 });
 
 assert.deepEqual(faults, []);

@@ -5,8 +5,10 @@ import { mkdtemp, readFile, rm } from "node:fs/promises";
 import { createServer } from "node:http";
 import { tmpdir } from "node:os";
 import { extname, join } from "node:path";
+import * as inPage from "./in_page.mjs";
 
 const types = { ".html": "text/html", ".js": "text/javascript", ".css": "text/css" };
+const helpers = Object.entries(inPage).map(([name, helper]) => `const ${name} = ${helper};`).join("\n");
 
 async function serve(request, response) {
   const { pathname } = new URL(request.url, "http://127.0.0.1");
@@ -16,7 +18,8 @@ async function serve(request, response) {
 }
 
 // `use` gets a function that runs JavaScript in the page, and returns its result. It also gets the
-// tab, to `visit` another query or `send` a command of the DevTools protocol.
+// tab, to `visit` another query, `send` a command of the DevTools protocol, or `call` a function in
+// the page, where it can use its arguments and the helpers of in_page.mjs.
 export async function withPage(use, query = "") {
   const server = createServer(serve).listen(0, "127.0.0.1");
   await once(server, "listening");
@@ -59,6 +62,7 @@ export async function withPage(use, query = "") {
     };
     const tab = {
       send: (method, params) => send(method, params, sessionId),
+      call: (action, ...values) => run(`{ ${helpers} (${action})(...${JSON.stringify(values)}) }`),
       drawn: () => run("new Promise((resolve) => requestAnimationFrame(() => requestAnimationFrame(resolve)))"),
       async visit(query) {
         await tab.send("Page.navigate", { url: `http://127.0.0.1:${server.address().port}/${query}` });

@@ -1,0 +1,1 @@
+export const firstRow = "vehicle,entry,exit,entered,left,toll";

@@ -32,6 +32,6 @@ pub fn Rows.next(edit self) -> Row? {
     return :has_stray_byte
   }
 
-  if @reader.row.all(cell => cell.trim().is_empty()) { return :blank }
-  :cells(@reader.row.map(cell => Text(cell.trim())))
+  trimmed = @reader.row.map(cell => Text(cell.trim()))
+  if trimmed.all(cell => cell.is_empty()) { :blank } else { :cells(trimmed) }
 }

@@ -70,6 +70,14 @@ Where the brief is silent, these rules hold.
 - A driver leaves only once, at the first stretch that they find closed. So a trip's loss belongs to the job that it meets first, and the jobs' losses add up to the plan's.
 - It's only one more figure. The best starts go by trips, and "Found closed by" still counts a trip that would have left at an earlier job.
 
+## Known limits
+
+- Rounding adds up over like trips, in a stretch's total and in "Tolls lost" too. If 100 cars each pay €4.30 from Anchor Bay to Crowfoot and find Brindle → Crowfoot closed, €237.00 is lost, though the exact part by distance is €237.49.
+- A file loads even if it's cut short inside its last toll, so `12.35` cut to `1` counts as €1.00. It also loads if it has repeated rows, so a day that's pasted in twice doubles every figure.
+- `1.500` is read as €1.50 unless the file has semicolons, where it's refused. The time `24:00` is refused too, so write `00:00`.
+- A dropped folder is refused with a poor reason, "It isn't UTF-8 text."
+- At 320 pixels wide, the table of shares scrolls sideways, and hides its cents until it's scrolled.
+
 ## What's proved
 
 These hold for any trips, made up or loaded, whenever the page works out an answer. They cover the calculations, and share two gaps.

@@ -25,6 +25,7 @@ const six_trips = trip_file("""
   """)
 
 // The car reaches bc at 23:48 and cd at 00:11. Its receipt has €2.30, €2.83 and €1.77.
+// README.md gives this file as its example.
 pub const four_trips = trip_file("""
   car,Anchor Bay,Dunmere,23:30:00,00:25:18,6.90
   van,Crowfoot,Dunmere,00:30,00:45,2.50

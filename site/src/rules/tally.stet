@@ -57,13 +57,21 @@ pub fn by_stretch(trips: [Trip], filter: Filter) -> List<Tally> {
   for done, trip in trips {
     invariant every stretch: Stretch {
       tallies[Int(stretch)].trips == crossings(trips[..done], filter, stretch)
+        and tallies[Int(stretch)].cents == shares(trips[..done], filter, stretch)
     }
 
     // Each trip's shares add up to its toll, so no cent is lost from one trip to the next.
     invariant tallies.sum(tally => tally.cents) == kept_tolls(trips[..done], filter)
 
     if not filter.keeps(trip) { continue }
+    spec before = tallies
     for driven, leg in trip.legs {
+      invariant every stretch: Stretch {
+        (now, was) = (tallies[Int(stretch)], before[Int(stretch)])
+        now.trips == was.trips + trip.legs[..driven].count(it => it.stretch == stretch)
+          and now.cents == was.cents + share_of(trip.legs[..driven], stretch)
+      }
+
       invariant tallies.sum(tally => tally.cents)
         == kept_tolls(trips[..done], filter) + trip.legs[..driven].sum(earlier => earlier.share)
 

@@ -68,6 +68,12 @@ function takeAway(selector, isState) {
   return boxes;
 }
 
+// Buttons and arrows fade to their new colors even with reduced motion, so a picture that's taken
+// at once would show only some of a change, and how much would depend on the machine's speed.
+function finishFades() {
+  for (const fade of document.getAnimations()) fade.finish();
+}
+
 async function countUnreadable(boxes, pictures, contrast) {
   const pens = await Promise.all(pictures.map(async (picture) => {
     const bitmap = await createImageBitmap(new Blob([Uint8Array.from(atob(picture), (it) => it.charCodeAt(0))]));
@@ -89,7 +95,10 @@ async function countUnreadable(boxes, pictures, contrast) {
 
 const faults = [];
 await withPage(async (run, tab) => {
-  const picture = async () => (await tab.send("Page.captureScreenshot", { optimizeForSpeed: true })).data;
+  const picture = async () => {
+    await tab.call(finishFades);
+    return (await tab.send("Page.captureScreenshot", { optimizeForSpeed: true })).data;
+  };
   await tab.send("Emulation.setDeviceMetricsOverride", { width: 1200, height: 1600, deviceScaleFactor: 1, mobile: false });
 
   for (const [mode, media] of Object.entries(modes)) {
